@@ -1,0 +1,159 @@
+// All that one firmware release defines, and the text file in which its developers write it.
+//
+//     release 2.4.0
+//
+//     states door
+//       0 closed
+//       1 open
+//
+//     message 101 Door is {u8 states door}
+import ./template { Blank, TableId, Template }
+
+// A message's number. In a dump, 0 marks a change of firmware, so no message has it.
+pub type Number = u64
+
+// The name of a state, or of the flag whose bit position is `value`.
+pub data Label { value: Int, name: Text }
+
+// The labels are in order, so two tables that were only listed differently are equal.
+pub data Table { labels: List<Label> }
+  where every i in 1..labels.size { labels[i - 1].value < labels[i].value }
+
+pub data Release { name: Text, messages: Map<Number, Template>, tables: Map<TableId, Table> }
+
+pub data Mistake { line_number: Int, reason: Text }
+
+pub fn Table.name_of(self, value: Int) -> Str? {
+  label = try @labels.get(@labels.partition_point(each_label => each_label.value < value))
+  if label.value == value { label.name[..] } else { none }
+}
+
+pub fn parse(text: Str) -> Release {
+  var draft = Draft {}
+  for index, line in text.lines() {
+    draft.line_number = index + 1
+    content = line.trim()
+    if not content.is_empty() and not content.starts_with("#") { draft.read_line(content) }
+  }
+
+  draft.finish()
+}
+
+// What has been read of a file so far.
+type Draft {
+  line_number: Int = 1,
+  name: Text? = none,
+  messages: Map<Number, Template> = Map(),
+  message_lines: Map<Number, Int> = Map(),
+  tables: Map<TableId, Map<Int, Text>> = Map(),
+  open_table: TableId? = none,  // The table that a row on the next line would belong to.
+}
+
+fn Draft.mistake(self, reason: Str) -> Mistake { Mistake { line_number: @line_number, reason } }
+
+fn Draft.read_line(edit self, line: Str) {
+  if line.char_list().any(c => c != '\t' and c.is_unsafe_to_print()) {
+    fail @mistake("the line has a control character")
+  }
+
+  (keyword, rest) = first_word(line)
+  if @name is none {
+    if keyword != "release" { fail @mistake(no_release) }
+    @name = @one_name(rest)
+  } else if keyword == "release" {
+    fail @mistake("a file can only hold one release")
+  } else if keyword == "message" {
+    @read_message(rest)
+  } else if template.TableKind.from_name(keyword) is some(kind) {
+    @start_table(TableId { kind, name: @one_name(rest) })
+  } else {
+    @read_row(keyword, rest)
+  }
+}
+
+const no_release = "the file has to start with `release NAME`"
+
+fn Draft.one_name(self, text: Str) -> Text {
+  [name] = text.words().list() else fail @mistake("expected a name of one word")
+  name
+}
+
+fn Draft.read_message(edit self, text: Str) {
+  (digits, wording) = first_word(text)
+  number = parse_integer(digits) else 0
+  if number < 1 {
+    fail @mistake("expected a message number from 1 to {Int.max_value()}")
+  }
+
+  if wording.is_empty() { fail @mistake("message {number} has no wording") }
+  if @message_lines.get(u64(number)) is some(earlier) {
+    fail @mistake("message {number} is already defined on line {earlier}")
+  }
+
+  @messages[u64(number)] = template.parse(wording) catch e { fail @mistake(e.reason) }
+  @message_lines[u64(number)] = @line_number
+  @open_table = none
+}
+
+fn Draft.start_table(edit self, id: TableId) {
+  if @tables.has(id) { fail @mistake("{id.source()} is already defined") }
+  @tables[id] = Map()
+  @open_table = id
+}
+
+fn Draft.read_row(edit self, digits: Str, name: Str) {
+  value = parse_integer(digits) else fail @mistake("expected message, states, flags or a number")
+  id = @open_table else fail @mistake("a numbered row has to follow `states NAME` or `flags NAME`")
+  row = "{id.kind.item} {value} of {id.name}"
+  if name.is_empty() { fail @mistake("{row} has no name") }
+  if not template.Storage.all.any(storage => can_log(storage, id.kind, value)) {
+    fail @mistake("{row} doesn't fit in any type of blank")
+  }
+
+  if @tables[id].has(value) { fail @mistake("{row} already has a name") }
+  @tables[id][value] = name
+}
+
+// A table may come after the messages that use it, so blanks are checked last.
+fn Draft.finish(take self) -> Release {
+  name = @name else fail @mistake(no_release)
+  var tables = Map<TableId, Table>()
+  for id, rows in @tables {
+    labels = rows.map((value, label) => Label { value, name: label })
+    tables[id] = Table { labels: labels.sorted_by(label => label.value) }
+  }
+
+  for number, message in @messages {
+    for blank in message.blanks {
+      if problem_with(blank, tables) is some(reason) {
+        fail Mistake { line_number: @message_lines[number], reason }
+      }
+    }
+  }
+
+  Release { name, messages: take @messages, tables }
+}
+
+fn problem_with(blank: Blank, tables: Map<TableId, Table>) -> Text? {
+  :named(id) = blank.style else return none
+  names = tables.get(id) else return "{id.source()} isn't defined"
+  misfit = try names.labels.first_where(label => not can_log(blank.storage, id.kind, label.value))
+  "{id.kind.item} {misfit.value} of {id.name} doesn't fit in {blank.source()}"
+}
+
+// Whether an argument that's packed this way can have this state, or this bit.
+fn can_log(storage: template.Storage, kind: template.TableKind, value: Int) -> Bool {
+  match kind {
+    :states => storage.holds(value)
+    :flags => 0 <= value < 8 * storage.size
+  }
+}
+
+fn first_word(text: Str) -> (Str, Str) {
+  word = text.words().first() else ""
+  (word, text.trim_prefix(word).trim())
+}
+
+fn parse_integer(text: Str) -> Int? {
+  if text.strip_prefix("0x") is some(digits) { digits.parse_digits(16) } else { text.to_int() }
+}

@@ -1,0 +1,78 @@
+const door = TableId { kind: :states, name: "door" }
+
+test "a file has a name, tables and messages, in any order after the name" {
+  text = """
+    # A comment.
+    release 2.4.0
+    message 0x65\tDoor #1 is \{i8 states door}\r
+
+    states door
+      1 wide open
+      # Another.
+      -1 unknown
+    """
+
+  expect parse(text) == Release {
+    name: "2.4.0",
+    messages: Map.of_pairs([(u64(101), template.parse(`Door #1 is {i8 states door}`))]),
+    tables: Map.of_pairs([
+      (
+        door,
+        Table {
+          labels: [Label { value: -1, name: "unknown" }, Label { value: 1, name: "wide open" }],
+        },
+      ),
+    ]),
+  }
+}
+
+test "a table names only the values that it lists" {
+  names = parse("release 1\nstates door\n5 open\n2 closed").tables[door]
+  expect [1, 2, 3, 5, 6].map(value => "{names.name_of(value) else "?"}")
+    == ["?", "closed", "?", "open", "?"]
+}
+
+// Returns the line and the reason for which a file is refused.
+fn refusal(text: Str) -> Text {
+  _ = parse(text) catch e { return "{e.line_number}: {e.reason}" }
+  "accepted"
+}
+
+test "a file names exactly one release" {
+  expect refusal("") == "1: the file has to start with `release NAME`"
+  expect refusal("\nmessage 1 a") == "2: the file has to start with `release NAME`"
+  expect refusal(each("release", "release 1 beta")) == "1: expected a name of one word"
+  expect refusal("release 1\nrelease 2") == "2: a file can only hold one release"
+}
+
+test "a mistake in a message is refused at its line" {
+  number = each("0", "-1", "x", "9223372036854775808")
+  expect refusal("release 1\nmessage {number} a")
+    == "2: expected a message number from 1 to 9223372036854775807"
+  expect refusal("release 1\nmessage 7") == "2: message 7 has no wording"
+  expect refusal("release 1\nmessage 7 a\nmessage 7 a")
+    == "3: message 7 is already defined on line 2"
+  expect refusal("release 1\nmessage 7 \{u8") == "2: a blank has no closing }"
+  expect refusal("release 1\nmessage 7 \u{1b}[2J") == "2: the line has a control character"
+  expect refusal("release 1\nmesage 7 a") == "2: expected message, states, flags or a number"
+}
+
+test "a mistake in a table is refused at its line" {
+  expect refusal("release 1\nstates a\nstates a") == "3: states a is already defined"
+  expect refusal("release 1\nstates a\n1") == "3: state 1 of a has no name"
+  expect refusal("release 1\nstates a\n1 x\n0x1 y") == "4: state 1 of a already has a name"
+  expect refusal("release 1\nflags a\n32 x") == "3: bit 32 of a doesn't fit in any type of blank"
+  expect refusal("release 1\nstates a\nmessage 1 m\n1 x")
+    == "4: a numbered row has to follow `states NAME` or `flags NAME`"
+}
+
+test "a blank's table has to exist, and to fit in the blank" {
+  start = "release 1\nmessage 1 "
+  expect refusal(start + "\{u8 states a}\nflags a") == "2: states a isn't defined"
+  expect refusal(start + "\{u8 states a}\nstates a\n255 x") == "accepted"
+  expect refusal(start + "\{u8 states a}\nstates a\n256 x")
+    == `2: state 256 of a doesn't fit in {u8 states a}`
+  expect refusal(start + "\{u8 flags a}\nflags a\n7 x") == "accepted"
+  expect refusal(start + "\{u8 flags a}\nflags a\n8 x")
+    == `2: bit 8 of a doesn't fit in {u8 flags a}`
+}
