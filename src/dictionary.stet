@@ -12,6 +12,18 @@ pub type Dictionary {
   pub readonly messages: Map<Number, MessageEntry> = Map(),
   pub readonly tables: Map<TableId, List<TableEntry>> = Map(),
 }
+  // No entry claims to apply in a release that hasn't been added yet.
+  claim every _, entry in @messages { entry.applied.is_within(@releases.size) }
+  claim every _, versions in @tables {
+    every version in versions { version.applied.is_within(@releases.size) }
+  }
+
+  // No version of a table is stored twice.
+  claim every _, versions in @tables {
+    every later in 0..versions.size {
+      every earlier in 0..later { versions[earlier].names != versions[later].names }
+    }
+  }
 
 pub type Refusal =
   | redefined             // The dictionary has a release of this name, with other definitions.
@@ -23,6 +35,9 @@ pub fn Dictionary.new() -> Dictionary { Dictionary {} }
 
 // Returns a release's position, by which the other methods know it.
 pub fn Dictionary.find_release(self, name: [u8]) -> Size? {
+  claim if result is some(at) { at < @releases.size and @releases[at].bytes == name }
+  claim (result is none) == every known in @releases { known.bytes != name }
+
   @releases.find_where(known => known.bytes == name)
 }
 
@@ -32,7 +47,11 @@ pub fn Dictionary.message_in(self, release: Size, number: Number) -> read Templa
 }
 
 pub fn Dictionary.table_in(self, release: Size, id: TableId) -> read Table? {
-  version_in(try @tables.get(id), release)
+  table_of(@tables, release, id)
+}
+
+fn table_of(entries: Map<TableId, List<TableEntry>>, release: Size, id: TableId) -> read Table? {
+  version_in(try entries.get(id), release)
 }
 
 fn version_in(versions: [TableEntry], release: Size) -> read Table? {
@@ -57,6 +76,31 @@ pub fn Dictionary.release_at(self, position: Size) -> Release {
 
 // Adding a release for a second time does nothing, so a build can safely be run again.
 pub fn Dictionary.add(edit self, new: Release) -> Outcome fails Refusal {
+  // A new release is refused exactly when it reuses a number, and a refusal changes nothing.
+  claim if (old self).find_release(new.name) is none {
+    if reuses_a_number(old self, new) { fails } else { succeeds and result == :added }
+  } else {
+    fails or result == :already_there
+  }
+
+  claim if fails or result == :already_there { identical(self, old self) }
+
+  // The new release reads back with just the definitions that it came with.
+  claim if succeeds and result == :added {
+    @releases == old @releases + [new.name]
+      and (every number: Number {
+        @message_in(old @releases.size, number) == new.messages.get(number)
+      })
+      and (every id: TableId { @table_in(old @releases.size, id) == new.tables.get(id) })
+  }
+
+  // Earlier releases read as they did.
+  claim every earlier in 0..old @releases.size {
+    (every number: Number {
+      @message_in(earlier, number) == (old self).message_in(earlier, number)
+    }) and (every id: TableId { @table_in(earlier, id) == (old self).table_in(earlier, id) })
+  }
+
   if @find_release(new.name) is some(known) {
     if @release_at(known) != new { fail Refusal.redefined }
     return :already_there
@@ -72,6 +116,20 @@ pub fn Dictionary.add(edit self, new: Release) -> Outcome fails Refusal {
   :added
 }
 
+spec fn reuses_a_number(dictionary: Dictionary, new: Release) -> Bool {
+  any number, wanted in new.messages {
+    dictionary.messages.get(number) is some(entry) and entry.template != wanted
+  }
+}
+
+// No two releases disagree about a number's wording or argument types.
+pub proof fn numbers_keep_their_meaning(dictionary: Dictionary, number: Number, a: Size, b: Size) {
+  claim if dictionary.message_in(a, number) is some(in_a)
+      and dictionary.message_in(b, number) is some(in_b) {
+    in_a == in_b
+  }
+}
+
 // Whether any release gave this number to a different template.
 fn Dictionary.is_taken(self, number: Number, wanted: Template) -> Bool {
   @messages.get(number) is some(entry) and entry.template != wanted
@@ -82,9 +140,38 @@ fn add_messages(
   new: Map<Number, Template>,
   position: Size,
 ) {
+  claim every number: Number { is_updated(old entries, entries, new, number, position) }
+
   for number, template in new {
+    invariant every other: Number {
+      if _rest.has(other) {
+        entries.get(other) == (old entries).get(other)
+      } else {
+        is_updated(old entries, entries, new, other, position)
+      }
+    }
+
     edit entry = entries.get_or_insert(number, MessageEntry { template, applied: History.new() })
     entry.applied.add(position)
+  }
+}
+
+spec fn is_updated(
+  before: Map<Number, MessageEntry>,
+  after: Map<Number, MessageEntry>,
+  new: Map<Number, Template>,
+  number: Number,
+  position: Size,
+) -> Bool {
+  wanted = new.get(number) else return after.get(number) == before.get(number)
+  entry = after.get(number) else return false
+  if before.get(number) is some(was) {
+    entry.template == was.template and every other: Size {
+      entry.applied.has(other) == (other == position or was.applied.has(other))
+    }
+  } else {
+    entry.template == wanted
+      and every other: Size { entry.applied.has(other) == (other == position) }
   }
 }
 
@@ -93,12 +180,42 @@ fn add_tables(
   new: Map<TableId, Table>,
   position: Size,
 ) {
+  proved require every _, versions in entries { are_within(versions, position) }
+
+  claim every id: TableId { table_of(entries, position, id) == new.get(id) }
+  claim every id: TableId {
+    every earlier in 0..position {
+      table_of(entries, earlier, id) == table_of(old entries, earlier, id)
+    }
+  }
+
   for id, names in new {
+    invariant every other: TableId {
+      if _rest.has(other) or not new.has(other) {
+        entries.get(other) == (old entries).get(other)
+      } else {
+        table_of(entries, position, other) == new.get(other) and every earlier in 0..position {
+          table_of(entries, earlier, other) == table_of(old entries, earlier, other)
+        }
+      }
+    }
+
     add_version(edit entries.get_or_insert(id, []), names, position)
   }
 }
 
+spec fn are_within(versions: [TableEntry], count: Size) -> Bool {
+  every version in versions { version.applied.is_within(count) }
+}
+
 fn add_version(edit versions: List<TableEntry>, names: Table, position: Size) {
+  proved require are_within(versions, position)
+
+  claim version_in(versions, position) == names
+  claim every earlier in 0..position {
+    version_in(versions, earlier) == version_in(old versions, earlier)
+  }
+
   at = versions.find_where(version => version.names == names) else versions.size
   if at == versions.size { versions.push(TableEntry { names, applied: History.new() }) }
   versions[at].applied.add(position)
