@@ -1,4 +1,5 @@
 // The definitions of every release. Each is stored once, with the releases in which it applied.
+import bytes { Bytes }
 import ./history { History }
 import ./release { Number, Release, Table }
 import ./template { TableId, Template }
@@ -24,6 +25,8 @@ pub type Dictionary {
       every earlier in 0..later { versions[earlier].names != versions[later].names }
     }
   }
+
+pub Dictionary is Bytes { is_saved = true }
 
 pub type Refusal =
   | redefined             // The dictionary has a release of this name, with other definitions.
