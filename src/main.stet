@@ -3,11 +3,13 @@ import cli
 import io
 import ./dictionary { Dictionary }
 import ./dictionary_file
+import ./listing
 import ./release { Release }
 
 // Keeps a dictionary of an elevator controller's log messages, and expands its fault dumps.
 type Command =
   | add(dictionary: cli.File, templates: Files)  // add releases, creating the dictionary if needed
+  | list(dictionary: cli.File)  // print each entry, with the releases in which it applied
 
 type Files = List<cli.File> where it.size > 0
 
@@ -37,6 +39,7 @@ fn main() -> u8 {
 fn run(command: Command) {
   match command {
     :add(dictionary, templates) => add(dictionary, templates)
+    :list(dictionary) => io.with_stdout(print => print(listing.describe(load(dictionary))))
   }
 }
 
@@ -85,6 +88,8 @@ fn explain(refusal: dictionary.Refusal, known: Dictionary, new: Release) -> List
       """)
   }
 }
+
+fn load(file: cli.File) -> Dictionary { decode(file, io.read(file.path())) }
 
 fn decode(file: cli.File, contents: [u8]) -> Dictionary {
   dictionary_file.decode(contents) catch problem {

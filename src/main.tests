@@ -63,10 +63,48 @@ test "add never overwrites a file that isn't a dictionary" with scenarios {
   })
 }
 
+test "list shows each entry once, with its releases" with scenarios {
+  with_tool(() => {
+    write_file("revived", "release 2.4.1\nmessage 104 Brake released\nmessage 9 Idle")
+    _ = succeed("add d old new revived")
+    expect succeed("list d") == """
+      releases 2.4.0, 2.5.0, 2.4.1
+
+      states door  [2.4.0]
+        0 closed
+        1 opening
+        2 open
+        3 closing
+
+      states door  [2.5.0]
+        0 closed
+        1 opening
+        2 open
+        3 nudging
+        4 closing
+
+      flags chain  [2.4.0 to 2.5.0]
+        0 pit switch
+        1 governor
+        2 car gate
+
+      message 9 Idle  [2.4.1]
+      message 101 Door \{u8 states door} at floor \{i8}  [2.4.0 to 2.5.0]
+      message 102 Safety chain open: \{u8 flags chain}  [2.4.0 to 2.5.0]
+      message 103 Stopped \{i16 decimals 1} mm off level  [2.4.0 to 2.5.0]
+      message 104 Brake released  [2.4.0, 2.4.1]
+      message 205 Drive fault \{u16 hex} after \{u32} starts  [2.5.0]
+
+      """
+    expect run_command("list gone") == failure(2, "gone: no such file or folder")
+  })
+}
+
 table Concurrent | arguments: Str {
   add_old        | "add d old"
   add_new        | "add d new"
   add_clash      | "add d clash"
+  list           | "list d"
 }
 
 test "two commands at once act as if one ran after the other" with scenarios {
