@@ -13,6 +13,8 @@ pub table Unreadable | message: Str {
 }
 
 pub fn encode(dictionary: Dictionary) -> List<u8> {
+  claim is_sound(result) and bytes.spells(result[12..], dictionary)
+
   body = bytes.encode(dictionary)
   var file = copy signature.bytes
   file.put_le32(crc.crc32(0, body))
@@ -21,11 +23,23 @@ pub fn encode(dictionary: Dictionary) -> List<u8> {
 }
 
 pub fn decode(file: [u8]) -> Dictionary fails Unreadable {
+  claim if succeeds { is_sound(file) }
+  claim every saved: Dictionary {
+    if is_sound(file) and bytes.spells(file[12..], saved) { succeeds and identical(result, saved) }
+  }
+
+  proof maps_go_by_entries()
   rest = file.strip_prefix(signature) else fail :other_file
   checksum = rest.le32(0) else fail :damaged
   body = rest[4..]
   if crc.crc32(0, body) != checksum { fail :damaged }
   bytes.try_decode<Dictionary>(body) else fail :other_format
+}
+
+spec fn is_sound(file: [u8]) -> Bool {
+  file.size >= 12
+    and file[..8] == signature.bytes
+    and file.load_le32(8) == crc.crc32_of(0, file[12..])
 }
 
 // What's saved is what's loaded.
