@@ -62,9 +62,9 @@ pub proof fn reads_back(blanks: [Blank], values: [Int]) {
   claim unpack(blanks, pack(blanks, values)) is some(found) and found == values
 }
 
-// The rest of this file states the layout for the claims above.
+// The rest of this file states the layout, for claims.
 
-spec fn packed_size(blanks: [Blank]) -> Int { blanks.sum(blank => blank.storage.size) }
+pub spec fn packed_size(blanks: [Blank]) -> Int { blanks.sum(blank => blank.storage.size) }
 
 spec fn meaning(storage: Storage, field: [u8]) -> Int {
   unsigned = little_endian(field)
@@ -78,6 +78,6 @@ spec fn values_in(packed: [u8], blanks: [Blank]) -> [Int] {
   values_in(packed[..start], blanks[..blanks.size - 1]) + [meaning(blank.storage, packed[start..])]
 }
 
-spec fn holds_values(packed: [u8], blanks: [Blank], values: [Int]) -> Bool {
+pub spec fn holds_values(packed: [u8], blanks: [Blank], values: [Int]) -> Bool {
   packed.size == packed_size(blanks) and values == values_in(packed, blanks)
 }

@@ -1,0 +1,121 @@
+// Reads a dump's records in order, and follows which release wrote them.
+import ./arguments
+import ./dictionary { Dictionary }
+import ./dump { Record }
+import ./release { Number }
+import ./template { Template }
+
+// The release that wrote an entry. A known one has its position in the dictionary.
+pub type Writer = not_recorded | unknown | known(Size)
+
+// Why an entry can only be shown as bytes.
+pub table RawReason | message: Str {
+  no_release        | "no release recorded yet"
+  unknown_release   | "unknown release"
+  unknown_message   | "not a message of this release"
+  wrong_size        | "wrong size for this message"
+}
+
+pub data Entry { number: Number, release: Size, template: read Template, values: List<Int> }
+
+pub type Reading =
+  | firmware(name: [u8], is_known: Bool)
+  | decoded(Entry)
+  | raw(Record, RawReason)
+  | leftover([u8])  // The rest of the dump, which doesn't start with a whole record.
+
+pub data Line { offset: Size, reading: Reading }
+
+pub type Decoder { dictionary: read Dictionary, rest: [u8], dump_size: Size, writer: Writer }
+  where rest.size <= dump_size
+
+pub fn new(dictionary: Dictionary, bytes: [u8]) -> Decoder {
+  claim result.writer == :not_recorded and result.rest == bytes
+  claim identical(result.dictionary, dictionary)
+
+  Decoder { dictionary, rest: bytes, dump_size: bytes.size, writer: :not_recorded }
+}
+
+pub Decoder is Iterator {
+  fn next(edit self) -> Line? {
+    claim identical(@dictionary, old @dictionary)
+    claim (result is none) == (old @rest).is_empty()
+
+    // Whatever came before a record, it's read, and the bytes after it are next.
+    claim if dump.split_record(old @rest) is some((record, after)) {
+      @rest == after
+        and result is some(line)
+        and if record.number == dump.firmware_change {
+          is_named(@writer, record.payload, @dictionary)
+            and line.reading is :firmware(name, is_known)
+            and name == record.payload
+            and is_known == (@writer is :known(_))
+        } else {
+          @writer == old @writer and is_right(line.reading, record, @writer, @dictionary)
+        }
+    } else {
+      @rest.is_empty()
+        and if result is some(line) { line.reading is :leftover(bytes) and bytes == old @rest }
+    }
+
+    if @rest.is_empty() { return none }
+    offset = @dump_size - @rest.size
+    (record, after) = dump.split_record(@rest) else {
+      leftover = @rest
+      @rest = leftover[leftover.size..]
+      return Line { offset, reading: :leftover(leftover) }
+    }
+
+    @rest = after
+    if record.number != dump.firmware_change {
+      return Line { offset, reading: read_entry(record, @writer, @dictionary) }
+    }
+
+    @writer = if @dictionary.find_release(record.payload) is some(at) {
+      :known(at)
+    } else {
+      :unknown
+    }
+
+    Line { offset, reading: :firmware(record.payload, @writer is :known(_)) }
+  }
+}
+
+fn read_entry(record: Record, writer: Writer, dictionary: Dictionary) -> Reading {
+  claim is_right(result, record, writer, dictionary)
+
+  release = match writer {
+    :not_recorded => return :raw(record, :no_release)
+    :unknown => return :raw(record, :unknown_release)
+    :known(position) => position
+  }
+
+  template =
+    dictionary.message_in(release, record.number) else return :raw(record, :unknown_message)
+  values = arguments.unpack(template.blanks, record.payload) else return :raw(record, :wrong_size)
+  :decoded(Entry { number: record.number, release, template, values })
+}
+
+// The writer is the release of exactly this name, or is unknown because there's none.
+spec fn is_named(writer: Writer, name: [u8], dictionary: Dictionary) -> Bool {
+  match writer {
+    :not_recorded => false
+    :unknown => every known in dictionary.releases { known.bytes != name }
+    :known(at) => at < dictionary.releases.size and dictionary.releases[at].bytes == name
+  }
+}
+
+// An entry is decoded by its writer's template if that fits it, and otherwise keeps all its bytes.
+spec fn is_right(reading: Reading, record: Record, writer: Writer, dictionary: Dictionary) -> Bool {
+  if writer is :known(release)
+      and dictionary.message_in(release, record.number) is some(template)
+      and record.payload.size == arguments.packed_size(template.blanks) {
+    reading is :decoded(entry)
+      and entry.number == record.number
+      and entry.release == release
+      and entry.template == template
+      and arguments.holds_values(record.payload, template.blanks, entry.values)
+  } else {
+    reading is :raw(shown, _) and shown.number == record.number and shown.payload == record.payload
+  }
+}
