@@ -53,6 +53,11 @@ pub fn Dictionary.table_in(self, release: Size, id: TableId) -> read Table? {
   table_of(@tables, release, id)
 }
 
+// Returns a table that one of the release's messages uses.
+pub fn Dictionary.table_for(self, release: Size, id: TableId) -> read Table {
+  @table_in(release, id) else panic("a release defines every table that its messages use")
+}
+
 fn table_of(entries: Map<TableId, List<TableEntry>>, release: Size, id: TableId) -> read Table? {
   version_in(try entries.get(id), release)
 }

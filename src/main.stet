@@ -4,12 +4,15 @@ import io
 import ./dictionary { Dictionary }
 import ./dictionary_file
 import ./listing
+import ./decoder
+import ./render
 import ./release { Release }
 
 // Keeps a dictionary of an elevator controller's log messages, and expands its fault dumps.
 type Command =
   | add(dictionary: cli.File, templates: Files)  // add releases, creating the dictionary if needed
   | list(dictionary: cli.File)  // print each entry, with the releases in which it applied
+  | expand(dictionary: cli.File, dump: cli.FileOrDash)  // print a dump as readable lines
 
 type Files = List<cli.File> where it.size > 0
 
@@ -18,8 +21,9 @@ Command is cli.Cli
 // Ends a command with a message of one or more lines.
 data Stop { exit_code: u8, lines: List<Text> }
 
-const rejected: u8 = 1  // The templates were refused.
-const unusable: u8 = 2  // A file couldn't be read or written.
+const rejected: u8 = 1    // The templates were refused.
+const incomplete: u8 = 1  // Some of a dump could only be shown as bytes.
+const unusable: u8 = 2    // A file couldn't be read or written.
 
 fn main() -> u8 {
   command = cli.read<Command>("liftlog") catch e { return cli.report(e) }
@@ -40,6 +44,7 @@ fn run(command: Command) {
   match command {
     :add(dictionary, templates) => add(dictionary, templates)
     :list(dictionary) => io.with_stdout(print => print(listing.describe(load(dictionary))))
+    :expand(dictionary, dump) => expand(load(dictionary), dump)
   }
 }
 
@@ -86,6 +91,24 @@ fn explain(refusal: dictionary.Refusal, known: Dictionary, new: Release) -> List
         was: {known.messages[number].template.source()}
         now: {new.messages[number].source()}
       """)
+  }
+}
+
+fn expand(dictionary: Dictionary, file: cli.FileOrDash) {
+  dump = io.reader_or_stdin(file.path()).read_all()
+  var raw_count = 0
+  io.with_stdout(
+    print => for line in decoder.new(dictionary, dump) {
+      if line.reading is :raw(_, _) | :leftover(_) { raw_count += 1 }
+      print(render.line_text(line, dictionary))
+    }
+  )
+
+  if raw_count > 0 {
+    fail Stop {
+      exit_code: incomplete,
+      lines: ["{raw_count.with_noun("entry", "entries")} could only be shown as raw bytes"],
+    }
   }
 }
 

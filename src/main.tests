@@ -100,6 +100,85 @@ test "list shows each entry once, with its releases" with scenarios {
   })
 }
 
+// The same entry is logged by an old release, a future one and a new one.
+const upgrade_dump: List<u8> = concat([
+  [0, 5],
+  "2.4.0",
+  [101, 2, 3, 0xff],
+  [104, 0],
+  [0, 3],
+  "9.0",
+  [101, 2, 3, 0xff],
+  [0, 5],
+  "2.5.0",
+  [101, 2, 3, 0xff],
+  [0xcd, 1, 6, 0x2a, 0, 0x10, 0x27, 0, 0],
+])
+
+test "expand switches definitions, and reads on after an unknown release" with scenarios {
+  with_tool(() => {
+    _ = succeed("add d old new")
+    write_file("dump", upgrade_dump)
+    expect run_command(each("expand d dump", "expand d -"), input: upgrade_dump) == CommandResult {
+      exit_code: 1,
+      stdout: """
+        000000  firmware 2.4.0
+        000007    101  Door closing at floor -1
+        00000b    104  Brake released
+        00000d  firmware 9.0 (not in the dictionary)
+        000012    101  raw [03 ff] (unknown release)
+        000016  firmware 2.5.0
+        00001d    101  Door nudging at floor -1
+        000021    205  Drive fault 0x002a after 10000 starts
+
+        """,
+      stderr: "liftlog: 1 entry could only be shown as raw bytes\n",
+    }
+  })
+}
+
+test "expand shows every byte of a damaged dump, and succeeds on a sound one" with scenarios {
+  with_tool(() => {
+    _ = succeed("add d old new")
+    expect succeed("expand d -") == ""
+    expect run_command("expand d -", input: upgrade_dump[..13]).exit_code == 0
+    damaged =
+      concat([[104, 0], [0, 5], "2.5.0", [104, 0], [102, 2, 1, 1], [102, 1, 5], [101, 2, 3]])
+    expect run_command("expand d -", input: damaged) == CommandResult {
+      exit_code: 1,
+      stdout: """
+        000000    104  raw [] (no release recorded yet)
+        000002  firmware 2.5.0
+        000009    104  raw [] (not a message of this release)
+        00000b    102  raw [01 01] (wrong size for this message)
+        00000f    102  Safety chain open: pit switch + car gate
+        000012  leftover [65 02 03] (not a whole record)
+
+        """,
+      stderr: "liftlog: 4 entries could only be shown as raw bytes\n",
+    }
+  })
+}
+
+test "a changed byte never crashes expand, or hides the entries before it" (position: u8, byte: u8)
+    with scenarios {
+  var damaged = copy upgrade_dump
+  at = 13 + Int(position) % (damaged.size - 13)
+  damaged[at] = byte
+  with_tool(() => {
+    _ = succeed("add d old new")
+    outcome = run_command("expand d -", input: damaged)
+    expect outcome.exit_code
+      == if outcome.stdout.contains("raw [") or outcome.stdout.contains("leftover [") {
+        1
+      } else {
+        0
+      }
+
+    expect outcome.stdout.lines()[2] == "00000b    104  Brake released"
+  })
+}
+
 table Concurrent | arguments: Str {
   add_old        | "add d old"
   add_new        | "add d new"

@@ -1,0 +1,88 @@
+// Turns what was read from a dump into lines for people.
+import ./decoder { Entry, Line }
+import ./dictionary { Dictionary }
+import ./release { Number, Table }
+import ./template { Blank, Places }
+
+// The line starts with the record's offset in hex, so that it can be found in a hex dump.
+pub fn line_text(line: Line, dictionary: Dictionary) -> Text {
+  text = match line.reading {
+    :firmware(name, true) => "firmware {release_name(name)}"
+    :firmware(name, false) => "firmware {release_name(name)} (not in the dictionary)"
+    :decoded(entry) => "{number_column(entry.number)}  {message(entry, dictionary)}"
+    :raw(record, reason) =>
+      "{number_column(record.number)}  raw {raw_bytes(record.payload)} ({reason.message})"
+    :leftover(bytes) => "leftover {raw_bytes(bytes)} (not a whole record)"
+  }
+
+  "{line.offset.hex(6)}  {text}\n"
+}
+
+fn number_column(number: Number) -> Text { "{number}".pad_start(5) }
+
+// A dump can hold any bytes here, and they mustn't reach the terminal or forge a line.
+fn release_name(name: [u8]) -> Text {
+  if name.utf8() is some(text)
+      and not text.is_empty()
+      and not text.char_list().any(c => c.is_space() or c.is_unsafe_to_print()) {
+    text
+  } else {
+    raw_bytes(name)
+  }
+}
+
+fn raw_bytes(bytes: [u8]) -> Text {
+  var text = "["
+  for i, byte in bytes {
+    if i > 0 { text.push(' ') }
+    text.add(Int(byte).hex(2))
+  }
+
+  text + "]"
+}
+
+fn message(entry: Entry, dictionary: Dictionary) -> Text {
+  var text = copy entry.template.wording[0]
+  for i, blank in entry.template.blanks {
+    text.add(argument(blank, entry.values[i], dictionary, entry.release))
+    text.add(entry.template.wording[i + 1])
+  }
+
+  text
+}
+
+fn argument(blank: Blank, value: Int, dictionary: Dictionary, release: Size) -> Text {
+  match blank.style {
+    :plain => "{value}"
+    :hex => "0x{value.hex(2 * blank.storage.size)}"
+    :decimals(places) => with_decimals(value, places)
+    :named(id) => {
+      names = dictionary.table_for(release, id)
+      match id.kind {
+        :states => state(value, names)
+        :flags => flags(value, names)
+      }
+    }
+  }
+}
+
+fn with_decimals(value: Int, places: Places) -> Text {
+  unit = Int(10).pow(places)
+  sign = if value < 0 { "-" } else { "" }
+  "{sign}{value.abs() / unit}.{(value.abs() % unit).zero_pad(places)}"
+}
+
+fn state(value: Int, names: Table) -> Text {
+  if names.name_of(value) is some(name) { name } else { "<state {value}>" }
+}
+
+fn flags(value: Int, names: Table) -> Text {
+  var set = List<Text>()
+  for bit in 0..32 {
+    if (value >> bit) & 1 == 1 {
+      set.push(if names.name_of(bit) is some(name) { name } else { "<bit {bit}>" })
+    }
+  }
+
+  if set.is_empty() { "<none>" } else { set.join(" + ") }
+}
