@@ -1,36 +1,49 @@
 // The liftlog command. This is the only module that reads or writes anything.
 import cli
 import io
+import ./decoder
 import ./dictionary { Dictionary }
 import ./dictionary_file
 import ./listing
-import ./decoder
-import ./render
 import ./release { Release }
+import ./render
+import ./sample
 
 // Keeps a dictionary of an elevator controller's log messages, and expands its fault dumps.
 type Command =
   | add(dictionary: cli.File, templates: Files)  // add releases, creating the dictionary if needed
   | list(dictionary: cli.File)  // print each entry, with the releases in which it applied
   | expand(dictionary: cli.File, dump: cli.FileOrDash)  // print a dump as readable lines
+  | sample(dictionary: cli.File, Sample)  // make up a dump
 
 type Files = List<cli.File> where it.size > 0
 
+data Sample {
+  out: cli.File?,        // where to save the dump, in place of standard output
+  releases: List<Text>,  // a release that writes to the dump, in turn (default: all of them)
+  entries: Size?,        // how many random entries each release writes (default: each message once)
+  seed: Int = 1,         // the same seed gives the same dump
+}
+
 Command is cli.Cli
+
+Sample is cli.Cli {
+  out as "-o --out FILE", releases as "-r --release NAME", entries as "-n --entries"
+}
 
 // Ends a command with a message of one or more lines.
 data Stop { exit_code: u8, lines: List<Text> }
 
 const rejected: u8 = 1    // The templates were refused.
 const incomplete: u8 = 1  // Some of a dump could only be shown as bytes.
-const unusable: u8 = 2    // A file couldn't be read or written.
+const unusable: u8 = 2    // An argument is wrong, or a file couldn't be read or written.
 
 fn main() -> u8 {
   command = cli.read<Command>("liftlog") catch e { return cli.report(e) }
   run(command) catch e {
     stop = match e {
       Stop(given) => given
-      io.Error(error) => Stop { exit_code: unusable, lines: ["{error.unquoted()}"] }
+      io.Error(error) => cannot("{error.unquoted()}")
     }
 
     for line in stop.lines { io.print_error("liftlog: {line}") }
@@ -45,6 +58,7 @@ fn run(command: Command) {
     :add(dictionary, templates) => add(dictionary, templates)
     :list(dictionary) => io.with_stdout(print => print(listing.describe(load(dictionary))))
     :expand(dictionary, dump) => expand(load(dictionary), dump)
+    :sample(dictionary, options) => write_sample(dictionary, options)
   }
 }
 
@@ -112,10 +126,31 @@ fn expand(dictionary: Dictionary, file: cli.FileOrDash) {
   }
 }
 
+fn write_sample(file: cli.File, options: Sample) {
+  dictionary = load(file)
+  releases: List<Size> = if options.releases.is_empty() {
+    List.filled_by(dictionary.releases.size, position => Size(position))
+  } else {
+    options.releases.map(
+      name => dictionary.find_release(name) else fail cannot("{file.text()} has no release {name}")
+    )
+  }
+
+  if options.out is some(out) {
+    if io.is_same_file(out.path(), file.path()) { fail cannot("--out is the dictionary") }
+  } else if Terminal.is_terminal(:output) {
+    fail cannot("a dump is binary, so name a file with --out, or use a pipe")
+  }
+
+  io.save_or_print(options.out?.path(), write => {
+    sample.generate(dictionary, releases, options.entries, options.seed, write)
+  })
+}
+
+fn cannot(message: Str) -> Stop { Stop { exit_code: unusable, lines: [message] } }
+
 fn load(file: cli.File) -> Dictionary { decode(file, io.read(file.path())) }
 
 fn decode(file: cli.File, contents: [u8]) -> Dictionary {
-  dictionary_file.decode(contents) catch problem {
-    fail Stop { exit_code: unusable, lines: ["{file.text()}: {problem.message}"] }
-  }
+  dictionary_file.decode(contents) catch problem { fail cannot("{file.text()}: {problem.message}") }
 }

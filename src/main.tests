@@ -179,6 +179,49 @@ test "a changed byte never crashes expand, or hides the entries before it" (posi
   })
 }
 
+// Returns the releases and the message numbers in a sample, in order.
+fn outline_of_sample(options: Str) -> Text {
+  _ = succeed("sample d -o dump {options}")
+  succeed("expand d dump")
+    .lines()
+    .map(line => {
+      words = line.words().list()
+      if words[1] == "firmware" { words[2] } else { words[1] }
+    })
+    .join(" ")
+}
+
+test "a sample has every message of every release, unless it's told otherwise" with scenarios {
+  with_tool(() => {
+    _ = succeed("add d old new")
+    expect outline_of_sample("") == "2.4.0 101 102 103 104 2.5.0 101 102 103 205"
+    expect outline_of_sample("-r 2.5.0 -r 2.4.0 -r 2.5.0 -n 0") == "2.5.0 2.4.0 2.5.0"
+    expect outline_of_sample("-n 20").words().count() == 42
+  })
+}
+
+test "a sample depends on its seed alone" with scenarios {
+  with_tool(() => {
+    _ = succeed("add d old new")
+    for options in ["-o a --seed 5", "-o b --seed 5", "-o c --seed 6"] {
+      _ = succeed("sample d {options}")
+    }
+
+    expect read_file_bytes("a") == read_file_bytes("b")
+    expect read_file_bytes("a") != read_file_bytes("c")
+  })
+}
+
+test "sample refuses an unknown release, and spares the dictionary and the terminal"
+    with scenarios {
+  with_tool(() => {
+    _ = succeed("add d old")
+    expect run_command("sample d -r 2.5.0") == failure(2, "d has no release 2.5.0")
+    expect run_command("sample d -o ./d") == failure(2, "--out is the dictionary")
+    expect run_command("sample d", has_terminal: true).exit_code == 2
+  })
+}
+
 table Concurrent | arguments: Str {
   add_old        | "add d old"
   add_new        | "add d new"

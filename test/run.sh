@@ -27,5 +27,16 @@ printf 'release 2.6.0\nmessage 104 Brake applied\n' > 2.6.0.txt
 expect_exit 1 add lift.dict 2.6.0.txt
 expect_text err 'reuses message 104'
 
+"$PROGRAM" sample lift.dict | expect_exit 0 expand lift.dict -
+expect_text out '104  Brake released'
+
+# A dictionary from before 2.5.0 shows that release as bytes, and reads on after the rollback.
+expect_exit 0 sample lift.dict -r 2.5.0 -r 2.4.0 -o rollback.dump
+expect_exit 0 add old.dict 2.4.0.txt
+expect_exit 1 expand old.dict rollback.dump
+expect_text out 'firmware 2.5.0 (not in the dictionary)'
+expect_text out '104  Brake released'
+expect_text err '4 entries could only be shown as raw bytes'
+
 expect_exit 0 --help
 expect_text out usage
