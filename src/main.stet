@@ -64,11 +64,10 @@ fn run(command: Command) {
 
 // Adds all of the releases, or none of them.
 fn add(file: cli.File, templates: [cli.File]) {
-  releases = templates.map(read_release)
   var summaries = List<Text>()
   io.update(file.path(), saved => {
     var dictionary = if saved is some(contents) { decode(file, contents) } else { Dictionary.new() }
-    summaries = releases.map(new => add_release(edit dictionary, new))
+    summaries = templates.map(source => add_release(edit dictionary, read_release(source)))
     dictionary_file.encode(dictionary)
   })
 
@@ -91,10 +90,9 @@ fn add_release(edit known: Dictionary, new: Release) -> Text {
     fail Stop { exit_code: rejected, lines: explain(refusal, known, new) }
   }
 
-  match outcome {
-    :added => "added {new.name}: {new.messages.size.with_noun("message")}, {(known.messages.size - count_before).with_commas()} new"
-    :already_there => "{new.name} is already in the dictionary"
-  }
+  if outcome is :already_there { return "{new.name} is already in the dictionary" }
+  new_count = known.messages.size - count_before
+  "added {new.name}: {new.messages.size.with_noun("message")}, {new_count.with_commas()} new"
 }
 
 fn explain(refusal: dictionary.Refusal, known: Dictionary, new: Release) -> List<Text> {
