@@ -12,3 +12,16 @@
 5. The dictionary remembers exactly what each release defined, and stores an unchanged entry once.
 6. An add that's refused or interrupted leaves the dictionary as it was, and two adds at once are both kept.
 7. The values that are shown are the values that were logged.
+
+## Other rules
+- A release can't be changed or removed once it's added. Adding it again succeeds and does nothing if its definitions are the same, and is refused if they aren't.
+- Releases are ordered by when they were added, and not by their names. "A to B" in a listing means that order.
+- The name of a release or a table is one word, and is compared exactly.
+- Wording is compared exactly too, apart from the space around it and inside its blanks. Mending a typo takes a new number.
+- A release may drop a message, and a later one may bring it back unchanged.
+- Every state or bit in a table has to fit in each blank that uses the table. Templates can't have control characters other than tabs.
+- Entries before a dump's first firmware record are raw bytes, since no release is guessed.
+- Where a dump stops holding whole records, as at a cut or in erased flash, the rest is shown as one `leftover` line of bytes.
+- A release's name in a dump is shown as bytes unless it's one printable word.
+- A damaged dictionary is refused by every command, and `add` never overwrites a file that isn't a dictionary.
+- `sample` replaces the file that `--out` names, unless that's the dictionary, and doesn't write to a terminal. A release with no messages writes only its firmware record.
