@@ -30,7 +30,7 @@ pub type Decoder { dictionary: read Dictionary, rest: [u8], dump_size: Size, wri
   where rest.size <= dump_size
 
 pub fn new(dictionary: Dictionary, bytes: [u8]) -> Decoder {
-  claim result.writer == :not_recorded and result.rest == bytes
+  claim result.writer == :not_recorded and result.rest == bytes and result.dump_size == bytes.size
   claim identical(result.dictionary, dictionary)
 
   Decoder { dictionary, rest: bytes, dump_size: bytes.size, writer: :not_recorded }
@@ -38,8 +38,11 @@ pub fn new(dictionary: Dictionary, bytes: [u8]) -> Decoder {
 
 pub Decoder is Iterator {
   fn next(edit self) -> Line? {
-    claim identical(@dictionary, old @dictionary)
+    claim identical(@dictionary, old @dictionary) and @dump_size == old @dump_size
     claim (result is none) == (old @rest).is_empty()
+
+    // A line's offset counts the bytes before its record.
+    claim if result is some(line) { line.offset == @dump_size - old @rest.size }
 
     // Whatever came before a record, it's read, and the bytes after it are next.
     claim if dump.split_record(old @rest) is some((record, after)) {
@@ -116,6 +119,26 @@ spec fn is_right(reading: Reading, record: Record, writer: Writer, dictionary: D
       and entry.template == template
       and arguments.holds_values(record.payload, template.blanks, entry.values)
   } else {
-    reading is :raw(shown, _) and shown.number == record.number and shown.payload == record.payload
+    reading is :raw(shown, reason)
+      and shown.number == record.number
+      and shown.payload == record.payload
+      and is_true_reason(reason, record, writer, dictionary)
+  }
+}
+
+spec fn is_true_reason(
+  reason: RawReason,
+  record: Record,
+  writer: Writer,
+  dictionary: Dictionary,
+) -> Bool {
+  match reason {
+    :no_release => writer is :not_recorded
+    :unknown_release => writer is :unknown
+    :unknown_message =>
+      writer is :known(release) and dictionary.message_in(release, record.number) is none
+    :wrong_size => writer is :known(release)
+      and dictionary.message_in(release, record.number) is some(template)
+      and record.payload.size != arguments.packed_size(template.blanks)
   }
 }

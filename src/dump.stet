@@ -8,6 +8,8 @@
 import cursor
 import leb128
 
+part proofs/dump
+
 pub const firmware_change: u64 = 0
 
 pub data Record { number: u64, payload: [u8] }
@@ -26,6 +28,18 @@ pub fn put_record(edit out: List<u8>, number: u64, payload: [u8]) {
 // Returns the first record and the bytes after it, or none if there isn't a whole record.
 pub fn split_record(bytes: [u8]) -> (Record, [u8])? {
   claim if result is some((_, rest)) { rest.size < bytes.size }
+
+  // Whatever the bytes are, the record is the one that they spell.
+  claim if record_in(bytes) is some(found) {
+    result is some((record, rest))
+      and record.number == found.number
+      and record.payload == found.payload
+      and rest == found.rest
+  } else {
+    result is none
+  }
+
+  // What `put_record` wrote reads back.
   claim every number: u64 {
     every payload: List<u8> {
       if bytes.starts_with(record_bytes(number, payload)) {
@@ -38,7 +52,38 @@ pub fn split_record(bytes: [u8]) -> (Record, [u8])? {
   }
 
   var input = cursor.new(bytes)
+  proof library_reads_varints(input.rest)
   number = input.varint() catch _ { return none }
+  proof library_reads_varints(input.rest)
   payload = input.length_prefixed() catch _ { return none }
   (Record { number, payload }, input.rest)
+}
+
+// The rest of this file states how any bytes are read, for claims. Its arithmetic is exact, so a
+// number that's too large can't pass for a smaller one.
+
+pub spec data Found { number: Int, payload: [u8], rest: [u8] }
+
+pub spec fn record_in(bytes: [u8]) -> Found? {
+  claim if result is some(found) { found.rest.size < bytes.size and 0 <= found.number < 1 << 64 }
+
+  (number, after_number) = varint_in(bytes) else return none
+  (size, body) = varint_in(after_number) else return none
+  if size > body.size { return none }
+  Found { number, payload: body[..size], rest: body[size..] }
+}
+
+// A varint ends at its first byte below 128. It may be padded to ten bytes, and has up to 64 bits.
+spec fn varint_in(bytes: [u8]) -> (Int, [u8])? {
+  last = bytes.find_where(byte => byte < 128) else return none
+  value = base_128(bytes, last + 1)
+  if last < 10 and value < 1 << 64 { (value, bytes[last + 1..]) } else { none }
+}
+
+// The number whose digits are the low seven bits of the first `size` bytes, lowest first.
+spec fn base_128(bytes: [u8], size: Int) -> Int {
+  claim result >= 0
+
+  if size <= 0 or size > bytes.size { return 0 }
+  base_128(bytes, size - 1) + (Int(bytes[size - 1] % 128) << (7 * (size - 1)))
 }
