@@ -70,6 +70,8 @@ fn version_in(versions: [TableEntry], release: Size) -> read Table? {
 pub fn Dictionary.release_at(self, position: Size) -> Release {
   require position < @releases.size
 
+  claim result.name == @releases[position] and reads_as(self, position, result)
+
   var found = Release { name: @releases[position], messages: Map(), tables: Map() }
   for number, entry in @messages {
     if entry.applied.has(position) { found.messages[number] = entry.template }
@@ -84,22 +86,26 @@ pub fn Dictionary.release_at(self, position: Size) -> Release {
 
 // Adding a release for a second time does nothing, so a build can safely be run again.
 pub fn Dictionary.add(edit self, new: Release) -> Outcome fails Refusal {
-  // A new release is refused exactly when it reuses a number, and a refusal changes nothing.
-  claim if (old self).find_release(new.name) is none {
-    if reuses_a_number(old self, new) { fails } else { succeeds and result == :added }
+  // A name that's already there is accepted exactly when all of its definitions are the same. A new
+  // release is refused exactly when it reuses a number.
+  claim if (old self).find_release(new.name) is some(known) {
+    if reads_as(old self, known, new) {
+      succeeds and result == :already_there
+    } else {
+      fails :redefined
+    }
+  } else if reuses_a_number(old self, new) {
+    fails :reused(numbers)
+      and every number: Number { numbers.has(number) == is_reused(old self, new, number) }
   } else {
-    fails or result == :already_there
+    succeeds and result == :added
   }
 
   claim if fails or result == :already_there { identical(self, old self) }
 
   // The new release reads back with just the definitions that it came with.
   claim if succeeds and result == :added {
-    @releases == old @releases + [new.name]
-      and (every number: Number {
-        @message_in(old @releases.size, number) == new.messages.get(number)
-      })
-      and (every id: TableId { @table_in(old @releases.size, id) == new.tables.get(id) })
+    @releases == old @releases + [new.name] and reads_as(self, old @releases.size, new)
   }
 
   // Earlier releases read as they did.
@@ -122,6 +128,19 @@ pub fn Dictionary.add(edit self, new: Release) -> Outcome fails Refusal {
   add_messages(edit @messages, new.messages, position)
   add_tables(edit @tables, new.tables, position)
   :added
+}
+
+// Every lookup at this position gives what the release defines, and nothing that it doesn't.
+spec fn reads_as(dictionary: Dictionary, position: Size, release: Release) -> Bool {
+  (every number: Number {
+    dictionary.message_in(position, number) == release.messages.get(number)
+  }) and every id: TableId { dictionary.table_in(position, id) == release.tables.get(id) }
+}
+
+spec fn is_reused(dictionary: Dictionary, new: Release, number: Number) -> Bool {
+  new.messages.get(number) is some(wanted)
+    and dictionary.messages.get(number) is some(entry)
+    and entry.template != wanted
 }
 
 spec fn reuses_a_number(dictionary: Dictionary, new: Release) -> Bool {

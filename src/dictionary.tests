@@ -38,6 +38,28 @@ test "a retired number can't be given other wording or types" {
   ])
 }
 
+test "a release that's added again may be in another order, but can't differ in anything else" {
+  file = "release 1\nstates a\n0 x\n1 y\nflags b\nmessage 1 m \{u8}\nmessage 2 n\n"
+  var dictionary = dictionary_of([file, "release 2\nstates a\n0 z\n1 y\nflags c\nmessage 3 o"])
+  reordered = "release 1\nmessage 2 n\nflags b\nmessage 1 m \{ u8 }\nstates a\n1 y\n0 x"
+  expect dictionary.add(release.parse(reordered)) == :already_there
+
+  // Three of these change it to what release 2 has, so that the dictionary holds every part.
+  (was, now) = each(
+    ("0 x", "0 z"),
+    ("0 x", "2 x"),
+    ("1 y\n", ""),
+    ("flags b", "states b"),
+    ("flags b\n", ""),
+    ("flags b", "flags b\nflags c"),
+    ("u8", "i8"),
+    ("message 2 n\n", ""),
+    ("message 2 n", "message 2 n\nmessage 3 o"),
+  )
+
+  expect dictionary.add(release.parse(file.replace(was, now))) fails :redefined
+}
+
 // With so few choices, generated releases often clash, repeat and undo each other.
 type Choice = a | b
 type Name = r1 | r2 | r3 | r4 | r5
