@@ -24,5 +24,5 @@
 - Where a dump stops holding whole records, as at a cut or in erased flash, the rest is shown as one `leftover` line of bytes.
 - A varint in a dump may be padded to ten bytes. One that is longer, or has over 64 bits, starts the leftover.
 - A release's name in a dump is shown as bytes unless it's one printable word.
-- A damaged dictionary is refused by every command, and `add` never overwrites a file that isn't a dictionary.
+- A damaged dictionary is refused by every command, and so is one in which a release lacks a table that its messages use. `add` never overwrites a file that isn't a dictionary.
 - `sample` replaces the file that `--out` names, unless that's the dictionary, and doesn't write to a terminal. A release with no messages writes only its firmware record.

@@ -99,5 +99,5 @@ printed lines (including putting the right release's names on states and flags),
 noticing a damaged dictionary, and that `add` survives a crash, a power loss or another `add`. The
 largest test has 50 releases of 5,000 messages, and a dump of a million entries.
 
-Checked at run time: that a message's tables exist in its release. `add` refuses templates that lack
-one, and `expand` panics if a dictionary made some other way does.
+Checked at run time: a dictionary in which a release lacks a table is refused when it's loaded. It's
+proved that `add` never makes one.

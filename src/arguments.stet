@@ -25,11 +25,12 @@ pub fn pack(blanks: [Blank], values: [Int]) -> List<u8> {
 // Returns none unless there are exactly as many bytes as the blanks take.
 pub fn unpack(blanks: [Blank], packed: [u8]) -> List<Int>? {
   claim (result is none) == (packed.size != packed_size(blanks))
-  claim if result is some(values) { holds_values(packed, blanks, values) }
+  claim if result is some(values) { holds_values(packed, blanks, values) and fit(values, blanks) }
 
   var values = List<Int>(), at: Size = 0
   for i, blank in blanks {
     invariant at <= packed.size and holds_values(packed[..at], blanks[..i], values)
+    invariant fit(values, blanks[..i])
 
     end = at + blank.storage.size
     values.push(value_of(blank.storage, try packed.slice(at, end)))
@@ -42,7 +43,7 @@ pub fn unpack(blanks: [Blank], packed: [u8]) -> List<Int>? {
 fn value_of(storage: Storage, field: [u8]) -> Int {
   require field.size == storage.size
 
-  claim result == meaning(storage, field)
+  claim result == meaning(storage, field) and storage.holds(result)
 
   match storage {
     :u8 => Int(field[0])
@@ -65,6 +66,10 @@ pub proof fn reads_back(blanks: [Blank], values: [Int]) {
 // The rest of this file states the layout, for claims.
 
 pub spec fn packed_size(blanks: [Blank]) -> Int { blanks.sum(blank => blank.storage.size) }
+
+pub spec fn fit(values: [Int], blanks: [Blank]) -> Bool {
+  values.size == blanks.size and every i in 0..blanks.size { blanks[i].storage.holds(values[i]) }
+}
 
 spec fn meaning(storage: Storage, field: [u8]) -> Int {
   unsigned = little_endian(field)

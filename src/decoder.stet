@@ -16,7 +16,16 @@ pub table RawReason | message: Str {
   wrong_size        | "wrong size for this message"
 }
 
-pub data Entry { number: Number, release: Size, template: read Template, values: List<Int> }
+// An entry keeps the dictionary that decoded it, so that it can't be shown with another's names.
+pub type Entry {
+  pub readonly dictionary: read Dictionary,
+  pub readonly number: Number,
+  pub readonly release: Size,
+  pub readonly template: read Template,
+  pub readonly values: List<Int>,
+}
+  claim @dictionary.message_in(@release, @number) == @template
+  claim arguments.fit(@values, @template.blanks)
 
 pub type Reading =
   | firmware(name: [u8], is_known: Bool)
@@ -38,6 +47,7 @@ pub fn new(dictionary: Dictionary, bytes: [u8]) -> Decoder {
 
 pub Decoder is Iterator {
   fn next(edit self) -> Line? {
+    claim never panics
     claim identical(@dictionary, old @dictionary) and @dump_size == old @dump_size
     claim (result is none) == (old @rest).is_empty()
 
@@ -96,7 +106,7 @@ fn read_entry(record: Record, writer: Writer, dictionary: Dictionary) -> Reading
   template =
     dictionary.message_in(release, record.number) else return :raw(record, :unknown_message)
   values = arguments.unpack(template.blanks, record.payload) else return :raw(record, :wrong_size)
-  :decoded(Entry { number: record.number, release, template, values })
+  :decoded(Entry { dictionary, number: record.number, release, template, values })
 }
 
 // The writer is the release of exactly this name, or is unknown because there's none.
@@ -114,6 +124,7 @@ spec fn is_right(reading: Reading, record: Record, writer: Writer, dictionary: D
       and dictionary.message_in(release, record.number) is some(template)
       and record.payload.size == arguments.packed_size(template.blanks) {
     reading is :decoded(entry)
+      and identical(entry.dictionary, dictionary)
       and entry.number == record.number
       and entry.release == release
       and entry.template == template

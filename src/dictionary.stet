@@ -2,7 +2,9 @@
 import bytes { Bytes }
 import ./history { History }
 import ./release { Number, Release, Table }
-import ./template { TableId, Template }
+import ./template { Blank, TableId, Template }
+
+part proofs/dictionary
 
 pub data MessageEntry { template: Template, applied: History }
 pub data TableEntry { names: Table, applied: History }
@@ -20,11 +22,10 @@ pub type Dictionary {
   }
 
   // No version of a table is stored twice.
-  claim every _, versions in @tables {
-    every later in 0..versions.size {
-      every earlier in 0..later { versions[earlier].names != versions[later].names }
-    }
-  }
+  claim every _, versions in @tables { all_differ(versions) }
+
+  // Every release has the tables that its messages use.
+  claim has_all_tables(@messages, @tables, @releases.size)
 
 pub Dictionary is Bytes { is_saved = true }
 
@@ -53,9 +54,15 @@ pub fn Dictionary.table_in(self, release: Size, id: TableId) -> read Table? {
   table_of(@tables, release, id)
 }
 
-// Returns a table that one of the release's messages uses.
-pub fn Dictionary.table_for(self, release: Size, id: TableId) -> read Table {
-  @table_in(release, id) else panic("a release defines every table that its messages use")
+// A release has the table that any blank of its messages uses.
+pub proof fn has_table(dictionary: Dictionary, release: Size, number: Number, blank: Blank) {
+  claim if dictionary.message_in(release, number) is some(template)
+      and template.blanks.has(blank)
+      and blank.style is :named(id) {
+    dictionary.table_in(release, id) is not none
+  }
+
+  prove defines_all_tables(dictionary.messages, dictionary.tables, dictionary.releases.size)
 }
 
 fn table_of(entries: Map<TableId, List<TableEntry>>, release: Size, id: TableId) -> read Table? {
@@ -66,22 +73,78 @@ fn version_in(versions: [TableEntry], release: Size) -> read Table? {
   (try versions.first_where(version => version.applied.has(release))).names
 }
 
+// This is `defines_all_tables` in a form that's quick to test, since every dictionary that's loaded
+// is tested. It searches a table's versions once for each release, and not again for each message.
+spec fn has_all_tables(
+  messages: Map<Number, MessageEntry>,
+  tables: Map<TableId, List<TableEntry>>,
+  release_count: Size,
+) -> Bool {
+  opaque
+
+  claim result == defines_all_tables(messages, tables, release_count)
+
+  lacking = tables.entry_list().map(table => releases_without(table.value, release_count))
+  every _, entry in messages {
+    every blank in entry.template.blanks {
+      if blank.style is :named(id) {
+        tables.position(id) is some(at)
+          and every release in lacking[at] { not entry.applied.has(release) }
+      }
+    }
+  }
+}
+
+spec fn releases_without(versions: [TableEntry], release_count: Size) -> List<Size> {
+  claim every release: Size {
+    result.has(release) == (release < release_count and version_in(versions, release) is none)
+  }
+
+  List
+    .filled_by(release_count, release => Size(release))
+    .filter(release => version_in(versions, release) is none)
+}
+
+spec fn defines_all_tables(
+  messages: Map<Number, MessageEntry>,
+  tables: Map<TableId, List<TableEntry>>,
+  release_count: Size,
+) -> Bool {
+  every _, entry in messages {
+    every blank in entry.template.blanks {
+      if blank.style is :named(id) {
+        tables.has(id) and every release in 0..release_count {
+          if entry.applied.has(release) { table_of(tables, release, id) is not none }
+        }
+      }
+    }
+  }
+}
+
 // Returns all that a release defined.
 pub fn Dictionary.release_at(self, position: Size) -> Release {
   require position < @releases.size
 
   claim result.name == @releases[position] and reads_as(self, position, result)
 
-  var found = Release { name: @releases[position], messages: Map(), tables: Map() }
+  var messages = Map<Number, Template>(), tables = Map<TableId, Table>()
   for number, entry in @messages {
-    if entry.applied.has(position) { found.messages[number] = entry.template }
+    invariant every other: Number {
+      messages.get(other) == if _rest.has(other) { none } else { @message_in(position, other) }
+    }
+
+    if entry.applied.has(position) { messages[number] = entry.template }
   }
 
   for id, versions in @tables {
-    if version_in(versions, position) is some(names) { found.tables[id] = names }
+    invariant every other: TableId {
+      tables.get(other) == if _rest.has(other) { none } else { @table_in(position, other) }
+    }
+
+    if version_in(versions, position) is some(names) { tables[id] = names }
   }
 
-  found
+  Release(@releases[position], messages, tables)
 }
 
 // Adding a release for a second time does nothing, so a build can safely be run again.
@@ -124,9 +187,14 @@ pub fn Dictionary.add(edit self, new: Release) -> Outcome fails Refusal {
   if not reused.is_empty() { fail Refusal.reused(reused) }
 
   position = @releases.size
+  spec before = self
   @releases.push(new.name)
   add_messages(edit @messages, new.messages, position)
   add_tables(edit @tables, new.tables, position)
+  prove defines_all_tables(@messages, @tables, @releases.size) by {
+    still_defines_all_tables(before, new, @messages, @tables, @releases.size)
+  }
+
   :added
 }
 
@@ -167,9 +235,13 @@ fn add_messages(
   new: Map<Number, Template>,
   position: Size,
 ) {
+  proved require every _, entry in entries { entry.applied.is_within(position) }
+
   claim every number: Number { is_updated(old entries, entries, new, number, position) }
+  claim every _, entry in entries { entry.applied.ends_by(position) }
 
   for number, template in new {
+    invariant every _, entry in entries { entry.applied.ends_by(position) }
     invariant every other: Number {
       if _rest.has(other) {
         entries.get(other) == (old entries).get(other)
@@ -207,8 +279,12 @@ fn add_tables(
   new: Map<TableId, Table>,
   position: Size,
 ) {
-  proved require every _, versions in entries { are_within(versions, position) }
+  proved require every _, versions in entries {
+    are_within(versions, position) and all_differ(versions)
+  }
 
+  claim every _, versions in entries { end_by(versions, position) and all_differ(versions) }
+  claim every id: TableId { entries.has(id) == ((old entries).has(id) or new.has(id)) }
   claim every id: TableId { table_of(entries, position, id) == new.get(id) }
   claim every id: TableId {
     every earlier in 0..position {
@@ -217,6 +293,7 @@ fn add_tables(
   }
 
   for id, names in new {
+    invariant every _, versions in entries { end_by(versions, position) and all_differ(versions) }
     invariant every other: TableId {
       if _rest.has(other) or not new.has(other) {
         entries.get(other) == (old entries).get(other)
@@ -235,9 +312,20 @@ spec fn are_within(versions: [TableEntry], count: Size) -> Bool {
   every version in versions { version.applied.is_within(count) }
 }
 
-fn add_version(edit versions: List<TableEntry>, names: Table, position: Size) {
-  proved require are_within(versions, position)
+spec fn end_by(versions: [TableEntry], release: Size) -> Bool {
+  every version in versions { version.applied.ends_by(release) }
+}
 
+spec fn all_differ(versions: [TableEntry]) -> Bool {
+  every later in 0..versions.size {
+    every earlier in 0..later { versions[earlier].names != versions[later].names }
+  }
+}
+
+fn add_version(edit versions: List<TableEntry>, names: Table, position: Size) {
+  proved require are_within(versions, position) and all_differ(versions)
+
+  claim end_by(versions, position) and all_differ(versions)
   claim version_in(versions, position) == names
   claim every earlier in 0..position {
     version_in(versions, earlier) == version_in(old versions, earlier)

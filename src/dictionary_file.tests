@@ -1,4 +1,7 @@
-import ./release
+import bytes { Bytes }
+import ./dictionary { MessageEntry, TableEntry }
+import ./release { Number }
+import ./template { TableId }
 
 fn example() -> Dictionary {
   var example = Dictionary.new()
@@ -8,6 +11,20 @@ fn example() -> Dictionary {
 }
 
 test "a dictionary reads back" { expect decode(encode(example())) == example() }
+
+// The first version of liftlog made this from the two files in examples/. Don't make it again.
+const first_format: [u8] = embed "../test/first_format.dict"
+
+test "a dictionary that the first version saved still loads" {
+  loaded = decode(first_format)
+  expect loaded.releases == ["2.4.0", "2.5.0"]
+  expect loaded.messages.keys() == [101, 102, 103, 104, 205]
+  expect loaded.message_in(1, 205)?.source() == `Drive fault {u16 hex} after {u32} starts`
+
+  door = TableId { kind: :states, name: "door" }
+  expect loaded.table_in(0, door)?.labels[3].name == "closing"
+  expect loaded.table_in(1, door)?.labels[3].name == "nudging"
+}
 
 test "a flipped bit or a cut is noticed, wherever it is" {
   file = encode(example())
@@ -27,4 +44,38 @@ fn problem_with(file: [u8]) -> Unreadable? {
 
 test "a sound file that holds something else is refused" {
   expect decode(concat([signature, [0, 0, 0, 0]])) fails :other_format
+}
+
+// A dictionary's fields without its claims, as another program might write them.
+data Unchecked {
+  releases: List<Text> = [],
+  messages: Map<Number, MessageEntry> = Map(),
+  tables: Map<TableId, List<TableEntry>> = Map(),
+}
+
+Unchecked is Bytes
+
+fn forged(releases: Size, messages_of: [Str], tables_of: [Str]) -> List<u8> {
+  body = bytes.encode(Unchecked {
+    releases: List.filled_by(releases, at => "{at}"),
+    messages: dictionary_of(messages_of).messages,
+    tables: dictionary_of(tables_of).tables,
+  })
+
+  concat([signature, crc.crc32(0, body).le_bytes(), body])
+}
+
+fn dictionary_of(definitions: [Str]) -> Dictionary {
+  var known = Dictionary.new()
+  for at, text in definitions { _ = known.add(release.parse("release {at}\n{text}")) }
+  known
+}
+
+test "a sound file is refused if any release lacks a table that its messages use" {
+  table = "flags f\n0 pit"
+  user = "{table}\nmessage 1 \{u8} \{u8 flags f}"
+  expect decode(forged(3, [user, "", user], [table, "", table])) succeeds
+
+  tables_of = each(["", "", ""], ["", table, table], [table, table, ""], [table, "", "states f"])
+  expect decode(forged(3, [user, "", user], tables_of)) fails :other_format
 }

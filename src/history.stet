@@ -18,8 +18,13 @@ pub fn History.has(self, release: Size) -> Bool {
 // Whether it only has releases among the first `count`.
 pub fn History.is_within(self, count: Size) -> Bool { @spans.all(span => span.last < count) }
 
+pub spec fn History.ends_by(self, release: Size) -> Bool {
+  @spans.all(span => span.last <= release)
+}
+
 pub fn History.add(edit self, release: Size) {
   claim every other: Size { @has(other) == (other == release or (old self).has(other)) }
+  claim if (old self).is_within(release) { @ends_by(release) }
 
   if edit @spans.last() is some(span) and span.last + 1 == release {
     span.last = release

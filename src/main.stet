@@ -112,7 +112,7 @@ fn expand(dictionary: Dictionary, file: cli.FileOrDash) {
   io.with_stdout(
     print => for line in decoder.new(dictionary, dump) {
       if line.reading is :raw(_, _) | :leftover(_) { raw_count += 1 }
-      print(render.line_text(line, dictionary))
+      print(render.line_text(line))
     }
   )
 

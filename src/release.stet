@@ -19,7 +19,33 @@ pub data Label { value: Int, name: Text }
 pub data Table { labels: List<Label> }
   where every i in 1..labels.size { labels[i - 1].value < labels[i].value }
 
-pub data Release { name: Text, messages: Map<Number, Template>, tables: Map<TableId, Table> }
+pub type Release {
+  pub readonly name: Text,
+  pub readonly messages: Map<Number, Template>,
+  pub readonly tables: Map<TableId, Table>,
+}
+  claim has_its_tables(@messages, @tables)
+
+pub Release is Equal
+
+pub fn Release.new(
+  take name: Text,
+  take messages: Map<Number, Template>,
+  take tables: Map<TableId, Table>,
+) -> Release {
+  proved require has_its_tables(messages, tables)
+
+  Release { name, messages, tables }
+}
+
+// Every table that a message uses is defined.
+pub spec fn has_its_tables(messages: Map<Number, Template>, tables: Map<TableId, Table>) -> Bool {
+  every _, message in messages {
+    every blank in message.blanks {
+      if blank.style is :named(id) { tables.has(id) }
+    }
+  }
+}
 
 pub data Mistake { line_number: Int, reason: Text }
 

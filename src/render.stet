@@ -5,11 +5,13 @@ import ./release { Number, Table }
 import ./template { Blank, Places }
 
 // The line starts with the record's offset in hex, so that it can be found in a hex dump.
-pub fn line_text(line: Line, dictionary: Dictionary) -> Text {
+pub fn line_text(line: Line) -> Text {
+  claim never panics
+
   text = match line.reading {
     :firmware(name, true) => "firmware {release_name(name)}"
     :firmware(name, false) => "firmware {release_name(name)} (not in the dictionary)"
-    :decoded(entry) => "{number_column(entry.number)}  {message(entry, dictionary)}"
+    :decoded(entry) => "{number_column(entry.number)}  {message(entry)}"
     :raw(record, reason) =>
       "{number_column(record.number)}  raw {raw_bytes(record.payload)} ({reason.message})"
     :leftover(bytes) => "leftover {raw_bytes(bytes)} (not a whole record)"
@@ -41,10 +43,11 @@ fn raw_bytes(bytes: [u8]) -> Text {
   text + "]"
 }
 
-fn message(entry: Entry, dictionary: Dictionary) -> Text {
+fn message(entry: Entry) -> Text {
   var text = copy entry.template.wording[0]
   for i, blank in entry.template.blanks {
-    text.add(argument(blank, entry.values[i], dictionary, entry.release))
+    proof dictionary.has_table(entry.dictionary, entry.release, entry.number, blank)
+    text.add(argument(blank, entry.values[i], entry.dictionary, entry.release))
     text.add(entry.template.wording[i + 1])
   }
 
@@ -52,12 +55,15 @@ fn message(entry: Entry, dictionary: Dictionary) -> Text {
 }
 
 fn argument(blank: Blank, value: Int, dictionary: Dictionary, release: Size) -> Text {
+  proved require blank.storage.holds(value)
+  proved require if blank.style is :named(id) { dictionary.table_in(release, id) is not none }
+
   match blank.style {
     :plain => "{value}"
     :hex => "0x{value.hex(2 * blank.storage.size)}"
     :decimals(places) => with_decimals(value, places)
     :named(id) => {
-      names = dictionary.table_for(release, id)
+      names = dictionary.table_in(release, id) else never
       match id.kind {
         :states => state(value, names)
         :flags => flags(value, names)
@@ -67,6 +73,9 @@ fn argument(blank: Blank, value: Int, dictionary: Dictionary, release: Size) -> 
 }
 
 fn with_decimals(value: Int, places: Places) -> Text {
+  proved require -(1 << 32) < value < 1 << 32
+
+  prove Int(10).power(places) <= 10_000_000_000 by { cases places }
   unit = Int(10).pow(places)
   sign = if value < 0 { "-" } else { "" }
   "{sign}{value.abs() / unit}.{(value.abs() % unit).zero_pad(places)}"

@@ -44,7 +44,7 @@ test "a sample expands in full, with its own releases' names" (
     current.1 += 1
     if entry.number == 70000 {
       label = current.0.upper_ascii()
-      text = render.line_text(line, known)
+      text = render.line_text(line)
       expect text.ends_with("  {label} [{label}]\n") or text.ends_with("  {label} [<none>]\n")
     }
   }
