@@ -50,6 +50,12 @@ pub spec fn has_its_tables(messages: Map<Number, Template>, tables: Map<TableId,
 pub data Mistake { line_number: Int, reason: Text }
 
 pub fn Table.name_of(self, value: Int) -> Str? {
+  claim if @labels.first_where(row => row.value == value) is some(row) {
+    result is some(name) and name == row.name
+  } else {
+    result is none
+  }
+
   label = try @labels.get(@labels.partition_point(each_label => each_label.value < value))
   if label.value == value { label.name[..] } else { none }
 }

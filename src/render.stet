@@ -3,6 +3,7 @@ import ./decoder { Entry, Line }
 import ./dictionary { Dictionary }
 import ./release { Number, Table }
 import ./template { Blank, Places }
+import ./wording
 
 // The line starts with the record's offset in hex, so that it can be found in a hex dump.
 pub fn line_text(line: Line) -> Text {
@@ -44,8 +45,12 @@ fn raw_bytes(bytes: [u8]) -> Text {
 }
 
 fn message(entry: Entry) -> Text {
+  claim result.bytes == wording.of_entry(entry)
+
   var text = copy entry.template.wording[0]
   for i, blank in entry.template.blanks {
+    invariant text.bytes == wording.up_to(entry, i)
+
     proof dictionary.has_table(entry.dictionary, entry.release, entry.number, blank)
     text.add(argument(blank, entry.values[i], entry.dictionary, entry.release))
     text.add(entry.template.wording[i + 1])
@@ -57,6 +62,8 @@ fn message(entry: Entry) -> Text {
 fn argument(blank: Blank, value: Int, dictionary: Dictionary, release: Size) -> Text {
   proved require blank.storage.holds(value)
   proved require if blank.style is :named(id) { dictionary.table_in(release, id) is not none }
+
+  claim result.bytes == wording.of_argument(blank, value, dictionary, release)
 
   match blank.style {
     :plain => "{value}"
@@ -75,6 +82,8 @@ fn argument(blank: Blank, value: Int, dictionary: Dictionary, release: Size) -> 
 fn with_decimals(value: Int, places: Places) -> Text {
   proved require -(1 << 32) < value < 1 << 32
 
+  claim result.bytes == wording.of_decimal(value, places)
+
   prove Int(10).power(places) <= 10_000_000_000 by { cases places }
   unit = Int(10).pow(places)
   sign = if value < 0 { "-" } else { "" }
@@ -82,12 +91,19 @@ fn with_decimals(value: Int, places: Places) -> Text {
 }
 
 fn state(value: Int, names: Table) -> Text {
+  claim result.bytes == wording.of_state(value, names)
+
   if names.name_of(value) is some(name) { name } else { "<state {value}>" }
 }
 
 fn flags(value: Int, names: Table) -> Text {
+  claim result.bytes == wording.of_flags(value, names)
+
   var set = List<Text>()
   for bit in 0..32 {
+    invariant set.map(name => name.bytes) == wording.set_flags(value, names, bit)
+
+    prove ((value >> bit) & 1 == 1) == wording.has_bit(value, bit) by { cases bit }
     if (value >> bit) & 1 == 1 {
       set.push(if names.name_of(bit) is some(name) { name } else { "<bit {bit}>" })
     }
