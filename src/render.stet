@@ -8,6 +8,7 @@ import ./wording
 // The line starts with the record's offset in hex, so that it can be found in a hex dump.
 pub fn line_text(line: Line) -> Text {
   claim never panics
+  claim result.bytes == wording.of_line(line)
 
   text = match line.reading {
     :firmware(name, true) => "firmware {release_name(name)}"
@@ -25,6 +26,8 @@ fn number_column(number: Number) -> Text { "{number}".pad_start(5) }
 
 // A dump can hold any bytes here, and they mustn't reach the terminal or forge a line.
 fn release_name(name: [u8]) -> Text {
+  claim result.bytes == wording.of_name(name)
+
   if name.utf8() is some(text)
       and not text.is_empty()
       and not text.char_list().any(c => c.is_space() or c.is_unsafe_to_print()) {
@@ -35,8 +38,12 @@ fn release_name(name: [u8]) -> Text {
 }
 
 fn raw_bytes(bytes: [u8]) -> Text {
+  claim result.bytes == wording.of_bytes(bytes)
+
   var text = "["
   for i, byte in bytes {
+    invariant text.bytes + "]".bytes == wording.of_bytes(bytes[..i])
+
     if i > 0 { text.push(' ') }
     text.add(Int(byte).hex(2))
   }

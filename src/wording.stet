@@ -1,10 +1,43 @@
-// What a decoded entry has to say, for claims. Nothing here runs, and none of it calls render.
-import ./decoder { Entry }
+// What a dump's lines have to say, for claims. Nothing here runs, and none of it calls render.
+import ./decoder { Entry, Line }
 import ./dictionary { Dictionary }
 import ./release { Table }
 import ./template { Blank, Places }
 
 part proofs/wording
+
+pub spec fn of_line(line: Line) -> [u8] {
+  text = match line.reading {
+    :firmware(name, is_known) => "firmware ".bytes
+      + of_name(name)
+      + if is_known { [] } else { " (not in the dictionary)".bytes }
+    :decoded(entry) => of_number(entry.number) + of_entry(entry)
+    :raw(record, reason) => of_number(record.number)
+      + "raw ".bytes
+      + of_bytes(record.payload)
+      + " (".bytes
+      + reason.message.bytes
+      + ")".bytes
+    :leftover(bytes) => "leftover ".bytes + of_bytes(bytes) + " (not a whole record)".bytes
+  }
+
+  hex_digits(line.offset, 6) + "  ".bytes + text + "\n".bytes
+}
+
+spec fn of_number(number: u64) -> [u8] { decimal(Int(number)).pad_start(5, ' ') + "  ".bytes }
+
+// A release's name is shown as bytes unless it's one printable word.
+pub spec fn of_name(name: [u8]) -> [u8] {
+  is_word = name.utf8() is some(text)
+    and text.size > 0
+    and every c in text.chars { not c.is_space() and not c.is_unsafe_to_print() }
+  if is_word { name } else { of_bytes(name) }
+}
+
+// Every byte is shown, as two hex digits.
+pub spec fn of_bytes(bytes: [u8]) -> [u8] {
+  "[".bytes + bytes.map(byte => hex_digits(Int(byte), 2)).join(" ") + "]".bytes
+}
 
 // The template's wording, with each value in the place of its blank.
 pub spec fn of_entry(entry: Entry) -> [u8] { up_to(entry, entry.template.blanks.size) }
