@@ -77,7 +77,7 @@ spec fn meaning(storage: Storage, field: [u8]) -> Int {
 }
 
 // The values that the bytes stand for, if there are as many as the blanks take.
-spec fn values_in(packed: [u8], blanks: [Blank]) -> [Int] {
+pub spec fn values_in(packed: [u8], blanks: [Blank]) -> [Int] {
   blank = blanks.last() else return []
   start = max(packed.size - blank.storage.size, 0)
   values_in(packed[..start], blanks[..blanks.size - 1]) + [meaning(blank.storage, packed[start..])]

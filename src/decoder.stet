@@ -35,8 +35,12 @@ pub type Reading =
 
 pub data Line { offset: Size, reading: Reading }
 
-pub type Decoder { dictionary: read Dictionary, rest: [u8], dump_size: Size, writer: Writer }
-  where rest.size <= dump_size
+pub type Decoder {
+  pub readonly dictionary: read Dictionary,
+  pub readonly rest: [u8],
+  pub readonly dump_size: Size,
+  pub readonly writer: Writer,
+} where rest.size <= dump_size
 
 pub fn new(dictionary: Dictionary, bytes: [u8]) -> Decoder {
   claim result.writer == :not_recorded and result.rest == bytes and result.dump_size == bytes.size
@@ -60,6 +64,7 @@ pub Decoder is Iterator {
         and result is some(line)
         and if record.number == dump.firmware_change {
           is_named(@writer, record.payload, @dictionary)
+            and @writer == writer_named(record.payload, @dictionary)
             and line.reading is :firmware(name, is_known)
             and name == record.payload
             and is_known == (@writer is :known(_))
@@ -107,6 +112,14 @@ fn read_entry(record: Record, writer: Writer, dictionary: Dictionary) -> Reading
     dictionary.message_in(release, record.number) else return :raw(record, :unknown_message)
   values = arguments.unpack(template.blanks, record.payload) else return :raw(record, :wrong_size)
   :decoded(Entry { dictionary, number: record.number, release, template, values })
+}
+
+pub spec fn writer_named(name: [u8], dictionary: Dictionary) -> Writer {
+  if dictionary.releases.find_where(known => known.bytes == name) is some(at) {
+    :known(at)
+  } else {
+    :unknown
+  }
 }
 
 // The writer is the release of exactly this name, or is unknown because there's none.

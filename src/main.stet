@@ -1,12 +1,11 @@
 // The liftlog command. This is the only module that reads or writes anything.
 import cli
 import io
-import ./decoder
 import ./dictionary { Dictionary }
 import ./dictionary_file
+import ./expansion
 import ./listing
 import ./release { Release }
-import ./render
 import ./sample
 
 // Keeps a dictionary of an elevator controller's log messages, and expands its fault dumps.
@@ -57,7 +56,8 @@ fn run(command: Command) {
   match command {
     :add(dictionary, templates) => add(dictionary, templates)
     :list(dictionary) => io.with_stdout(print => print(listing.describe(load(dictionary))))
-    :expand(dictionary, dump) => expand(load(dictionary), dump)
+    :expand(dictionary, dump) =>
+      expand(load(dictionary), io.reader_or_stdin(dump.path()).read_all())
     :sample(dictionary, options) => write_sample(dictionary, options)
   }
 }
@@ -106,13 +106,20 @@ fn explain(refusal: dictionary.Refusal, known: Dictionary, new: Release) -> List
   }
 }
 
-fn expand(dictionary: Dictionary, file: cli.FileOrDash) {
-  dump = io.reader_or_stdin(file.path()).read_all()
+fn expand(dictionary: Dictionary, dump: [u8]) {
+  spec lines = expansion.lines_of(dump, dictionary)
+
+  // It prints those lines and nothing else, and succeeds exactly when no entry is raw.
+  claim if not (fails io.Error) {
+    io.printed() == lines.flat_map(line => line.0) and succeeds == not lines.any(line => line.1)
+  }
+
   var raw_count = 0
+  all_lines = expansion.new(dictionary, dump)
   io.with_stdout(
-    print => for line in decoder.new(dictionary, dump) {
-      if line.reading is :raw(_, _) | :leftover(_) { raw_count += 1 }
-      print(render.line_text(line))
+    print => for (text, is_raw) in all_lines {
+      if is_raw { raw_count += 1 }
+      print(text)
     }
   )
 

@@ -52,11 +52,13 @@ fn raw_bytes(bytes: [u8]) -> Text {
 }
 
 fn message(entry: Entry) -> Text {
-  claim result.bytes == wording.of_entry(entry)
+  claim result.bytes
+    == wording.of_message(entry.template, entry.values, entry.dictionary, entry.release)
 
   var text = copy entry.template.wording[0]
   for i, blank in entry.template.blanks {
-    invariant text.bytes == wording.up_to(entry, i)
+    invariant text.bytes
+      == wording.of_message(entry.template, entry.values[..i], entry.dictionary, entry.release)
 
     proof dictionary.has_table(entry.dictionary, entry.release, entry.number, blank)
     text.add(argument(blank, entry.values[i], entry.dictionary, entry.release))

@@ -1,35 +1,43 @@
 // What a dump's lines have to say, for claims. Nothing here runs, and none of it calls render.
-import ./decoder { Entry, Line }
+import ./decoder { Line, RawReason }
 import ./dictionary { Dictionary }
 import ./release { Table }
-import ./template { Blank, Places }
+import ./template { Blank, Places, Template }
 
 part proofs/wording
 
 pub spec fn of_line(line: Line) -> [u8] {
-  text = match line.reading {
-    :firmware(name, is_known) => "firmware ".bytes
-      + of_name(name)
-      + if is_known { [] } else { " (not in the dictionary)".bytes }
-    :decoded(entry) => of_number(entry.number) + of_entry(entry)
-    :raw(record, reason) => of_number(record.number)
-      + "raw ".bytes
-      + of_bytes(record.payload)
-      + " (".bytes
-      + reason.message.bytes
-      + ")".bytes
-    :leftover(bytes) => "leftover ".bytes + of_bytes(bytes) + " (not a whole record)".bytes
-  }
-
-  hex_digits(line.offset, 6) + "  ".bytes + text + "\n".bytes
+  at(line.offset, match line.reading {
+    :firmware(name, is_known) => of_firmware(name, is_known)
+    :decoded(entry) => of_number(entry.number)
+      + of_message(entry.template, entry.values, entry.dictionary, entry.release)
+    :raw(record, reason) => of_raw(record.number, record.payload, reason)
+    :leftover(bytes) => of_leftover(bytes)
+  })
 }
 
-spec fn of_number(number: u64) -> [u8] { decimal(Int(number)).pad_start(5, ' ') + "  ".bytes }
+pub spec fn at(offset: Int, text: [u8]) -> [u8] {
+  hex_digits(offset, 6) + "  ".bytes + text + "\n".bytes
+}
+
+pub spec fn of_firmware(name: [u8], is_known: Bool) -> [u8] {
+  "firmware ".bytes + of_name(name) + if is_known { [] } else { " (not in the dictionary)".bytes }
+}
+
+pub spec fn of_raw(number: u64, payload: [u8], reason: RawReason) -> [u8] {
+  of_number(number) + "raw ".bytes + of_bytes(payload) + " ({reason.message})".bytes
+}
+
+pub spec fn of_leftover(bytes: [u8]) -> [u8] {
+  "leftover ".bytes + of_bytes(bytes) + " (not a whole record)".bytes
+}
+
+pub spec fn of_number(number: u64) -> [u8] { decimal(Int(number)).pad_start(5, ' ') + "  ".bytes }
 
 // A release's name is shown as bytes unless it's one printable word.
 pub spec fn of_name(name: [u8]) -> [u8] {
   is_word = name.utf8() is some(text)
-    and text.size > 0
+    and 0 < text.size <= Size.max_items()
     and every c in text.chars { not c.is_space() and not c.is_unsafe_to_print() }
   if is_word { name } else { of_bytes(name) }
 }
@@ -39,16 +47,18 @@ pub spec fn of_bytes(bytes: [u8]) -> [u8] {
   "[".bytes + bytes.map(byte => hex_digits(Int(byte), 2)).join(" ") + "]".bytes
 }
 
-// The template's wording, with each value in the place of its blank.
-pub spec fn of_entry(entry: Entry) -> [u8] { up_to(entry, entry.template.blanks.size) }
-
-// The same, as far as the wording that follows the first `count` blanks.
-pub spec fn up_to(entry: Entry, count: Int) -> [u8] {
-  if count <= 0 or count > entry.template.blanks.size { return entry.template.wording[0].bytes }
-  blank = entry.template.blanks[count - 1]
-  up_to(entry, count - 1)
-    + of_argument(blank, entry.values[count - 1], entry.dictionary, entry.release)
-    + entry.template.wording[count].bytes
+// The template's wording, with each value in the place of its blank, as far as there are values.
+pub spec fn of_message(
+  template: Template,
+  values: [Int],
+  dictionary: Dictionary,
+  release: Size,
+) -> [u8] {
+  count = values.size
+  if count == 0 or count > template.blanks.size { return template.wording[0].bytes }
+  of_message(template, values[..count - 1], dictionary, release)
+    + of_argument(template.blanks[count - 1], values[count - 1], dictionary, release)
+    + template.wording[count].bytes
 }
 
 // Names come from the table as it was in `release`, and from no other version of it.

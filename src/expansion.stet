@@ -1,0 +1,93 @@
+// A whole dump as lines of text.
+import ./arguments
+import ./decoder { Decoder, Writer }
+import ./dictionary { Dictionary }
+import ./dump
+import ./render
+import ./wording
+
+part proofs/expansion
+
+pub type Expansion { decoder: Decoder }
+
+pub fn new(dictionary: Dictionary, bytes: [u8]) -> Expansion {
+  claim result.remaining() == lines_of(bytes, dictionary)
+
+  Expansion { decoder: decoder.new(dictionary, bytes) }
+}
+
+// Gives each line, and whether it's an entry that could only be shown as bytes.
+pub Expansion is Iterator {
+  fn next(edit self) -> (List<u8>, Bool)? {
+    claim never panics
+    claim if result is some(line) {
+      (old self).remaining() == [line] + @remaining()
+    } else {
+      (old self).remaining().is_empty()
+    }
+
+    line = try @decoder.next()
+    (render.line_text(line).into_bytes(), line.reading is :raw(_, _) | :leftover(_))
+  }
+}
+
+// The rest of this file states what any bytes expand to, for claims.
+
+pub spec fn lines_of(bytes: [u8], dictionary: Dictionary) -> List<([u8], Bool)> {
+  lines_from(bytes, 0, :not_recorded, dictionary)
+}
+
+pub spec fn Expansion.remaining(self) -> List<([u8], Bool)> {
+  offset = @decoder.dump_size - @decoder.rest.size
+  lines_from(@decoder.rest, offset, @decoder.writer, @decoder.dictionary)
+}
+
+// Each record has one line. Only a firmware record changes the writer, and only bytes that aren't a
+// record end the dump early.
+spec fn lines_from(
+  bytes: [u8],
+  offset: Int,
+  writer: Writer,
+  dictionary: Dictionary,
+) -> List<([u8], Bool)> {
+  decreases bytes.size
+
+  if bytes.is_empty() { return [] }
+  record =
+    dump.record_in(bytes) else return [(wording.at(offset, wording.of_leftover(bytes)), true)]
+  next_offset = offset + bytes.size - record.rest.size
+  if record.number == 0 {
+    new_writer = decoder.writer_named(record.payload, dictionary)
+    text = wording.of_firmware(record.payload, new_writer is :known(_))
+    [(wording.at(offset, text), false)]
+      + lines_from(record.rest, next_offset, new_writer, dictionary)
+  } else {
+    (text, is_raw) = entry_text(u64(record.number), record.payload, writer, dictionary)
+    [(wording.at(offset, text), is_raw)] + lines_from(record.rest, next_offset, writer, dictionary)
+  }
+}
+
+spec fn entry_text(
+  number: u64,
+  payload: [u8],
+  writer: Writer,
+  dictionary: Dictionary,
+) -> ([u8], Bool) {
+  if writer is :not_recorded { return (wording.of_raw(number, payload, :no_release), true) }
+  :known(release) = writer else return (wording.of_raw(number, payload, :unknown_release), true)
+  template = dictionary.message_in(release, number)
+    else return (wording.of_raw(number, payload, :unknown_message), true)
+  if payload.size != arguments.packed_size(template.blanks) {
+    return (wording.of_raw(number, payload, :wrong_size), true)
+  }
+
+  values = arguments.values_in(payload, template.blanks)
+  (wording.of_number(number) + wording.of_message(template, values, dictionary, release), false)
+}
+
+// What a dictionary lacks never costs a line: a dump has as many with one as with any other.
+pub proof fn no_line_is_lost(bytes: [u8], a: Dictionary, b: Dictionary) {
+  claim lines_of(bytes, a).size == lines_of(bytes, b).size
+
+  same_count(bytes, 0, :not_recorded, a, :not_recorded, b)
+}
