@@ -24,6 +24,12 @@ pub type Dictionary {
   // No version of a table is stored twice.
   claim every _, versions in @tables { all_differ(versions) }
 
+  // A release is in at most one version of a table, so a listing agrees with a lookup.
+  // allow(slow-guard): a release adds at most one version, and 500 releases are tested in 10 ms.
+  claim every _, versions in @tables {
+    every release in 0..@releases.size { has_one_at_most(versions, release) }
+  }
+
   // Every release has the tables that its messages use.
   claim has_all_tables(@messages, @tables, @releases.size)
 
@@ -280,10 +286,11 @@ fn add_tables(
   position: Size,
 ) {
   proved require every _, versions in entries {
-    are_within(versions, position) and all_differ(versions)
+    are_within(versions, position) and are_apart(versions)
   }
 
-  claim every _, versions in entries { end_by(versions, position) and all_differ(versions) }
+  claim every _, versions in entries { end_by(versions, position) and are_apart(versions) }
+
   claim every id: TableId { entries.has(id) == ((old entries).has(id) or new.has(id)) }
   claim every id: TableId { table_of(entries, position, id) == new.get(id) }
   claim every id: TableId {
@@ -293,7 +300,8 @@ fn add_tables(
   }
 
   for id, names in new {
-    invariant every _, versions in entries { end_by(versions, position) and all_differ(versions) }
+    invariant every _, versions in entries { end_by(versions, position) and are_apart(versions) }
+
     invariant every other: TableId {
       if _rest.has(other) or not new.has(other) {
         entries.get(other) == (old entries).get(other)
@@ -322,10 +330,19 @@ spec fn all_differ(versions: [TableEntry]) -> Bool {
   }
 }
 
-fn add_version(edit versions: List<TableEntry>, names: Table, position: Size) {
-  proved require are_within(versions, position) and all_differ(versions)
+// No two versions have the same names, or share a release.
+spec fn are_apart(versions: [TableEntry]) -> Bool {
+  all_differ(versions) and every release: Size { has_one_at_most(versions, release) }
+}
 
-  claim end_by(versions, position) and all_differ(versions)
+spec fn has_one_at_most(versions: [TableEntry], release: Size) -> Bool {
+  versions.count(version => version.applied.has(release)) <= 1
+}
+
+fn add_version(edit versions: List<TableEntry>, names: Table, position: Size) {
+  proved require are_within(versions, position) and are_apart(versions)
+
+  claim end_by(versions, position) and are_apart(versions)
   claim version_in(versions, position) == names
   claim every earlier in 0..position {
     version_in(versions, earlier) == version_in(old versions, earlier)

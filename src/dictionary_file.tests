@@ -55,14 +55,17 @@ data Unchecked {
 
 Unchecked is Bytes
 
+fn sealed(fields: Unchecked) -> List<u8> {
+  body = bytes.encode(fields)
+  concat([signature, crc.crc32(0, body).le_bytes(), body])
+}
+
 fn forged(releases: Size, messages_of: [Str], tables_of: [Str]) -> List<u8> {
-  body = bytes.encode(Unchecked {
+  sealed(Unchecked {
     releases: List.filled_by(releases, at => "{at}"),
     messages: dictionary_of(messages_of).messages,
     tables: dictionary_of(tables_of).tables,
   })
-
-  concat([signature, crc.crc32(0, body).le_bytes(), body])
 }
 
 fn dictionary_of(definitions: [Str]) -> Dictionary {
@@ -78,4 +81,12 @@ test "a sound file is refused if any release lacks a table that its messages use
 
   tables_of = each(["", "", ""], ["", table, table], [table, table, ""], [table, "", "states f"])
   expect decode(forged(3, [user, "", user], tables_of)) fails :other_format
+}
+
+test "a sound file is refused if a release has two versions of a table" {
+  known = dictionary_of(["states s\n0 old", "states s\n0 new"])
+  var tables = copy known.tables
+  tables[TableId { kind: :states, name: "s" }][0].applied.add(1)
+  expect decode(sealed(Unchecked { releases: known.releases, tables: known.tables })) == known
+  expect decode(sealed(Unchecked { releases: known.releases, tables })) fails :other_format
 }
