@@ -37,6 +37,12 @@ const rejected: u8 = 1    // The templates were refused.
 const incomplete: u8 = 1  // Some of a dump could only be shown as bytes.
 const unusable: u8 = 2    // An argument is wrong, or a file couldn't be read or written.
 
+// A file only changes in one of two ways: by an update, which takes turns and is all or nothing, or
+// as a sample that's saved over something other than the dictionary.
+claim never uses files except [files.read, io.update, io.save_or_print]
+claim never uses io.update except [add]
+claim never uses io.save_or_print except [write_sample]
+
 fn main() -> u8 {
   command = cli.read<Command>("liftlog") catch e { return cli.report(e) }
   run(command) catch e {
@@ -64,6 +70,9 @@ fn run(command: Command) {
 
 // Adds all of the releases, or none of them.
 fn add(file: cli.File, templates: [cli.File]) {
+  claim io.update.calls.size <= 1
+  claim before Console.print(_) { io.update returned _ }
+
   var summaries = List<Text>()
   io.update(file.path(), saved => {
     var dictionary = if saved is some(contents) { decode(file, contents) } else { Dictionary.new() }
@@ -132,6 +141,12 @@ fn expand(dictionary: Dictionary, dump: [u8]) {
 }
 
 fn write_sample(file: cli.File, options: Sample) {
+  claim before io.save_or_print(target, _) {
+    if target is some(path) {
+      any io.is_same_file(a, b) returned false { a == path and b == file.path() }
+    }
+  }
+
   dictionary = load(file)
   releases: List<Size> = if options.releases.is_empty() {
     List.filled_by(dictionary.releases.size, position => Size(position))

@@ -7,6 +7,7 @@
 //       1 open
 //
 //     message 101 Door is {u8 states door}
+import ./dump
 import ./template { Blank, TableId, Template }
 
 // A message's number. In a dump, 0 marks a change of firmware, so no message has it.
@@ -61,6 +62,12 @@ pub fn Table.name_of(self, value: Int) -> Str? {
 }
 
 pub fn parse(text: Str) -> Release {
+  // No message could be taken for a change of firmware.
+  claim if succeeds { not result.messages.has(dump.firmware_change) }
+
+  // Every state and bit that has a name can be logged by each blank that uses its table.
+  claim if succeeds { tables_fit(result.messages, result.tables) }
+
   var draft = Draft {}
   for index, line in text.lines() {
     draft.line_number = index + 1
@@ -69,6 +76,25 @@ pub fn parse(text: Str) -> Release {
   }
 
   draft.finish()
+}
+
+spec fn tables_fit(messages: Map<Number, Template>, tables: Map<TableId, Table>) -> Bool {
+  every _, message in messages {
+    every blank in message.blanks { fits_its_table(blank, tables) }
+  }
+}
+
+spec fn fits_its_table(blank: Blank, tables: Map<TableId, Table>) -> Bool {
+  :named(id) = blank.style else return true
+  tables.get(id) is some(names)
+    and every label in names.labels { fits(blank.storage, id.kind, label.value) }
+}
+
+spec fn fits(storage: template.Storage, kind: template.TableKind, value: Int) -> Bool {
+  match kind {
+    :states => storage.lowest <= value <= storage.highest
+    :flags => 0 <= value < 64 and 1 << value <= storage.highest - storage.lowest
+  }
 }
 
 // What has been read of a file so far.
@@ -148,6 +174,8 @@ fn Draft.read_row(edit self, digits: Str, name: Str) {
 
 // A table may come after the messages that use it, so blanks are checked last.
 fn Draft.finish(take self) -> Release {
+  claim if succeeds { tables_fit(result.messages, result.tables) }
+
   name = @name else fail @mistake(no_release)
   var tables = Map<TableId, Table>()
   for id, rows in @tables {
@@ -167,6 +195,8 @@ fn Draft.finish(take self) -> Release {
 }
 
 fn problem_with(blank: Blank, tables: Map<TableId, Table>) -> Text? {
+  claim (result is none) == fits_its_table(blank, tables)
+
   :named(id) = blank.style else return none
   names = tables.get(id) else return "{id.source()} isn't defined"
   misfit = try names.labels.first_where(label => not can_log(blank.storage, id.kind, label.value))
@@ -175,6 +205,8 @@ fn problem_with(blank: Blank, tables: Map<TableId, Table>) -> Text? {
 
 // Whether an argument that's packed this way can have this state, or this bit.
 fn can_log(storage: template.Storage, kind: template.TableKind, value: Int) -> Bool {
+  claim result == fits(storage, kind, value) by { cases storage }
+
   match kind {
     :states => storage.holds(value)
     :flags => 0 <= value < 8 * storage.size
