@@ -2,6 +2,7 @@
 import server/scenarios {
   CommandResult, check_all_or_nothing, check_concurrent, read_file_bytes, run_command, write_file,
 }
+import ./model { Event, Sketch }
 
 const old_templates: [u8] = embed "../examples/2.4.0.txt"
 const new_templates: [u8] = embed "../examples/2.5.0.txt"
@@ -176,6 +177,35 @@ test "a changed byte never crashes expand, or hides the entries before it" (posi
       }
 
     expect outcome.stdout.lines()[2] == "00000b    104  Brake released"
+  })
+}
+
+type Batch = List<Sketch> where 1 <= it.size <= 2
+type Batches = List<Batch> where it.size <= 6
+type Events = List<Event> where it.size <= 24
+
+test "after each add, list and expand agree with a plain model" (batches: Batches, events: Events)
+    with scenarios {
+  with_tool(() => {
+    write_file("dump", events.flat_map(event => event.record()))
+    var kept = List<Sketch>()
+    for batch in batches {
+      for at, sketch in batch { write_file("t{at}", sketch.file()) }
+      after = model.added(kept, batch)
+      files = if batch.size == 1 { "t0" } else { "t0 t1" }
+      expect run_command("add d {files}").exit_code == if after is none { 1 } else { 0 }
+
+      if after is some(releases) { kept = releases }
+      if kept.is_empty() {
+        expect read_file_bytes("d") is none
+        continue
+      }
+
+      expect succeed("list d") == model.listed(kept)
+      outcome = run_command("expand d dump")
+      expect outcome.stdout == model.expanded(kept, events)
+      expect outcome.exit_code == if outcome.stdout.contains("raw [") { 1 } else { 0 }
+    }
   })
 }
 
