@@ -64,6 +64,18 @@ test "add never overwrites a file that isn't a dictionary" with scenarios {
   })
 }
 
+test "every command refuses a damaged dictionary, and leaves it as it is" with scenarios {
+  command = each("add d new", "list d", "expand d -", "sample d -o dump")
+  with_tool(() => {
+    _ = succeed("add d old")
+    var damaged = read_file_bytes("d") else panic("add saved nothing")
+    damaged[damaged.find_bytes("Brake") else panic("the wording is missing")] = 'D'
+    write_file("d", damaged)
+    expect run_command(command) == failure(2, "d: the dictionary is damaged")
+    expect read_file_bytes("d") == damaged and read_file_bytes("dump") is none
+  })
+}
+
 test "list shows each entry once, with its releases" with scenarios {
   with_tool(() => {
     write_file("revived", "release 2.4.1\nmessage 104 Brake released\nmessage 9 Idle")
