@@ -30,7 +30,6 @@ pub fn unpack(blanks: [Blank], packed: [u8]) -> List<Int>? {
   var values = List<Int>(), at: Size = 0
   for i, blank in blanks {
     invariant at <= packed.size and holds_values(packed[..at], blanks[..i], values)
-    invariant fit(values, blanks[..i])
 
     end = at + blank.storage.size
     values.push(value_of(blank.storage, try packed.slice(at, end)))

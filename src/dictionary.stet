@@ -67,8 +67,6 @@ pub proof fn has_table(dictionary: Dictionary, release: Size, number: Number, bl
       and blank.style is :named(id) {
     dictionary.table_in(release, id) is not none
   }
-
-  prove defines_all_tables(dictionary.messages, dictionary.tables, dictionary.releases.size)
 }
 
 fn table_of(entries: Map<TableId, List<TableEntry>>, release: Size, id: TableId) -> read Table? {

@@ -54,7 +54,6 @@ pub fn split_record(bytes: [u8]) -> (Record, [u8])? {
   var input = cursor.new(bytes)
   proof library_reads_varints(input.rest)
   number = input.varint() catch _ { return none }
-  proof library_reads_varints(input.rest)
   payload = input.length_prefixed() catch _ { return none }
   (Record { number, payload }, input.rest)
 }

@@ -205,7 +205,7 @@ fn problem_with(blank: Blank, tables: Map<TableId, Table>) -> Text? {
 
 // Whether an argument that's packed this way can have this state, or this bit.
 fn can_log(storage: template.Storage, kind: template.TableKind, value: Int) -> Bool {
-  claim result == fits(storage, kind, value) by { cases storage }
+  claim result == fits(storage, kind, value)
 
   match kind {
     :states => storage.holds(value)

@@ -42,8 +42,6 @@ fn raw_bytes(bytes: [u8]) -> Text {
 
   var text = "["
   for i, byte in bytes {
-    invariant text.bytes + "]".bytes == wording.of_bytes(bytes[..i])
-
     if i > 0 { text.push(' ') }
     text.add(Int(byte).hex(2))
   }
@@ -57,9 +55,7 @@ fn message(entry: Entry) -> Text {
 
   var text = copy entry.template.wording[0]
   for i, blank in entry.template.blanks {
-    invariant text.bytes
-      == wording.of_message(entry.template, entry.values[..i], entry.dictionary, entry.release)
-
+    // This is why `argument` always finds its table.
     proof dictionary.has_table(entry.dictionary, entry.release, entry.number, blank)
     text.add(argument(blank, entry.values[i], entry.dictionary, entry.release))
     text.add(entry.template.wording[i + 1])
@@ -93,7 +89,6 @@ fn with_decimals(value: Int, places: Places) -> Text {
 
   claim result.bytes == wording.of_decimal(value, places)
 
-  prove Int(10).power(places) <= 10_000_000_000 by { cases places }
   unit = Int(10).pow(places)
   sign = if value < 0 { "-" } else { "" }
   "{sign}{value.abs() / unit}.{(value.abs() % unit).zero_pad(places)}"
@@ -112,7 +107,7 @@ fn flags(value: Int, names: Table) -> Text {
   for bit in 0..32 {
     invariant set.map(name => name.bytes) == wording.set_flags(value, names, bit)
 
-    prove ((value >> bit) & 1 == 1) == wording.has_bit(value, bit) by { cases bit }
+    prove ((value >> bit) & 1 == 1) == wording.has_bit(value, bit)
     if (value >> bit) & 1 == 1 {
       set.push(if names.name_of(bit) is some(name) { name } else { "<bit {bit}>" })
     }

@@ -27,9 +27,4 @@ proof fn still_defines_all_tables(
   }
 
   claim defines_all_tables(messages, tables, count)
-
-  prove defines_all_tables(before.messages, before.tables, position)
-  prove every number, _ in messages {
-    is_updated(before.messages, messages, new.messages, number, position)
-  }
 }

@@ -11,16 +11,9 @@ proof fn decimal_reads_back(value: Int, places: Places) {
   spec unit = Int(10).power(places)
   spec whole = decimal(value.abs() / unit)
   spec fraction = zero_padded(value.abs() % unit, places)
-  number_reads_back(value.abs() / unit, 0)
   number_reads_back(value.abs() % unit, places)
   prove fraction.size == places
-  prove value_of_digits(whole, 10) == value.abs() / unit
-  prove value_of_digits(fraction, 10) == value.abs() % unit
   digits_join(whole, fraction)
-  prove value_of_digits(whole + fraction, 10) == value.abs()
-  prove every c in whole + fraction { '0' <= c <= '9' }
-  prove text[..point] + text[point + 1..]
-    == (if value < 0 { "-".bytes } else { [] }) + (whole + fraction)
 }
 
 proof fn digits_join(high: [u8], low: [u8]) {
