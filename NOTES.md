@@ -12,6 +12,7 @@
 5. The dictionary remembers exactly what each release defined, and stores an unchanged entry once.
 6. An add that's refused or interrupted leaves the dictionary as it was, and two adds at once are both kept.
 7. The values that are shown are the values that were logged.
+8. Every release has the tables that its messages use, in one version each.
 
 ## Other rules
 - A release can't be changed or removed once it's added. Adding it again succeeds and does nothing if its definitions are the same, and is refused if they aren't.
@@ -21,8 +22,9 @@
 - A release may drop a message, and a later one may bring it back unchanged.
 - Every state or bit in a table has to fit in each blank that uses the table. Templates can't have control characters other than tabs.
 - Entries before a dump's first firmware record are raw bytes, since no release is guessed.
-- Where a dump stops holding whole records, as at a cut or in erased flash, the rest is shown as one `leftover` line of bytes.
+- Where a dump stops holding whole records, as at a cut or in erased flash (bytes of `ff`), the rest is shown as one `leftover` line of bytes.
+- Zero bytes aren't padding. Each pair of them between records is a change to a firmware with an empty name. An unknown firmware makes `expand` exit with 1 only if it wrote an entry.
 - A varint in a dump may be padded to ten bytes. One that is longer, or has over 64 bits, starts the leftover.
 - A release's name in a dump is shown as bytes unless it's one printable word.
-- A damaged dictionary is refused by every command, and so is one in which a release lacks a table that its messages use. `add` never overwrites a file that isn't a dictionary.
+- A damaged dictionary is refused by every command, and one that breaks rule 8 is refused as a format that this version can't read. `add` never overwrites a file that isn't a dictionary.
 - `sample` replaces the file that `--out` names, unless that's the dictionary, and doesn't write to a terminal. A release with no messages writes only its firmware record.

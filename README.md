@@ -82,22 +82,47 @@ leaves well-formed records goes unnoticed.
 
 ## What's proved, and what's only tested
 
-Proved, for all inputs:
-- No two releases in a dictionary give one number different wording or argument types. A new release
-  is refused exactly when it would, and a refusal changes nothing.
-- After a new release is added, looking up its messages and tables gives just what it defined, and
-  looking up an earlier release's gives what it did before.
-- No template or version of a table is stored twice under one number or name.
-- A dictionary's bytes load as the dictionary that was saved.
-- Each step through a dump reads one record and leaves the rest, whatever came before. An entry is
-  decoded with the template of the release that the latest firmware record named. If there's no
-  such release or template, or the size is wrong, it keeps its raw bytes.
+These are proved for all inputs. Each is followed by where its proof stops.
+
+**Expanding a dump.** For any bytes and any dictionary, `expand` prints exactly the lines that
+src/expansion.stet and src/wording.stet specify, unless its output can't be written. It succeeds
+exactly when no entry was raw or left over, and making a line never panics.
+- Each record has one line, with its true offset, however damaged the dump is and whatever the
+  dictionary lacks. A padded varint has its value, and one that's too large never wraps around.
+- An entry gets the template, the state names and the flag names of the release that the latest
+  firmware record named. If there's no such release or template, or the size is wrong, all of its
+  bytes are shown, with the true reason.
+- A printed number reads back as the value that was logged, in plain, hex or decimal form.
 - A record and its argument values read back as they were written.
 
-Only tested: reading templates files, telling whether a release that's added again is the same, the
-printed lines (including putting the right release's names on states and flags), listings, samples,
-noticing a damaged dictionary, and that `add` survives a crash, a power loss or another `add`. The
-largest test has 50 releases of 5,000 messages, and a dump of a million entries.
+The proof starts from a loaded dictionary and the dump's bytes. Reading the right files and choosing
+the exit code are only tested. So are the size and range of each type, the words for each raw
+reason, and that a hex blank is unsigned, which the proof takes from the code.
 
-Checked at run time: a dictionary in which a release lacks a table is refused when it's loaded. It's
-proved that `add` never makes one.
+**Adding a release.**
+- No two releases in a dictionary give one number different wording or argument types. A new release
+  is refused exactly when it would, the refusal has just those numbers, and it changes nothing.
+- A release whose name is already there is accepted exactly when all of its messages and tables are
+  the same. Either way, nothing changes.
+- After a new release is added, looking up its messages and tables gives just what it defined, and
+  looking up an earlier release's gives what it did before.
+- Every release has the tables that its messages use, and only one version of each. No template or
+  version of a table is stored twice under one number or name.
+- A templates file that's accepted has no message 0, and its states and bits fit their blanks.
+- A dictionary's bytes load as the dictionary that was saved.
+
+The proof is about one parsed release and a dictionary in memory. That parsing keeps all that a
+templates file says is only tested, and so is that the command saves all of its releases or none.
+
+**Changing files.** `list` and `expand` change no file. `add` makes at most one update, and reports
+success only after it. `sample` saves only after finding that `--out` isn't the dictionary. That an
+update survives a crash, a power loss or another `add` is only tested, on a simulated machine.
+
+**Also only tested:** listings, what a sample holds, error messages, noticing a damaged dictionary,
+and loading one that the first version saved. `add`, `list` and `expand` are compared with a plain
+model on generated histories. The largest test has 50 releases of 5,000 messages, and a dump of a
+million entries.
+
+**Checked at run time:** each dictionary that's loaded, for its checksum and for the rule about
+tables above. That its states and bits fit their blanks isn't checked again, so `sample` can panic
+on a dictionary that another program wrote with a valid checksum.
