@@ -59,6 +59,10 @@ fn main() -> u8 {
 }
 
 fn run(command: Command) {
+  claim if command is :list(_) | :expand(_, _) {
+    io.update never called and io.save_or_print never called
+  }
+
   match command {
     :add(dictionary, templates) => add(dictionary, templates)
     :list(dictionary) => io.with_stdout(print => print(listing.describe(load(dictionary))))
