@@ -173,6 +173,31 @@ test "expand shows every byte of a damaged dump, and succeeds on a sound one" wi
   })
 }
 
+test "expand fails if entries were taken for the name of a firmware" with scenarios {
+  with_tool(() => {
+    _ = succeed("add d old")
+
+    // After a stray zero, the number 102 reads as the size of a name, which has all that follows.
+    entry: List<u8> = [102, 1, 2]
+    faults = List.filled(33, entry).join([])
+    outcome =
+      run_command("expand d -", input: concat([upgrade_dump[..7], [0], faults, [101, 2, 1, 3]]))
+    expect outcome.stdout.lines().size == 2
+    expect outcome.exit_code == 1
+  })
+}
+
+test "expand fails on flash that's filled with zeros" with scenarios {
+  with_tool(() => {
+    _ = succeed("add d old")
+    expect run_command("expand d -", input: [0, 0]) == CommandResult {
+      exit_code: 1,
+      stdout: "000000  firmware [] (not in the dictionary)\n",
+      stderr: "liftlog: 1 entry could only be shown as raw bytes\n",
+    }
+  })
+}
+
 test "a changed byte never crashes expand, or hides the entries before it" (position: u8, byte: u8)
     with scenarios {
   var damaged = copy upgrade_dump
