@@ -59,7 +59,8 @@ spec fn lines_from(
   if record.number == 0 {
     new_writer = decoder.writer_named(record.payload, dictionary)
     text = wording.of_firmware(record.payload, new_writer is :known(_))
-    [(wording.at(offset, text), false)]
+    is_raw = new_writer is :unknown and not wording.is_word(record.payload)
+    [(wording.at(offset, text), is_raw)]
       + lines_from(record.rest, next_offset, new_writer, dictionary)
   } else {
     (text, is_raw) = entry_text(u64(record.number), record.payload, writer, dictionary)

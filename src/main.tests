@@ -198,6 +198,32 @@ test "expand fails on flash that's filled with zeros" with scenarios {
   })
 }
 
+type Payload = List<u8> where it.size <= 8
+type Records = List<(Kind, Payload)> where it.size <= 6
+type Kind = firmware | entry
+
+test "expand fails exactly when it shows any bytes, in any kind of record" (records: Records)
+    with scenarios {
+  var dump = copy upgrade_dump[..13]
+  for (kind, payload) in records {
+    dump.extend([if kind is :firmware { 0 } else { 102 }, u8(payload.size)])
+    dump.extend(payload)
+  }
+
+  with_tool(() => {
+    _ = succeed("add d old")
+    outcome = run_command("expand d -", input: dump)
+    lines = outcome.stdout.lines()[3..]
+    var expected = 0
+    for at, record in records {
+      hex = record.1.map(byte => Int(byte).hex(2)).join(" ")
+      if lines[at].contains("[{hex}]") { expected = 1 }
+    }
+
+    expect outcome.exit_code == expected
+  })
+}
+
 test "a changed byte never crashes expand, or hides the entries before it" (position: u8, byte: u8)
     with scenarios {
   var damaged = copy upgrade_dump
@@ -206,13 +232,7 @@ test "a changed byte never crashes expand, or hides the entries before it" (posi
   with_tool(() => {
     _ = succeed("add d old new")
     outcome = run_command("expand d -", input: damaged)
-    expect outcome.exit_code
-      == if outcome.stdout.contains("raw [") or outcome.stdout.contains("leftover [") {
-        1
-      } else {
-        0
-      }
-
+    expect outcome.exit_code == if outcome.stdout.contains("] (") { 1 } else { 0 }
     expect outcome.stdout.lines()[2] == "00000b    104  Brake released"
   })
 }

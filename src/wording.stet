@@ -36,10 +36,13 @@ pub spec fn of_number(number: u64) -> [u8] { decimal(Int(number)).pad_start(5, '
 
 // A release's name is shown as bytes unless it's one printable word.
 pub spec fn of_name(name: [u8]) -> [u8] {
-  is_word = name.utf8() is some(text)
+  if is_word(name) { name } else { of_bytes(name) }
+}
+
+pub spec fn is_word(name: [u8]) -> Bool {
+  name.utf8() is some(text)
     and 0 < text.size <= Size.max_items()
     and every c in text.chars { not c.is_space() and not c.is_unsafe_to_print() }
-  if is_word { name } else { of_bytes(name) }
 }
 
 // Every byte is shown, as two hex digits.
