@@ -23,8 +23,8 @@
 - Every state or bit in a table has to fit in each blank that uses the table. Templates can't have control characters other than tabs.
 - Entries before a dump's first firmware record are raw bytes, since no release is guessed.
 - Where a dump stops holding whole records, as at a cut or in erased flash (bytes of `ff`), the rest is shown as one `leftover` line of bytes.
-- Zero bytes aren't padding. Each pair of them between records is a change to a firmware with an empty name. An unknown firmware makes `expand` exit with 1 only if it wrote an entry.
+- Zero bytes aren't padding. Each pair of them between records is a change to a firmware with an empty name.
 - A varint in a dump may be padded to ten bytes. One that is longer, or has over 64 bits, starts the leftover.
-- A release's name in a dump is shown as bytes unless it's one printable word.
+- A release's name in a dump is shown as bytes unless it's one printable word. An unknown firmware makes `expand` exit with 1 if its name is shown as bytes, or if it wrote an entry.
 - A damaged dictionary is refused by every command, and one that breaks rule 8 is refused as a format that this version can't read. `add` never overwrites a file that isn't a dictionary.
 - `sample` replaces the file that `--out` names, unless that's the dictionary, and doesn't write to a terminal. A release with no messages writes only its firmware record.

@@ -86,7 +86,8 @@ These are proved for all inputs. Each is followed by where its proof stops.
 
 **Expanding a dump.** For any bytes and any dictionary, `expand` prints exactly the lines that
 src/expansion.stet and src/wording.stet specify, unless its output can't be written. It succeeds
-exactly when no entry was raw or left over, and making a line never panics.
+exactly when no entry, leftover or unknown firmware's name had to be shown as bytes, and making a
+line never panics.
 - Each record has one line, with its true offset, however damaged the dump is and whatever the
   dictionary lacks. A padded varint has its value, and one that's too large never wraps around.
 - An entry gets the template, the state names and the flag names of the release that the latest

@@ -58,6 +58,16 @@ pub fn split_record(bytes: [u8]) -> (Record, [u8])? {
   (Record { number, payload }, input.rest)
 }
 
+// Returns the name in a firmware record's payload, or none unless it's one printable word.
+pub fn printable_name(payload: [u8]) -> Str? {
+  text = try payload.utf8()
+  if text.is_empty() or text.char_list().any(c => c.is_space() or c.is_unsafe_to_print()) {
+    return none
+  }
+
+  text
+}
+
 // The rest of this file states how any bytes are read, for claims. Its arithmetic is exact, so a
 // number that's too large can't pass for a smaller one.
 

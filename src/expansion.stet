@@ -16,7 +16,7 @@ pub fn new(dictionary: Dictionary, bytes: [u8]) -> Expansion {
   Expansion { decoder: decoder.new(dictionary, bytes) }
 }
 
-// Gives each line, and whether it's an entry that could only be shown as bytes.
+// Gives each line, and whether its record could only be shown as bytes.
 pub Expansion is Iterator {
   fn next(edit self) -> (List<u8>, Bool)? {
     claim never panics
@@ -27,7 +27,7 @@ pub Expansion is Iterator {
     }
 
     line = try @decoder.next()
-    (render.line_text(line).into_bytes(), line.reading is :raw(_, _) | :leftover(_))
+    (render.line_text(line).into_bytes(), render.is_raw(line))
   }
 }
 

@@ -122,7 +122,7 @@ fn explain(refusal: dictionary.Refusal, known: Dictionary, new: Release) -> List
 fn expand(dictionary: Dictionary, dump: [u8]) {
   spec lines = expansion.lines_of(dump, dictionary)
 
-  // It prints those lines and nothing else, and succeeds exactly when no entry is raw.
+  // It prints those lines and nothing else, and succeeds exactly when no line is raw.
   claim if not (fails io.Error) {
     io.printed() == lines.flat_map(line => line.0) and succeeds == not lines.any(line => line.1)
   }

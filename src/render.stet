@@ -1,6 +1,7 @@
 // Turns what was read from a dump into lines for people.
 import ./decoder { Entry, Line }
 import ./dictionary { Dictionary }
+import ./dump
 import ./release { Number, Table }
 import ./template { Blank, Places }
 import ./wording
@@ -22,19 +23,22 @@ pub fn line_text(line: Line) -> Text {
   "{line.offset.hex(6)}  {text}\n"
 }
 
+// Whether the line only shows bytes. Those of a firmware's name may be entries that were misread.
+pub fn is_raw(line: Line) -> Bool {
+  match line.reading {
+    :firmware(name, is_known) => not is_known and dump.printable_name(name) is none
+    :decoded(_) => false
+    :raw(_, _) | :leftover(_) => true
+  }
+}
+
 fn number_column(number: Number) -> Text { "{number}".pad_start(5) }
 
 // A dump can hold any bytes here, and they mustn't reach the terminal or forge a line.
 fn release_name(name: [u8]) -> Text {
   claim result.bytes == wording.of_name(name)
 
-  if name.utf8() is some(text)
-      and not text.is_empty()
-      and not text.char_list().any(c => c.is_space() or c.is_unsafe_to_print()) {
-    text
-  } else {
-    raw_bytes(name)
-  }
+  if dump.printable_name(name) is some(text) { text } else { raw_bytes(name) }
 }
 
 fn raw_bytes(bytes: [u8]) -> Text {
