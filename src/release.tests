@@ -52,6 +52,10 @@ test "a file names exactly one release" {
   expect refusal("release 1\nrelease 2") == "2: a file can only hold one release"
 }
 
+test "a release's name can't hide a no-break space" {
+  expect refusal("release 2.6.0\u{a0}") == "1: expected a name of one word"
+}
+
 test "a mistake in a message is refused at its line" {
   number = each("0", "-1", "x", "9223372036854775808")
   expect refusal("release 1\nmessage {number} a")
