@@ -9,6 +9,7 @@
 //     message 101 Door is {u8 states door}
 import ./dump
 import ./template { Blank, TableId, Template }
+import ./wording
 
 // A message's number. In a dump, 0 marks a change of firmware, so no message has it.
 pub type Number = u64
@@ -62,6 +63,9 @@ pub fn Table.name_of(self, value: Int) -> Str? {
 }
 
 pub fn parse(text: Str) -> Release {
+  // `expand` shows the release's name as it's written, and not as bytes.
+  claim if succeeds { wording.is_word(result.name.bytes) }
+
   // No message could be taken for a change of firmware.
   claim if succeeds { not result.messages.has(dump.firmware_change) }
 
