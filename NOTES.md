@@ -17,7 +17,7 @@
 ## Other rules
 - A release can't be changed or removed once it's added. Adding it again succeeds and does nothing if its definitions are the same, and is refused if they aren't.
 - Releases are ordered by when they were added, and not by their names. "A to B" in a listing means that order.
-- The name of a release or a table is one word, and is compared exactly.
+- The name of a release or a table is one word, and is compared exactly. A release's name can't have any of Unicode's spaces either, such as a no-break space.
 - Wording is compared exactly too, apart from the space around it and inside its blanks. Mending a typo takes a new number.
 - A release may drop a message, and a later one may bring it back unchanged.
 - Every state or bit in a table has to fit in each blank that uses the table. Templates can't have control characters other than tabs.

@@ -109,7 +109,8 @@ reason, and that a hex blank is unsigned, which the proof takes from the code.
   looking up an earlier release's gives what it did before.
 - Every release has the tables that its messages use, and only one version of each. No template or
   version of a table is stored twice under one number or name.
-- A templates file that's accepted has no message 0, and its states and bits fit their blanks.
+- A templates file that's accepted has no message 0, its states and bits fit their blanks, and its
+  release's name is one printable word.
 - A dictionary's bytes load as the dictionary that was saved.
 
 The proof is about one parsed release and a dictionary in memory. That parsing keeps all that a

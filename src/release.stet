@@ -121,24 +121,21 @@ fn Draft.read_line(edit self, line: Str) {
   (keyword, rest) = first_word(line)
   if @name is none {
     if keyword != "release" { fail @mistake(no_release) }
-    @name = @one_name(rest)
+    @name = copy dump.printable_name(rest) else fail @mistake(not_one_word)
   } else if keyword == "release" {
     fail @mistake("a file can only hold one release")
   } else if keyword == "message" {
     @read_message(rest)
   } else if template.TableKind.from_name(keyword) is some(kind) {
-    @start_table(TableId { kind, name: @one_name(rest) })
+    [name] = rest.words().list() else fail @mistake(not_one_word)
+    @start_table(TableId { kind, name })
   } else {
     @read_row(keyword, rest)
   }
 }
 
 const no_release = "the file has to start with `release NAME`"
-
-fn Draft.one_name(self, text: Str) -> Text {
-  [name] = text.words().list() else fail @mistake("expected a name of one word")
-  name
-}
+const not_one_word = "expected a name of one word"
 
 fn Draft.read_message(edit self, text: Str) {
   (digits, wording) = first_word(text)
