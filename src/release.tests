@@ -68,6 +68,11 @@ test "a mistake in a message is refused at its line" {
   expect refusal("release 1\nmesage 7 a") == "2: expected message, states, flags or a number"
 }
 
+test "a comment that ends with a lone CR can't hide the message after it" {
+  expect refusal("release 1\n# Brakes\rmessage 9 Brake worn\n")
+    == "2: the line has a control character"
+}
+
 test "a mistake in a table is refused at its line" {
   expect refusal("release 1\nstates a\nstates a") == "3: states a is already defined"
   expect refusal("release 1\nstates a\n1") == "3: state 1 of a has no name"
