@@ -73,6 +73,21 @@ test "a comment that ends with a lone CR can't hide the message after it" {
     == "2: the line has a control character"
 }
 
+// These are all of Unicode's line endings, so an editor may show any of them as one.
+test "however a line ends, the next one is read or the file is refused" {
+  lines = [
+    "# a", "release 1", "# b", "states s", "0 x", " # c", "1 y", "message 1 m", "#", "flags f",
+  ]
+  ending = each("\n", "\r\n", "\r", "\u{b}", "\u{c}", "\u{85}", "\u{2028}", "\u{2029}")
+  count = each(1..lines.size)
+  text = lines[..count].join("\n") + ending + lines[count..].join("\n")
+  if ending.ends_with("\n") {
+    expect parse(text) == parse(lines.join("\n"))
+  } else {
+    expect refusal(text) == "{count}: the line has a control character"
+  }
+}
+
 test "a mistake in a table is refused at its line" {
   expect refusal("release 1\nstates a\nstates a") == "3: states a is already defined"
   expect refusal("release 1\nstates a\n1") == "3: state 1 of a has no name"
