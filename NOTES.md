@@ -20,7 +20,7 @@
 - The name of a release or a table is one word, and is compared exactly. A release's name can't have any of Unicode's spaces either, such as a no-break space.
 - Wording is compared exactly too, apart from the space around it and inside its blanks. Mending a typo takes a new number.
 - A release may drop a message, and a later one may bring it back unchanged.
-- Every state or bit in a table has to fit in each blank that uses the table. Templates can't have control characters other than tabs.
+- Every state or bit in a table has to fit in each blank that uses the table. Templates can't have control characters other than tabs, or marks that change the direction of text, even in a comment.
 - Entries before a dump's first firmware record are raw bytes, since no release is guessed.
 - Where a dump stops holding whole records, as at a cut or in erased flash (bytes of `ff`), the rest is shown as one `leftover` line of bytes.
 - Zero bytes aren't padding. Each pair of them between records is a change to a firmware with an empty name.

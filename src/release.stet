@@ -75,8 +75,7 @@ pub fn parse(text: Str) -> Release {
   var draft = Draft {}
   for index, line in text.lines() {
     draft.line_number = index + 1
-    content = line.trim()
-    if not content.is_empty() and not content.starts_with("#") { draft.read_line(content) }
+    draft.read_line(line.trim())
   }
 
   draft.finish()
@@ -114,10 +113,12 @@ type Draft {
 fn Draft.mistake(self, reason: Str) -> Mistake { Mistake { line_number: @line_number, reason } }
 
 fn Draft.read_line(edit self, line: Str) {
+  // This goes for comments too, since an editor may show such a character as the end of the line.
   if line.char_list().any(c => c != '\t' and c.is_unsafe_to_print()) {
     fail @mistake("the line has a control character")
   }
 
+  if line.is_empty() or line.starts_with("#") { return }
   (keyword, rest) = first_word(line)
   if @name is none {
     if keyword != "release" { fail @mistake(no_release) }
