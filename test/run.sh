@@ -38,5 +38,13 @@ expect_text out 'firmware 2.5.0 (not in the dictionary)'
 expect_text out '104  Brake released'
 expect_text err '4 entries could only be shown as raw bytes'
 
+# Templates from a pipe are added even if the dictionary is replaced while they're on their way.
+mkfifo pipe
+timeout 10 sh -c 'exec > pipe; cp lift.dict next.dict; mv next.dict old.dict; echo release 3' &
+timeout 10 "$PROGRAM" add old.dict pipe > out || { echo "add from a pipe ended with $?"; exit 1; }
+wait
+expect_exit 0 list old.dict
+expect_text out 'releases 2.4.0, 2.5.0, 3'
+
 expect_exit 0 --help
 expect_text out usage
