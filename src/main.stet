@@ -77,6 +77,10 @@ fn add(file: cli.File, templates: [cli.File]) {
   claim io.update.calls.size <= 1
   claim before Console.print(_) { io.update returned _ }
 
+  // An update may start again, and others wait for it. A pipe can be slow, and is only read once.
+  claim io.read_text.calls.size <= templates.size
+  claim before io.update(_, _, _, _) { io.read_text.calls.size == templates.size }
+
   var summaries = List<Text>()
   io.update(file.path(), saved => {
     var dictionary = if saved is some(contents) { decode(file, contents) } else { Dictionary.new() }
