@@ -116,8 +116,8 @@ reason, and that a hex blank is unsigned, which the proof takes from the code.
 The proof is about one parsed release and a dictionary in memory. That parsing keeps all that a
 templates file says is only tested, and so is that the command saves all of its releases or none.
 
-**Changing files.** `list` and `expand` change no file. `add` makes at most one update, and reports
-success only after it. `sample` saves only after finding that `--out` isn't the dictionary. That an
+**Changing files.** `list` and `expand` change no file. `add` reads its templates once, then makes at
+most one update, and reports success only after it. `sample` saves only after finding that `--out` isn't the dictionary. That an
 update survives a crash, a power loss or another `add` is only tested, on a simulated machine.
 
 **Also only tested:** listings, what a sample holds, error messages, noticing a damaged dictionary,

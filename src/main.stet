@@ -30,6 +30,9 @@ Sample is cli.Cli {
   out as "-o --out FILE", releases as "-r --release NAME", entries as "-n --entries"
 }
 
+// A templates file. It's kept as text until its turn, since a parsed release is much larger.
+data Source { name: Text, text: Text }
+
 // Ends a command with a message of one or more lines.
 data Stop { exit_code: u8, lines: List<Text> }
 
@@ -81,21 +84,23 @@ fn add(file: cli.File, templates: [cli.File]) {
   claim io.read_text.calls.size <= templates.size
   claim before io.update(_, _, _, _) { io.read_text.calls.size == templates.size }
 
+  sources =
+    templates.map(source => Source { name: source.text(), text: io.read_text(source.path()) })
   var summaries = List<Text>()
   io.update(file.path(), saved => {
     var dictionary = if saved is some(contents) { decode(file, contents) } else { Dictionary.new() }
-    summaries = templates.map(source => add_release(edit dictionary, read_release(source)))
+    summaries = sources.map(source => add_release(edit dictionary, parse_release(source)))
     dictionary_file.encode(dictionary)
   })
 
   for summary in summaries { Console.print(summary) }
 }
 
-fn read_release(file: cli.File) -> Release {
-  release.parse(io.read_text(file.path())) catch release.Mistake(mistake) {
+fn parse_release(source: Source) -> Release {
+  release.parse(source.text) catch release.Mistake(mistake) {
     fail Stop {
       exit_code: rejected,
-      lines: ["{file.text()}:{mistake.line_number}: {mistake.reason}"],
+      lines: ["{source.name}:{mistake.line_number}: {mistake.reason}"],
     }
   }
 }
