@@ -46,5 +46,16 @@ wait
 expect_exit 0 list old.dict
 expect_text out 'releases 2.4.0, 2.5.0, 3'
 
+# Every command exits with 2 if its output can't be written. An add has been saved by then.
+if [ -c /dev/full ]; then
+  for command in 'add new.dict 2.4.0.txt' 'list new.dict' 'sample new.dict' \
+    'expand new.dict rollback.dump'; do
+    code=0
+    "$PROGRAM" $command > /dev/full 2> err || code=$?
+    [ "$code" = 2 ] || { echo "$command: expected exit code 2, but got $code"; exit 1; }
+    expect_text err 'liftlog: standard output: the disk is full'
+  done
+fi
+
 expect_exit 0 --help
 expect_text out usage
