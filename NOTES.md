@@ -16,6 +16,7 @@
 
 ## Other rules
 - A release can't be changed or removed once it's added. Adding it again succeeds and does nothing if its definitions are the same, and is refused if they aren't.
+- If `add` can't print its summary, it exits with 2, though the releases have been saved.
 - Releases are ordered by when they were added, and not by their names. "A to B" in a listing means that order.
 - The name of a release or a table is one word, and is compared exactly. A release's name can't have any of Unicode's spaces either, such as a no-break space.
 - Wording is compared exactly too, apart from the space around it and inside its blanks. Mending a typo takes a new number.

@@ -78,7 +78,7 @@ fn run(command: Command) {
 // Adds all of the releases, or none of them.
 fn add(file: cli.File, templates: [cli.File]) {
   claim io.update.calls.size <= 1
-  claim before Console.print(_) { io.update returned _ }
+  claim before io.with_stdout(_) { io.update returned _ }
 
   // An update may start again, and others wait for it. A pipe can be slow, and is only read once.
   claim io.read_text.calls.size <= templates.size
@@ -93,7 +93,7 @@ fn add(file: cli.File, templates: [cli.File]) {
     dictionary_file.encode(dictionary)
   })
 
-  for summary in summaries { Console.print(summary) }
+  io.with_stdout(print => for summary in summaries { print("{summary}\n") })
 }
 
 fn parse_release(source: Source) -> Release {
