@@ -78,7 +78,9 @@ A dump is a series of records, with no header. A varint is unsigned LEB128, so i
 
 So `00 05 32 2e 34 2e 30 65 02 01 ff` is firmware 2.4.0, and then "Door opening at floor -1". A
 controller should start each dump with a firmware record. Dumps have no checksum, so damage that
-leaves well-formed records goes unnoticed.
+leaves well-formed records goes unnoticed. Damage can also hide a firmware record, and the entries
+after it are then read with the release before. So distrust the lines around raw bytes that you
+can't explain.
 
 ## What's proved, and what's only tested
 
@@ -88,17 +90,18 @@ These are proved for all inputs. Each is followed by where its proof stops.
 src/expansion.stet and src/wording.stet specify, unless its output can't be written. It succeeds
 exactly when no entry, leftover or unknown firmware's name had to be shown as bytes, and making a
 line never panics.
-- Each record has one line, with its true offset, however damaged the dump is and whatever the
-  dictionary lacks. A padded varint has its value, and one that's too large never wraps around.
+- Each record has one line, with its true offset, whatever the dictionary lacks. A padded varint has
+  its value, and one that's too large never wraps around.
 - An entry gets the template, the state names and the flag names of the release that the latest
   firmware record named. If there's no such release or template, or the size is wrong, all of its
   bytes are shown, with the true reason.
 - A printed number reads back as the value that was logged, in plain, hex or decimal form.
 - A record and its argument values read back as they were written.
 
-The proof starts from a loaded dictionary and the dump's bytes. Reading the right files and choosing
-the exit code are only tested. So are the size and range of each type, the words for each raw
-reason, and that a hex blank is unsigned, which the proof takes from the code.
+The proof starts from a loaded dictionary and the dump's bytes. In a damaged dump, it's about the
+records that those bytes spell, which may not be the ones that the controller wrote. Reading the
+right files and choosing the exit code are only tested. So are the size and range of each type, the
+words for each raw reason, and that a hex blank is unsigned, which the proof takes from the code.
 
 **Adding a release.**
 - No two releases in a dictionary give one number different wording or argument types. A new release
@@ -116,9 +119,10 @@ reason, and that a hex blank is unsigned, which the proof takes from the code.
 The proof is about one parsed release and a dictionary in memory. That parsing keeps all that a
 templates file says is only tested, and so is that the command saves all of its releases or none.
 
-**Changing files.** `list` and `expand` change no file. `add` reads its templates once, then makes at
-most one update, and reports success only after it. `sample` saves only after finding that `--out` isn't the dictionary. That an
-update survives a crash, a power loss or another `add` is only tested, on a simulated machine.
+**Changing files.** `list` and `expand` change no file. `add` does all its reading of templates
+first, makes at most one update, and reports success only after it. `sample` saves only after
+finding that `--out` isn't the dictionary. That an update survives a crash, a power loss or another
+`add` is only tested, on a simulated machine.
 
 **Also only tested:** listings, what a sample holds, error messages, noticing a damaged dictionary,
 and loading one that the first version saved. `add`, `list` and `expand` are compared with a plain
