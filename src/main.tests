@@ -173,6 +173,41 @@ test "expand shows every byte of a damaged dump, and succeeds on a sound one" wi
   })
 }
 
+test "names are marked after a hidden change of firmware, until the next change" with scenarios {
+  with_tool(() => {
+    _ = succeed("add d old new")
+    door: List<u8> = [101, 2, 3, 2]
+    dump = concat([
+      [0, 5],
+      "2.4.0",
+      door,
+      [1, 5],
+      "2.5.0",
+      door,
+      [103, 2, 22, 0],
+      [102, 1, 0],
+      [0, 5],
+      "2.5.0",
+      door,
+    ])
+    expect run_command("expand d -", input: dump) == CommandResult {
+      exit_code: 1,
+      stdout: """
+        000000  firmware 2.4.0
+        000007    101  Door closing at floor 2
+        00000b      1  raw [32 2e 35 2e 30] (not a message of this release)
+        000012    101  Door closing at floor 2 (release in doubt)
+        000016    103  Stopped 2.2 mm off level
+        00001a    102  Safety chain open: <none> (release in doubt)
+        00001d  firmware 2.5.0
+        000024    101  Door nudging at floor 2
+
+        """,
+      stderr: "liftlog: 1 entry could only be shown as raw bytes\n",
+    }
+  })
+}
+
 test "expand fails if entries were taken for the name of a firmware" with scenarios {
   with_tool(() => {
     _ = succeed("add d old")
