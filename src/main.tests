@@ -208,6 +208,23 @@ test "names are marked after a hidden change of firmware, until the next change"
   })
 }
 
+test "however a firmware record's start is damaged, no wrong name is unmarked" with scenarios {
+  changed = List.filled_by(256, byte => concat([[u8(byte)]]))
+  after_gap = List.filled_by(12, size => List.filled(size, u8(0xff)) + [0])
+
+  // The entries are 2.5.0's, so the door is never closing. There are enough to outlast a bad size.
+  nudging = List.filled(40, concat([[101, 2, 3, 2]])).join([])
+  with_tool(() => {
+    _ = succeed("add d old new")
+    for start in changed + after_gap {
+      dump = concat([upgrade_dump[..7], start, [5], "2.5.0", nudging])
+      for line in run_command("expand d -", input: dump).stdout.lines() {
+        expect line.contains("closing") == line.ends_with(" (release in doubt)")
+      }
+    }
+  })
+}
+
 test "expand fails if entries were taken for the name of a firmware" with scenarios {
   with_tool(() => {
     _ = succeed("add d old")

@@ -122,14 +122,23 @@ pub fn Event.record(self) -> List<u8> {
 }
 
 pub fn expanded(kept: [Sketch], events: [Event]) -> Text {
-  var text = "", offset = 0, running: Name? = none
+  var text = "", offset = 0, running: Name? = none, in_doubt = false
   for event in events {
-    if event is :firmware(name) { running = name }
+    if event is :firmware(name) {
+      running = name
+      in_doubt = false
+    }
+
     writer = kept.first_where(sketch => sketch.name == running)
     line = if event is :firmware(name) {
       "firmware {name.name}{if writer is none { " (not in the dictionary)" } else { "" }}"
     } else if writer is some(sketch) {
-      entry_line(event, sketch)
+      entry = entry_line(event, sketch)
+      is_raw = entry.contains("raw [")
+      if is_raw { in_doubt = true }
+
+      // Both messages show names.
+      if in_doubt and not is_raw { "{entry} (release in doubt)" } else { entry }
     } else {
       raw_line(event, if running is none { "no release recorded yet" } else { "unknown release" })
     }
