@@ -3,7 +3,6 @@
 ## Open questions about the spec
 - **Are the names of states and flags part of a message's wording or types?** I took it that they aren't. If they were, a number would read the same in every release, and there would be no definitions to switch. So a release may add, rename or renumber states and flags, and each release keeps its own. A blank's width, sign, style and the name of its table can never change.
 - **What is the controller's layout?** The spec gives none, so the one in README.md is mine. Each record carries its size, since an entry from an unknown release couldn't be stepped over otherwise. A real controller has to write this layout.
-- **Can a real dump have gaps or cuts in the middle?** The layout assumes not, and has no checksum or marker to find its place again. Three bytes of `ff` before a firmware record make one raw entry of it, so the entries after it get the earlier release's state names. An entry that's cut short in erased flash reads `ff` as its values, as in "floor -1". Both exit with 1, but the wrong lines aren't marked, and damage that spells a printable firmware name exits with 0. A checksum on each record would catch these, and would change the layout.
 - **Should unused flash be skipped?** Today it's shown as bytes and `expand` exits with 1, with a line for each pair of zeros. The alternative is to ignore a tail of `00` or `ff`, at the risk of missing a cut.
 - **Should there be a way to take back an add?** There's none, other than restoring the file. A templates file that was cut short, or has `# a remark` after a message, is valid, and its wording is then fixed for good. So is a release's name with an invisible character that isn't a space, such as U+200B.
 - **Should `sample --out` refuse a file that exists?** It only spares the dictionary that it reads, so it replaces a real dump, a templates file or another dictionary without asking. Nor does any command notice `>> DICTIONARY`, which leaves that damaged until the added bytes are cut off.
@@ -11,13 +10,14 @@
 
 ## Rules that must always hold
 1. A message number is never reused for different wording or argument types, even after releases that left it out.
-2. Each entry is decoded with the release that wrote it, and never with another.
+2. Each entry is decoded with the release that wrote it, and never with another. That's the release that the latest firmware record named, since a dump has no other evidence. Rule 9 is for damage that hides such a record.
 3. An entry from an unknown release appears as raw bytes, and the entries after it are still read.
 4. Adding a release never changes how an earlier release's entries read.
 5. The dictionary remembers exactly what each release defined, and stores an unchanged entry once.
 6. An add that's refused or interrupted leaves the dictionary as it was, and two adds at once are both kept.
 7. The values that are shown are the values that were logged.
 8. Every release has the tables that its messages use, in one version each.
+9. No state or flag name is shown unmarked after an entry that its release couldn't have written, until the next firmware record.
 
 ## Other rules
 - A release can't be changed or removed once it's added. Adding it again succeeds and does nothing if its definitions are the same, and is refused if they aren't.

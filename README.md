@@ -77,10 +77,17 @@ A dump is a series of records, with no header. A varint is unsigned LEB128, so i
 | payload | The arguments in the order of their blanks, little-endian and unpadded. For a change of firmware, the release's name in UTF-8 |
 
 So `00 05 32 2e 34 2e 30 65 02 01 ff` is firmware 2.4.0, and then "Door opening at floor -1". A
-controller should start each dump with a firmware record. Dumps have no checksum, so damage that
-leaves well-formed records goes unnoticed. Damage can also hide a firmware record, and the entries
-after it are then read with the release before. So distrust the lines around raw bytes that you
-can't explain.
+controller should start each dump with a firmware record.
+
+Dumps have no checksum, so damage can hide a firmware record, and the entries after it are then read
+with the release before. So an entry that's raw as "not a message of this release" or "wrong size
+for this message" puts the release in doubt, until the next firmware record. In doubt, each entry
+that has a `states` or `flags` blank is marked. The others read alike in every release.
+
+    00000b      1  raw [32 2e 35 2e 30] (not a message of this release)
+    000012    101  Door closing at floor 2 (release in doubt)
+
+Damage that leaves only plausible entries still goes unnoticed.
 
 ## What's proved, and what's only tested
 
@@ -95,6 +102,8 @@ line never panics.
 - An entry gets the template, the state names and the flag names of the release that the latest
   firmware record named. If there's no such release or template, or the size is wrong, all of its
   bytes are shown, with the true reason.
+- After an entry that its release couldn't have written, and until the next firmware record, each
+  entry that shows a state or flags is marked as in doubt. No other line gets that mark.
 - A printed number reads back as the value that was logged, in plain, hex or decimal form.
 - A record and its argument values read back as they were written.
 

@@ -5,8 +5,9 @@ import ./dump { Record }
 import ./release { Number }
 import ./template { Template }
 
-// The release that wrote an entry. A known one has its position in the dictionary.
-pub type Writer = not_recorded | unknown | known(Size)
+// The release that wrote an entry. A known one has its position in the dictionary. It's in doubt
+// after an entry that it couldn't have written, which may be a firmware record that was damaged.
+pub type Writer = not_recorded | unknown | known(release: Size, is_in_doubt: Bool)
 
 // Why an entry can only be shown as bytes.
 pub table RawReason | message: Str {
@@ -21,6 +22,7 @@ pub type Entry {
   pub readonly dictionary: read Dictionary,
   pub readonly number: Number,
   pub readonly release: Size,
+  pub readonly is_in_doubt: Bool,
   pub readonly template: read Template,
   pub readonly values: List<Int>,
 }
@@ -67,9 +69,10 @@ pub Decoder is Iterator {
             and @writer == writer_named(record.payload, @dictionary)
             and line.reading is :firmware(name, is_known)
             and name == record.payload
-            and is_known == (@writer is :known(_))
+            and is_known == (@writer is :known(_, _))
         } else {
-          @writer == old @writer and is_right(line.reading, record, @writer, @dictionary)
+          is_right(line.reading, record, old @writer, @dictionary)
+            and @writer == writer_after(old @writer, line.reading is :raw(_, _))
         }
     } else {
       @rest.is_empty()
@@ -86,39 +89,50 @@ pub Decoder is Iterator {
 
     @rest = after
     if record.number != dump.firmware_change {
-      return Line { offset, reading: read_entry(record, @writer, @dictionary) }
+      reading = read_entry(record, @writer, @dictionary)
+      if reading is :raw(_, _) and @writer is :known(release, _) { @writer = :known(release, true) }
+      return Line { offset, reading }
     }
 
     @writer = if @dictionary.find_release(record.payload) is some(at) {
-      :known(at)
+      :known(at, false)
     } else {
       :unknown
     }
 
-    Line { offset, reading: :firmware(record.payload, @writer is :known(_)) }
+    Line { offset, reading: :firmware(record.payload, @writer is :known(_, _)) }
   }
 }
 
 fn read_entry(record: Record, writer: Writer, dictionary: Dictionary) -> Reading {
   claim is_right(result, record, writer, dictionary)
 
-  release = match writer {
+  (release, is_in_doubt) = match writer {
     :not_recorded => return :raw(record, :no_release)
     :unknown => return :raw(record, :unknown_release)
-    :known(position) => position
+    :known(position, doubt) => (position, doubt)
   }
 
   template =
     dictionary.message_in(release, record.number) else return :raw(record, :unknown_message)
   values = arguments.unpack(template.blanks, record.payload) else return :raw(record, :wrong_size)
-  :decoded(Entry { dictionary, number: record.number, release, template, values })
+  :decoded(Entry { dictionary, number: record.number, release, is_in_doubt, template, values })
 }
 
 pub spec fn writer_named(name: [u8], dictionary: Dictionary) -> Writer {
   if dictionary.releases.find_where(known => known.bytes == name) is some(at) {
-    :known(at)
+    :known(at, false)
   } else {
     :unknown
+  }
+}
+
+// An entry never changes the release or ends a doubt, and one that's raw starts a doubt.
+pub spec fn writer_after(writer: Writer, is_raw: Bool) -> Writer {
+  if writer is :known(release, is_in_doubt) {
+    :known(release, is_in_doubt or is_raw)
+  } else {
+    writer
   }
 }
 
@@ -127,19 +141,20 @@ spec fn is_named(writer: Writer, name: [u8], dictionary: Dictionary) -> Bool {
   match writer {
     :not_recorded => false
     :unknown => every known in dictionary.releases { known.bytes != name }
-    :known(at) => at < dictionary.releases.size and dictionary.releases[at].bytes == name
+    :known(at, _) => at < dictionary.releases.size and dictionary.releases[at].bytes == name
   }
 }
 
 // An entry is decoded by its writer's template if that fits it, and otherwise keeps all its bytes.
 spec fn is_right(reading: Reading, record: Record, writer: Writer, dictionary: Dictionary) -> Bool {
-  if writer is :known(release)
+  if writer is :known(release, is_in_doubt)
       and dictionary.message_in(release, record.number) is some(template)
       and record.payload.size == arguments.packed_size(template.blanks) {
     reading is :decoded(entry)
       and identical(entry.dictionary, dictionary)
       and entry.number == record.number
       and entry.release == release
+      and entry.is_in_doubt == is_in_doubt
       and entry.template == template
       and arguments.holds_values(record.payload, template.blanks, entry.values)
   } else {
@@ -160,8 +175,8 @@ spec fn is_true_reason(
     :no_release => writer is :not_recorded
     :unknown_release => writer is :unknown
     :unknown_message =>
-      writer is :known(release) and dictionary.message_in(release, record.number) is none
-    :wrong_size => writer is :known(release)
+      writer is :known(release, _) and dictionary.message_in(release, record.number) is none
+    :wrong_size => writer is :known(release, _)
       and dictionary.message_in(release, record.number) is some(template)
       and record.payload.size != arguments.packed_size(template.blanks)
   }

@@ -42,8 +42,8 @@ pub spec fn Expansion.remaining(self) -> List<([u8], Bool)> {
   lines_from(@decoder.rest, offset, @decoder.writer, @decoder.dictionary)
 }
 
-// Each record has one line. Only a firmware record changes the writer, and only bytes that aren't a
-// record end the dump early.
+// Each record has one line. Only a firmware record changes the release, and only bytes that aren't
+// a record end the dump early.
 spec fn lines_from(
   bytes: [u8],
   offset: Int,
@@ -58,13 +58,14 @@ spec fn lines_from(
   next_offset = offset + bytes.size - record.rest.size
   if record.number == 0 {
     new_writer = decoder.writer_named(record.payload, dictionary)
-    text = wording.of_firmware(record.payload, new_writer is :known(_))
+    text = wording.of_firmware(record.payload, new_writer is :known(_, _))
     is_raw = new_writer is :unknown and not wording.is_word(record.payload)
     [(wording.at(offset, text), is_raw)]
       + lines_from(record.rest, next_offset, new_writer, dictionary)
   } else {
     (text, is_raw) = entry_text(u64(record.number), record.payload, writer, dictionary)
-    [(wording.at(offset, text), is_raw)] + lines_from(record.rest, next_offset, writer, dictionary)
+    [(wording.at(offset, text), is_raw)]
+      + lines_from(record.rest, next_offset, decoder.writer_after(writer, is_raw), dictionary)
   }
 }
 
@@ -75,7 +76,8 @@ spec fn entry_text(
   dictionary: Dictionary,
 ) -> ([u8], Bool) {
   if writer is :not_recorded { return (wording.of_raw(number, payload, :no_release), true) }
-  :known(release) = writer else return (wording.of_raw(number, payload, :unknown_release), true)
+  :known(release, is_in_doubt) =
+    writer else return (wording.of_raw(number, payload, :unknown_release), true)
   template = dictionary.message_in(release, number)
     else return (wording.of_raw(number, payload, :unknown_message), true)
   if payload.size != arguments.packed_size(template.blanks) {
@@ -83,7 +85,8 @@ spec fn entry_text(
   }
 
   values = arguments.values_in(payload, template.blanks)
-  (wording.of_number(number) + wording.of_message(template, values, dictionary, release), false)
+  message = wording.of_message(template, values, dictionary, release)
+  (wording.of_number(number) + message + wording.of_doubt(template, is_in_doubt), false)
 }
 
 // What a dictionary lacks never costs a line: a dump has as many with one as with any other.

@@ -164,7 +164,7 @@ test "expand shows every byte of a damaged dump, and succeeds on a sound one" wi
         000002  firmware 2.5.0
         000009    104  raw [] (not a message of this release)
         00000b    102  raw [01 01] (wrong size for this message)
-        00000f    102  Safety chain open: pit switch + car gate
+        00000f    102  Safety chain open: pit switch + car gate (release in doubt)
         000012  leftover [65 02 03] (not a whole record)
 
         """,

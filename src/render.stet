@@ -14,7 +14,7 @@ pub fn line_text(line: Line) -> Text {
   text = match line.reading {
     :firmware(name, true) => "firmware {release_name(name)}"
     :firmware(name, false) => "firmware {release_name(name)} (not in the dictionary)"
-    :decoded(entry) => "{number_column(entry.number)}  {message(entry)}"
+    :decoded(entry) => "{number_column(entry.number)}  {message(entry)}{doubt_mark(entry)}"
     :raw(record, reason) =>
       "{number_column(record.number)}  raw {raw_bytes(record.payload)} ({reason.message})"
     :leftover(bytes) => "leftover {raw_bytes(bytes)} (not a whole record)"
@@ -66,6 +66,15 @@ fn message(entry: Entry) -> Text {
   }
 
   text
+}
+
+// Only the names of states and flags differ between releases, so only they can be another's.
+fn doubt_mark(entry: Entry) -> Str {
+  if entry.is_in_doubt and entry.template.blanks.any(blank => blank.style is :named(_)) {
+    " (release in doubt)"
+  } else {
+    ""
+  }
 }
 
 fn argument(blank: Blank, value: Int, dictionary: Dictionary, release: Size) -> Text {

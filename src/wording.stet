@@ -11,6 +11,7 @@ pub spec fn of_line(line: Line) -> [u8] {
     :firmware(name, is_known) => of_firmware(name, is_known)
     :decoded(entry) => of_number(entry.number)
       + of_message(entry.template, entry.values, entry.dictionary, entry.release)
+      + of_doubt(entry.template, entry.is_in_doubt)
     :raw(record, reason) => of_raw(record.number, record.payload, reason)
     :leftover(bytes) => of_leftover(bytes)
   })
@@ -62,6 +63,12 @@ pub spec fn of_message(
   of_message(template, values[..count - 1], dictionary, release)
     + of_argument(template.blanks[count - 1], values[count - 1], dictionary, release)
     + template.wording[count].bytes
+}
+
+// In doubt, a message is marked exactly if it shows a state or flags.
+pub spec fn of_doubt(template: Template, is_in_doubt: Bool) -> [u8] {
+  shows_names = any blank in template.blanks { blank.style is :named(_) }
+  if is_in_doubt and shows_names { " (release in doubt)".bytes } else { [] }
 }
 
 // Names come from the table as it was in `release`, and from no other version of it.

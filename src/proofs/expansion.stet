@@ -14,7 +14,11 @@ proof fn same_count(
 
   if dump.record_in(bytes) is some(record) {
     spec next_offset = offset + bytes.size - record.rest.size
-    same_count(record.rest, next_offset, by_a, a, by_b, b)
+    spec after_a =
+      decoder.writer_after(by_a, entry_text(u64(record.number), record.payload, by_a, a).1)
+    spec after_b =
+      decoder.writer_after(by_b, entry_text(u64(record.number), record.payload, by_b, b).1)
+    same_count(record.rest, next_offset, after_a, a, after_b, b)
     spec (new_a, new_b) =
       (decoder.writer_named(record.payload, a), decoder.writer_named(record.payload, b))
     same_count(record.rest, next_offset, new_a, a, new_b, b)
