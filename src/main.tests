@@ -250,6 +250,71 @@ test "expand fails on flash that's filled with zeros" with scenarios {
   })
 }
 
+test "unused flash is one line, and doesn't make expand fail" with scenarios {
+  fill = each(u8(0), u8(0xff))
+  with_tool(() => {
+    _ = succeed("add d old")
+    image = concat([upgrade_dump[..7], [101, 2, 3, 2], List.filled(65_525, fill)])
+    expect run_command("expand d -", input: image) == CommandResult {
+      stdout: """
+        000000  firmware 2.4.0
+        000007    101  Door closing at floor 2
+        00000b  unused 65,525 bytes of {Int(fill).hex(2)}
+
+        """,
+    }
+  })
+}
+
+test "unused flash warns if the record before it ends in the same byte" with scenarios {
+  (fill, floor) = each((u8(0), 0), (u8(0xff), -1))
+  with_tool(() => {
+    _ = succeed("add d old")
+    image = concat([upgrade_dump[..7], [101, 2, 1], List.filled(1014, fill)])
+    expect run_command("expand d -", input: image) == CommandResult {
+      stdout: """
+        000000  firmware 2.4.0
+        000007    101  Door opening at floor {floor}
+        00000b  unused 1,013 bytes of {Int(fill).hex(2)} (the record before may be cut short)
+
+        """,
+    }
+  })
+}
+
+test "unused flash doesn't excuse what came before it" with scenarios {
+  with_tool(() => {
+    _ = succeed("add d old new")
+    misfits = concat([[104, 0, 0, 5], "2.5.0", [102, 1, 2], [101, 1, 3], [102, 1, 5], [0]])
+    expect run_command("expand d -", input: misfits) == CommandResult {
+      exit_code: 1,
+      stdout: """
+        000000    104  raw [] (no release recorded yet)
+        000002  firmware 2.5.0
+        000009    102  Safety chain open: governor
+        00000c    101  raw [03] (wrong size for this message)
+        00000f    102  Safety chain open: pit switch + car gate (release in doubt)
+        000012  unused 1 byte of 00
+
+        """,
+      stderr: "liftlog: 2 entries could only be shown as raw bytes\n",
+    }
+
+    gap = concat([upgrade_dump[..7], [0, 0], [101, 2, 3, 2], [0, 0, 0, 0, 0]])
+    expect run_command("expand d -", input: gap) == CommandResult {
+      exit_code: 1,
+      stdout: """
+        000000  firmware 2.4.0
+        000007  firmware [] (not in the dictionary)
+        000009    101  raw [03 02] (unknown release)
+        00000d  unused 5 bytes of 00
+
+        """,
+      stderr: "liftlog: 2 entries could only be shown as raw bytes\n",
+    }
+  })
+}
+
 type Payload = List<u8> where it.size <= 8
 type Records = List<(Kind, Payload)> where it.size <= 6
 type Kind = firmware | entry
