@@ -2,7 +2,7 @@
 import server/scenarios {
   CommandResult, check_all_or_nothing, check_concurrent, read_file_bytes, run_command, write_file,
 }
-import ./model { Event, Sketch }
+import ./model { Event, Flash, Sketch }
 
 const old_templates: [u8] = embed "../examples/2.4.0.txt"
 const new_templates: [u8] = embed "../examples/2.5.0.txt"
@@ -315,6 +315,40 @@ test "unused flash doesn't excuse what came before it" with scenarios {
   })
 }
 
+// Pieces of a damaged image, whose runs may be anywhere, and may begin inside a record.
+type Piece = run(Flash) | other(u8) | release | door_at
+type Pieces = List<Piece> where it.size <= 8
+
+test "a line says unused exactly when all of the bytes from it on are" (pieces: Pieces)
+    with scenarios {
+  image: List<u8> = pieces.flat_map(piece => match piece {
+    :run(flash) => flash.bytes()
+    :other(byte) => [byte]
+    :release => copy upgrade_dump[..7]
+    :door_at => [101, 2, 1]
+  })
+
+  with_tool(() => {
+    _ = succeed("add d old")
+    outcome = run_command("expand d -", input: image)
+    lines = outcome.stdout.lines()
+    starts = lines.map(line => line[..6].parse_digits(16) else panic("a line has no offset"))
+    expect (starts + [image.size])[0] == 0
+    for at, line in lines {
+      start = starts[at]
+      expect start < (starts.get(at + 1) else image.size)
+      rest = image[start..]
+      is_unused = rest.all(byte => byte == 0) or rest.all(byte => byte == 0xff)
+      expect line.contains("unused") == is_unused
+      if is_unused {
+        expect at == lines.size - 1 and line[8..] == model.unused_line(image[..start], rest)
+      }
+    }
+
+    expect outcome.exit_code == if lines.any(line => line.contains("] (")) { 1 } else { 0 }
+  })
+}
+
 type Payload = List<u8> where it.size <= 8
 type Records = List<(Kind, Payload)> where it.size <= 6
 type Kind = firmware | entry
@@ -358,10 +392,13 @@ type Batch = List<Sketch> where 1 <= it.size <= 2
 type Batches = List<Batch> where it.size <= 6
 type Events = List<Event> where it.size <= 24
 
-test "after each add, list and expand agree with a plain model" (batches: Batches, events: Events)
-    with scenarios {
+test "after each add, list and expand agree with a plain model" (
+  batches: Batches,
+  events: Events,
+  unused: Flash,
+) with scenarios {
   with_tool(() => {
-    write_file("dump", events.flat_map(event => event.record()))
+    write_file("dump", events.flat_map(event => event.record()) + unused.bytes())
     var kept = List<Sketch>()
     for batch in batches {
       for at, sketch in batch { write_file("t{at}", sketch.file()) }
@@ -377,7 +414,7 @@ test "after each add, list and expand agree with a plain model" (batches: Batche
 
       expect succeed("list d") == model.listed(kept)
       outcome = run_command("expand d dump")
-      expect outcome.stdout == model.expanded(kept, events)
+      expect outcome.stdout == model.expanded(kept, events, unused)
       expect outcome.exit_code == if outcome.stdout.contains("raw [") { 1 } else { 0 }
     }
   })

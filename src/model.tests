@@ -121,7 +121,15 @@ pub fn Event.record(self) -> List<u8> {
   concat([number, [u8(@payload().size)], @payload()])
 }
 
-pub fn expanded(kept: [Sketch], events: [Event]) -> Text {
+// Flash that nothing was written to.
+pub data Flash { is_erased: Bool, size: FlashSize }
+pub type FlashSize = Int where 0 <= it <= 12
+
+pub fn Flash.bytes(self) -> List<u8> {
+  List.filled(@size, u8(if @is_erased { 0xff } else { 0 }))
+}
+
+pub fn expanded(kept: [Sketch], events: [Event], unused: Flash) -> Text {
   var text = "", offset = 0, running: Name? = none, in_doubt = false
   for event in events {
     if event is :firmware(name) {
@@ -147,7 +155,16 @@ pub fn expanded(kept: [Sketch], events: [Event]) -> Text {
     offset += event.record().size
   }
 
-  text
+  if unused.size == 0 { return text }
+  written = events.flat_map(event => event.record())
+  "{text}{offset.to_radix(16, 6)}  {unused_line(written, unused.bytes())}\n"
+}
+
+// It's for fewer than 1,000 unused bytes.
+pub fn unused_line(written: [u8], unused: [u8]) -> Text {
+  count = if unused.size == 1 { "1 byte" } else { "{unused.size} bytes" }
+  warning = if written.last() == unused[0] { " (the record before may be cut short)" } else { "" }
+  "unused {count} of {if unused[0] == 0 { "00" } else { "ff" }}{warning}"
 }
 
 fn entry_line(event: Event, writer: Sketch) -> Text {
