@@ -3,7 +3,6 @@
 ## Open questions about the spec
 - **Are the names of states and flags part of a message's wording or types?** I took it that they aren't. If they were, a number would read the same in every release, and there would be no definitions to switch. So a release may add, rename or renumber states and flags, and each release keeps its own. A blank's width, sign, style and the name of its table can never change.
 - **What is the controller's layout?** The spec gives none, so the one in README.md is mine. Each record carries its size, since an entry from an unknown release couldn't be stepped over otherwise. A real controller has to write this layout.
-- **Should unused flash be skipped?** Today it's shown as bytes and `expand` exits with 1, with a line for each pair of zeros. The alternative is to ignore a tail of `00` or `ff`, at the risk of missing a cut.
 - **Should there be a way to take back an add?** There's none, other than restoring the file. A templates file that was cut short, or has `# a remark` after a message, is valid, and its wording is then fixed for good. So is a release's name with an invisible character that isn't a space, such as U+200B.
 - **Should `sample --out` refuse a file that exists?** It only spares the dictionary that it reads, so it replaces a real dump, a templates file or another dictionary without asking. Nor does any command notice `>> DICTIONARY`, which leaves that damaged until the added bytes are cut off.
 - **Will other programs write dictionaries?** I took it that none will. One with a valid checksum is trusted, apart from rule 8. It can name two releases alike, send control characters to the terminal, or make `sample` panic with a state or bit that doesn't fit its blank. The alternative is to check all of the templates' rules at each load.
@@ -18,6 +17,7 @@
 7. The values that are shown are the values that were logged.
 8. Every release has the tables that its messages use, in one version each.
 9. No state or flag name is shown unmarked after an entry that its release couldn't have written, until the next firmware record.
+10. Every byte of a dump belongs to exactly one line, and an `unused` line never hides a byte of another value.
 
 ## Other rules
 - A release can't be changed or removed once it's added. Adding it again succeeds and does nothing if its definitions are the same, and is refused if they aren't.
@@ -28,8 +28,9 @@
 - A release may drop a message, and a later one may bring it back unchanged.
 - Every state or bit in a table has to fit in each blank that uses the table. Templates can't have control characters other than tabs, or marks that change the direction of text, even in a comment.
 - Entries before a dump's first firmware record are raw bytes, since no release is guessed.
-- Where a dump stops holding whole records, as at a cut at its end or at ten bytes of erased flash (`ff`), the rest is shown as one `leftover` line of bytes. A shorter run of `ff` is read as part of the next record's number.
-- Zero bytes aren't padding. Each pair of them between records is a change to a firmware with an empty name.
+- Where a dump stops holding whole records, as at a cut at its end or at ten bytes of `ff` that another byte follows, the rest is shown as one `leftover` line of bytes. A shorter run of `ff` in the middle is read as part of the next record's number.
+- Unused flash only begins where a record would. If erased flash begins inside a record's number or size, it's all part of the `leftover`.
+- Zero bytes in the middle of a dump aren't padding. Each pair of them between records is a change to a firmware with an empty name.
 - A varint in a dump may be padded to ten bytes. One that is longer, or has over 64 bits, starts the leftover.
 - A release's name in a dump is shown as bytes unless it's one printable word. An unknown firmware makes `expand` exit with 1 if its name is shown as bytes, or if it wrote an entry.
 - A damaged dictionary is refused by every command, and one that breaks rule 8 is refused as a format that this version can't read. `add` never overwrites a file that isn't a dictionary.

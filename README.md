@@ -89,6 +89,14 @@ that has a `states` or `flags` blank is marked. The others read alike in every r
 
 Damage that leaves only plausible entries still goes unnoticed.
 
+A dump may end in unused flash. Where a record would start, and the remaining bytes are all `00` or
+all `ff`, they get one last line, which isn't raw and doesn't make `expand` fail:
+
+    00000b  unused 65,525 bytes of ff
+
+If the byte before them has their value too, the line ends with `(the record before may be cut
+short)`. Power can fail halfway through an entry, and "floor -1" may then be erased flash.
+
 ## What's proved, and what's only tested
 
 These are proved for all inputs. Each is followed by where its proof stops.
@@ -97,8 +105,10 @@ These are proved for all inputs. Each is followed by where its proof stops.
 src/expansion.stet and src/wording.stet specify, unless its output can't be written. It succeeds
 exactly when no entry, leftover or unknown firmware's name had to be shown as bytes, and making a
 line never panics.
-- Each record has one line, with its true offset, whatever the dictionary lacks. A padded varint has
+- Each record before any unused flash has one line, with its true offset, whatever the dictionary lacks. A padded varint has
   its value, and one that's too large never wraps around.
+- Every byte belongs to exactly one line. A line is `unused` exactly when the bytes from there on are
+  all `00` or all `ff`, and it has their true count and value.
 - An entry gets the template, the state names and the flag names of the release that the latest
   firmware record named. If there's no such release or template, or the size is wrong, all of its
   bytes are shown, with the true reason.

@@ -29,40 +29,62 @@ pub type Entry {
   claim @dictionary.message_in(@release, @number) == @template
   claim arguments.fit(@values, @template.blanks)
 
+// The rest of a dump, if it's all 00 or all ff. If the record before ends in that byte too, the
+// power may have failed before all of it was written.
+pub data Unused { size: Size, fill: u8, may_follow_cut: Bool }
+
 pub type Reading =
   | firmware(name: [u8], is_known: Bool)
   | decoded(Entry)
   | raw(Record, RawReason)
   | leftover([u8])  // The rest of the dump, which doesn't start with a whole record.
+  | unused(Unused)
 
 pub data Line { offset: Size, reading: Reading }
 
 pub type Decoder {
   pub readonly dictionary: read Dictionary,
-  pub readonly rest: [u8],
-  pub readonly dump_size: Size,
+  pub readonly bytes: [u8],
+  pub readonly offset: Size,
   pub readonly writer: Writer,
-} where rest.size <= dump_size
+  unused_from: Size,  // It's found once, since a long run of zeros has many records.
+} where offset <= bytes.size
+  claim dump.is_unused_from(@bytes, @unused_from)
 
 pub fn new(dictionary: Dictionary, bytes: [u8]) -> Decoder {
-  claim result.writer == :not_recorded and result.rest == bytes and result.dump_size == bytes.size
+  claim result.writer == :not_recorded and result.bytes == bytes and result.offset == 0
   claim identical(result.dictionary, dictionary)
 
-  Decoder { dictionary, rest: bytes, dump_size: bytes.size, writer: :not_recorded }
+  unused_from = dump.find_unused(bytes)
+  Decoder { dictionary, bytes, offset: 0, writer: :not_recorded, unused_from }
 }
 
 pub Decoder is Iterator {
   fn next(edit self) -> Line? {
-    claim never panics
-    claim identical(@dictionary, old @dictionary) and @dump_size == old @dump_size
-    claim (result is none) == (old @rest).is_empty()
+    spec start = old @offset
+    spec unread = (old @bytes)[start..]
 
-    // A line's offset counts the bytes before its record.
-    claim if result is some(line) { line.offset == @dump_size - old @rest.size }
+    claim never panics
+    claim identical(@dictionary, old @dictionary) and @bytes == old @bytes
+
+    // Every byte belongs to exactly one line: each starts where the last ended, until none is left.
+    claim (result is none) == unread.is_empty()
+    claim if result is some(line) { line.offset == start and @offset > start }
+
+    // An unused line hides no byte of another value.
+    claim if result is some(line) and line.reading is :unused(flash) {
+      flash.size == @offset - start and every at in start..@offset { @bytes[at] == flash.fill }
+    }
 
     // Whatever came before a record, it's read, and the bytes after it are next.
-    claim if dump.split_record(old @rest) is some((record, after)) {
-      @rest == after
+    claim if dump.is_unused(unread) {
+      @offset == @bytes.size
+        and if result is some(line) {
+          line.reading is :unused(flash)
+            and flash.may_follow_cut == (start > 0 and @bytes[start - 1] == @bytes[start])
+        }
+    } else if dump.split_record(unread) is some((record, after)) {
+      @bytes[@offset..] == after
         and result is some(line)
         and if record.number == dump.firmware_change {
           is_named(@writer, record.payload, @dictionary)
@@ -75,19 +97,27 @@ pub Decoder is Iterator {
             and @writer == writer_after(old @writer, line.reading is :raw(_, _))
         }
     } else {
-      @rest.is_empty()
-        and if result is some(line) { line.reading is :leftover(bytes) and bytes == old @rest }
+      @offset == @bytes.size
+        and result is some(line)
+        and line.reading is :leftover(bytes)
+        and bytes == unread
     }
 
-    if @rest.is_empty() { return none }
-    offset = @dump_size - @rest.size
-    (record, after) = dump.split_record(@rest) else {
-      leftover = @rest
-      @rest = leftover[leftover.size..]
-      return Line { offset, reading: :leftover(leftover) }
+    offset = @offset
+    rest = @bytes[offset..]
+    if rest.is_empty() { return none }
+    if offset >= @unused_from {
+      @offset = @bytes.size
+      flash = Unused { size: rest.size, fill: rest[0], may_follow_cut: offset > @unused_from }
+      return Line { offset, reading: :unused(flash) }
     }
 
-    @rest = after
+    (record, after) = dump.split_record(rest) else {
+      @offset = @bytes.size
+      return Line { offset, reading: :leftover(rest) }
+    }
+
+    @offset = @bytes.size - after.size
     if record.number != dump.firmware_change {
       reading = read_entry(record, @writer, @dictionary)
       if reading is :raw(_, _) and @writer is :known(release, _) { @writer = :known(release, true) }

@@ -15,6 +15,7 @@ fn readings(bytes: [u8]) -> List<Text> {
     :raw(record, reason) =>
       "{line.offset}: {record.number} {codec.hex(record.payload)} {reason.name}"
     :leftover(rest) => "{line.offset}: {codec.hex(rest)}"
+    :unused(flash) => "{line.offset}: {flash.size} of {flash.fill}"
   })
 }
 

@@ -1,4 +1,4 @@
-// The layout of a fault dump, which is a series of records and nothing else:
+// The layout of a fault dump, which is a series of records, and then perhaps unused flash:
 //
 //   varint    the message's number, or 0 for a change of firmware
 //   varint    the size of the payload
@@ -58,6 +58,15 @@ pub fn split_record(bytes: [u8]) -> (Record, [u8])? {
   (Record { number, payload }, input.rest)
 }
 
+// Returns where the run of 00 or ff that ends the bytes begins, or their size if there's none.
+pub fn find_unused(bytes: [u8]) -> Size {
+  claim is_unused_from(bytes, result)
+
+  fill = bytes.last() else return 0
+  if fill != 0 and fill != 0xff { return bytes.size }
+  if bytes.find_last_where(byte => byte != fill) is some(other) { other + 1 } else { 0 }
+}
+
 // Returns the name in a firmware record's payload, or none unless it's one printable word.
 pub fn printable_name(payload: [u8]) -> Str? {
   text = try payload.utf8()
@@ -70,6 +79,16 @@ pub fn printable_name(payload: [u8]) -> Str? {
 
 // The rest of this file states how any bytes are read, for claims. Its arithmetic is exact, so a
 // number that's too large can't pass for a smaller one.
+
+pub spec fn is_unused(bytes: [u8]) -> Bool {
+  (every byte in bytes { byte == 0 }) or (every byte in bytes { byte == 0xff })
+}
+
+pub spec fn is_unused_from(bytes: [u8], start: Int) -> Bool {
+  0 <= start <= bytes.size
+    and is_unused(bytes[start..])
+    and (start == 0 or not is_unused(bytes[start - 1..]))
+}
 
 pub spec data Found { number: Int, payload: [u8], rest: [u8] }
 

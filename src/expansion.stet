@@ -38,34 +38,37 @@ pub spec fn lines_of(bytes: [u8], dictionary: Dictionary) -> List<([u8], Bool)> 
 }
 
 pub spec fn Expansion.remaining(self) -> List<([u8], Bool)> {
-  offset = @decoder.dump_size - @decoder.rest.size
-  lines_from(@decoder.rest, offset, @decoder.writer, @decoder.dictionary)
+  lines_from(@decoder.bytes, @decoder.offset, @decoder.writer, @decoder.dictionary)
 }
 
-// Each record has one line. Only a firmware record changes the release, and only bytes that aren't
-// a record end the dump early.
+// Each record has one line. Only a firmware record changes the release, and only unused flash
+// or bytes that aren't a record end the dump early.
 spec fn lines_from(
   bytes: [u8],
   offset: Int,
   writer: Writer,
   dictionary: Dictionary,
 ) -> List<([u8], Bool)> {
-  decreases bytes.size
+  decreases bytes.size - offset
 
-  if bytes.is_empty() { return [] }
-  record =
-    dump.record_in(bytes) else return [(wording.at(offset, wording.of_leftover(bytes)), true)]
-  next_offset = offset + bytes.size - record.rest.size
+  if not 0 <= offset < bytes.size { return [] }
+  rest = bytes[offset..]
+  if dump.is_unused(rest) {
+    may_follow_cut = offset > 0 and bytes[offset - 1] == rest[0]
+    return [(wording.at(offset, wording.of_unused(rest.size, rest[0], may_follow_cut)), false)]
+  }
+
+  record = dump.record_in(rest) else return [(wording.at(offset, wording.of_leftover(rest)), true)]
+  next_offset = bytes.size - record.rest.size
   if record.number == 0 {
     new_writer = decoder.writer_named(record.payload, dictionary)
     text = wording.of_firmware(record.payload, new_writer is :known(_, _))
     is_raw = new_writer is :unknown and not wording.is_word(record.payload)
-    [(wording.at(offset, text), is_raw)]
-      + lines_from(record.rest, next_offset, new_writer, dictionary)
+    [(wording.at(offset, text), is_raw)] + lines_from(bytes, next_offset, new_writer, dictionary)
   } else {
     (text, is_raw) = entry_text(u64(record.number), record.payload, writer, dictionary)
     [(wording.at(offset, text), is_raw)]
-      + lines_from(record.rest, next_offset, decoder.writer_after(writer, is_raw), dictionary)
+      + lines_from(bytes, next_offset, decoder.writer_after(writer, is_raw), dictionary)
   }
 }
 

@@ -239,12 +239,18 @@ test "expand fails if entries were taken for the name of a firmware" with scenar
   })
 }
 
-test "expand fails on flash that's filled with zeros" with scenarios {
+test "expand fails on a run of 00 or ff that any other byte follows" with scenarios {
   with_tool(() => {
     _ = succeed("add d old")
-    expect run_command("expand d -", input: [0, 0]) == CommandResult {
+    expect run_command("expand d -", input: [0, 0, 0xff]) == CommandResult {
       exit_code: 1,
-      stdout: "000000  firmware [] (not in the dictionary)\n",
+      stdout: "000000  firmware [] (not in the dictionary)\n000002  unused 1 byte of ff\n",
+      stderr: "liftlog: 1 entry could only be shown as raw bytes\n",
+    }
+
+    expect run_command("expand d -", input: [0xff, 0xff, 0]) == CommandResult {
+      exit_code: 1,
+      stdout: "000000  leftover [ff ff 00] (not a whole record)\n",
       stderr: "liftlog: 1 entry could only be shown as raw bytes\n",
     }
   })
@@ -339,7 +345,7 @@ test "a line says unused exactly when all of the bytes from it on are" (pieces: 
       expect start < (starts.get(at + 1) else image.size)
       rest = image[start..]
       is_unused = rest.all(byte => byte == 0) or rest.all(byte => byte == 0xff)
-      expect line.contains("unused") == is_unused
+      expect line[8..].starts_with("unused") == is_unused
       if is_unused {
         expect at == lines.size - 1 and line[8..] == model.unused_line(image[..start], rest)
       }
@@ -365,8 +371,12 @@ test "expand fails exactly when it shows any bytes, in any kind of record" (reco
     _ = succeed("add d old")
     outcome = run_command("expand d -", input: dump)
     lines = outcome.stdout.lines()[3..]
+
+    // Nameless firmware records at the end are all zeros, so they share one line as unused flash.
+    used = (records.find_last_where(record => record != (:firmware, [])) else -1) + 1
+    expect lines.size == min(used + 1, records.size)
     var expected = 0
-    for at, record in records {
+    for at, record in records[..used] {
       hex = record.1.map(byte => Int(byte).hex(2)).join(" ")
       if lines[at].contains("[{hex}]") { expected = 1 }
     }

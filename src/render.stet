@@ -1,5 +1,5 @@
 // Turns what was read from a dump into lines for people.
-import ./decoder { Entry, Line }
+import ./decoder { Entry, Line, Unused }
 import ./dictionary { Dictionary }
 import ./dump
 import ./release { Number, Table }
@@ -18,6 +18,7 @@ pub fn line_text(line: Line) -> Text {
     :raw(record, reason) =>
       "{number_column(record.number)}  raw {raw_bytes(record.payload)} ({reason.message})"
     :leftover(bytes) => "leftover {raw_bytes(bytes)} (not a whole record)"
+    :unused(flash) => unused(flash)
   }
 
   "{line.offset.hex(6)}  {text}\n"
@@ -27,7 +28,7 @@ pub fn line_text(line: Line) -> Text {
 pub fn is_raw(line: Line) -> Bool {
   match line.reading {
     :firmware(name, is_known) => not is_known and dump.printable_name(name) is none
-    :decoded(_) => false
+    :decoded(_) | :unused(_) => false
     :raw(_, _) | :leftover(_) => true
   }
 }
@@ -51,6 +52,13 @@ fn raw_bytes(bytes: [u8]) -> Text {
   }
 
   text + "]"
+}
+
+fn unused(flash: Unused) -> Text {
+  claim result.bytes == wording.of_unused(flash.size, flash.fill, flash.may_follow_cut)
+
+  warning = if flash.may_follow_cut { " (the record before may be cut short)" } else { "" }
+  "unused {flash.size.with_noun("byte")} of {Int(flash.fill).hex(2)}{warning}"
 }
 
 fn message(entry: Entry) -> Text {

@@ -14,6 +14,7 @@ pub spec fn of_line(line: Line) -> [u8] {
       + of_doubt(entry.template, entry.is_in_doubt)
     :raw(record, reason) => of_raw(record.number, record.payload, reason)
     :leftover(bytes) => of_leftover(bytes)
+    :unused(flash) => of_unused(flash.size, flash.fill, flash.may_follow_cut)
   })
 }
 
@@ -31,6 +32,12 @@ pub spec fn of_raw(number: u64, payload: [u8], reason: RawReason) -> [u8] {
 
 pub spec fn of_leftover(bytes: [u8]) -> [u8] {
   "leftover ".bytes + of_bytes(bytes) + " (not a whole record)".bytes
+}
+
+pub spec fn of_unused(size: Int, fill: u8, may_follow_cut: Bool) -> [u8] {
+  noun = if size == 1 { " byte of ".bytes } else { " bytes of ".bytes }
+  warning = if may_follow_cut { " (the record before may be cut short)".bytes } else { [] }
+  "unused ".bytes + decimal_with_commas(size) + noun + hex_digits(Int(fill), 2) + warning
 }
 
 pub spec fn of_number(number: u64) -> [u8] { decimal(Int(number)).pad_start(5, ' ') + "  ".bytes }

@@ -28,3 +28,19 @@ awk '
   $NF == release && $2 == $4 { right++ }
   END { exit !(right == 1000000 && NR == 1000050) }
 ' out
+
+# However long it is, a run of 00 or ff is one line at the end of a dump, and is read as records
+# anywhere else. Looking to the end of the run again for each record would take hours.
+head -c 4000000 /dev/zero > 00.dump
+tr '\000' '\377' < 00.dump > ff.dump
+for fill in 00 ff; do
+  "$PROGRAM" expand lift.dict $fill.dump > out
+  test "$(cat out)" = "000000  unused 4,000,000 bytes of $fill"
+
+  printf x >> $fill.dump
+  code=0
+  timeout 60 "$PROGRAM" expand lift.dict $fill.dump > $fill.out 2> err || code=$?
+  test $code = 1
+done
+test "$(grep -c 'firmware \[\]' 00.out)" = 2000000
+test "$(wc -w < ff.out)" = $((4000001 + 6))

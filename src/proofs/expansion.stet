@@ -8,19 +8,19 @@ proof fn same_count(
   by_b: Writer,
   b: Dictionary,
 ) {
-  decreases bytes.size
+  decreases bytes.size - offset
 
   claim lines_from(bytes, offset, by_a, a).size == lines_from(bytes, offset, by_b, b).size
 
-  if dump.record_in(bytes) is some(record) {
-    spec next_offset = offset + bytes.size - record.rest.size
+  if 0 <= offset < bytes.size and dump.record_in(bytes[offset..]) is some(record) {
+    spec next_offset = bytes.size - record.rest.size
     spec after_a =
       decoder.writer_after(by_a, entry_text(u64(record.number), record.payload, by_a, a).1)
     spec after_b =
       decoder.writer_after(by_b, entry_text(u64(record.number), record.payload, by_b, b).1)
-    same_count(record.rest, next_offset, after_a, a, after_b, b)
+    same_count(bytes, next_offset, after_a, a, after_b, b)
     spec (new_a, new_b) =
       (decoder.writer_named(record.payload, a), decoder.writer_named(record.payload, b))
-    same_count(record.rest, next_offset, new_a, a, new_b, b)
+    same_count(bytes, next_offset, new_a, a, new_b, b)
   }
 }
