@@ -473,6 +473,20 @@ test "sample refuses an unknown release, and spares the dictionary and the termi
   })
 }
 
+test "sample leaves a file that exists alone" with scenarios {
+  target = each("other.dict", "fault.dump", "empty")
+  with_tool(() => {
+    _ = succeed("add d old new")
+    _ = succeed("add other.dict old")
+    write_file("fault.dump", upgrade_dump)
+    write_file("empty", "")
+    before = read_file_bytes(target)
+    expect run_command("sample d --out {target}")
+      == failure(2, "{target} already exists, so choose another name, or add --replace")
+    expect read_file_bytes(target) == before
+  })
+}
+
 table Concurrent | arguments: Str {
   add_old        | "add d old"
   add_new        | "add d new"
