@@ -1,4 +1,6 @@
 // These tests run the real main on a simulated machine.
+import file_details
+import sim
 import server/scenarios {
   CommandResult, check_all_or_nothing, check_concurrent, read_file_bytes, run_command, write_file,
 }
@@ -484,6 +486,55 @@ test "sample leaves a file that exists alone" with scenarios {
     expect run_command("sample d --out {target}")
       == failure(2, "{target} already exists, so choose another name, or add --replace")
     expect read_file_bytes(target) == before
+  })
+}
+
+test "by any path, sample saves a file only if it's missing" with scenarios {
+  out = each("dump", "./dump", "link", "link_to_link")
+  had = each(true, false)
+  with_tool(() => {
+    _ = succeed("add d old")
+    _ = succeed("sample d -o expected")
+    file_details.make_symlink("dump", "link")
+    file_details.make_symlink("link", "link_to_link")
+    if had { write_file("dump", upgrade_dump) }
+    outcome = run_command("sample d -o {out}")
+    if had {
+      expect outcome.exit_code == 2 and outcome.stderr.contains("--replace")
+      expect read_file_bytes("dump") == copy upgrade_dump
+    } else {
+      expect outcome == CommandResult {}
+      expect read_file_bytes("dump") == read_file_bytes("expected")
+    }
+  })
+}
+
+test "a file that arrives at any point during a sample is kept" with scenarios {
+  operation = each(1..=40)
+  with_tool(() => {
+    _ = succeed("add d old")
+    (outcome, was_first) = sim.pause_at_file_operation(
+      operation,
+      1m,
+      () => run_command("sample d -o dump"),
+      _ => {
+        is_free = read_file_bytes("dump") is none
+        write_file("dump", upgrade_dump)
+        is_free
+      },
+    )
+
+    if operation == 40 { expect was_first is none }  // So no operation was left out.
+    if was_first is not none { expect read_file_bytes("dump") == copy upgrade_dump }
+    expect outcome.exit_code == if was_first == true { 2 } else { 0 }
+    expect outcome.stderr.contains("--replace") == (was_first == true)
+  })
+}
+
+test "of two samples that want one name, only one gets it" with scenarios {
+  with_tool(() => {
+    _ = succeed("add d old")
+    check_concurrent("sample d -o dump --seed 1", "sample d -o dump --seed 2")
   })
 }
 
