@@ -4,7 +4,6 @@
 - **Are the names of states and flags part of a message's wording or types?** I took it that they aren't. If they were, a number would read the same in every release, and there would be no definitions to switch. So a release may add, rename or renumber states and flags, and each release keeps its own. A blank's width, sign, style and the name of its table can never change.
 - **What is the controller's layout?** The spec gives none, so the one in README.md is mine. Each record carries its size, since an entry from an unknown release couldn't be stepped over otherwise. A real controller has to write this layout.
 - **Should there be a way to take back an add?** There's none, other than restoring the file. A templates file that was cut short, or has `# a remark` after a message, is valid, and its wording is then fixed for good. So is a release's name with an invisible character that isn't a space, such as U+200B.
-- **Should `sample --out` refuse a file that exists?** It only spares the dictionary that it reads, so it replaces a real dump, a templates file or another dictionary without asking. Nor does any command notice `>> DICTIONARY`, which leaves that damaged until the added bytes are cut off.
 - **Will other programs write dictionaries?** I took it that none will. One with a valid checksum is trusted, apart from rule 8. It can name two releases alike, send control characters to the terminal, or make `sample` panic with a state or bit that doesn't fit its blank. The alternative is to check all of the templates' rules at each load.
 
 ## Rules that must always hold
@@ -18,6 +17,7 @@
 8. Every release has the tables that its messages use, in one version each.
 9. No state or flag name is shown unmarked after an entry that its release couldn't have written, until the next firmware record.
 10. Every byte of a dump belongs to exactly one line, and an `unused` line never hides a byte of another value.
+11. `sample` never replaces a file unless it's asked to.
 
 ## Other rules
 - A release can't be changed or removed once it's added. Adding it again succeeds and does nothing if its definitions are the same, and is refused if they aren't.
@@ -34,4 +34,5 @@
 - A varint in a dump may be padded to ten bytes. One that is longer, or has over 64 bits, starts the leftover.
 - A release's name in a dump is shown as bytes unless it's one printable word. An unknown firmware makes `expand` exit with 1 if its name is shown as bytes, or if it wrote an entry.
 - A damaged dictionary is refused by every command, and one that breaks rule 8 is refused as a format that this version can't read. `add` never overwrites a file that isn't a dictionary.
-- `sample` replaces the file that `--out` names, unless that's the dictionary, and doesn't write to a terminal. A release with no messages writes only its firmware record.
+- Without `--replace`, `sample` also refuses an empty file, and one that arrives while it's at work. It creates the file that a link to nothing names. `--out /dev/stdout` and its like count as devices, even if they've been redirected to a file.
+- Without `--out`, `sample` doesn't write to a terminal. A release with no messages writes only its firmware record.

@@ -28,7 +28,7 @@ The last of those prints each record after its offset in hex:
 |-|-|
 | `add DICTIONARY TEMPLATES...` | Adds all of the releases or none, and creates the dictionary if it's missing. It refuses a number that any release gave to other wording or argument types. |
 | `list DICTIONARY` | Prints each entry once, with the releases in which it applied. |
-| `sample DICTIONARY` | Makes up a dump with every message of every release. `--release NAME`, which can be repeated, chooses the releases and their order, `--entries N` writes N random entries for each, and `--seed N` varies them. It goes to `--out FILE`, or to a pipe. |
+| `sample DICTIONARY` | Makes up a dump with every message of every release. `--release NAME`, which can be repeated, chooses the releases and their order, `--entries N` writes N random entries for each, and `--seed N` varies them. It goes to `--out FILE`, or to a pipe. If FILE is an ordinary file that exists, or a link to one, it's refused unless you add `--replace`. The dictionary itself is always refused. |
 | `expand DICTIONARY DUMP` | Prints a dump, which is `-` for standard input. An entry that can't be decoded is shown as in `101  raw [03 ff] (unknown release)`, and the rest are still read. |
 
 The exit code is 1 if templates were refused or some of a dump was shown as raw bytes, and 2 for a
@@ -139,9 +139,13 @@ The proof is about one parsed release and a dictionary in memory. That parsing k
 templates file says is only tested, and so is that the command saves all of its releases or none.
 
 **Changing files.** `list` and `expand` change no file. `add` does all its reading of templates
-first, makes at most one update, and reports success only after it. `sample` saves only after
-finding that `--out` isn't the dictionary. That an update survives a crash, a power loss or another
-`add` is only tested, on a simulated machine.
+first, makes at most one update, and reports success only after it. That an update survives a crash,
+a power loss or another `add` is only tested, on a simulated machine.
+
+`sample` either saves under a name that has to be new, or has found that `--out` isn't the
+dictionary. In that second case, it was given `--replace`, or found something there other than an
+ordinary file, or a stream such as /dev/stdout. Telling a stream from a link to a file is only
+tested, and so is that a file which arrives during a sample is kept.
 
 **Also only tested:** listings, what a sample holds, error messages, noticing a damaged dictionary,
 and loading one that the first version saved. `add`, `list` and `expand` are compared with a plain

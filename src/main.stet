@@ -1,5 +1,7 @@
 // The liftlog command. This is the only module that reads or writes anything.
 import cli
+import file_changes { SaveOptions }
+import file_details
 import io
 import ./dictionary { Dictionary }
 import ./dictionary_file
@@ -19,6 +21,7 @@ type Files = List<cli.File> where it.size > 0
 
 data Sample {
   out: cli.File?,        // where to save the dump, in place of standard output
+  replace: Bool,         // overwrite the file that --out names, if it exists
   releases: List<Text>,  // a release that writes to the dump, in turn (default: all of them)
   entries: Size?,        // how many random entries each release writes (default: each message once)
   seed: Int = 1,         // the same seed gives the same dump
@@ -41,10 +44,11 @@ const incomplete: u8 = 1  // Some of a dump could only be shown as bytes.
 const unusable: u8 = 2    // An argument is wrong, or a file couldn't be read or written.
 
 // A file only changes in one of two ways: by an update, which takes turns and is all or nothing, or
-// as a sample that's saved over something other than the dictionary.
-claim never uses files except [files.read, io.update, io.save_or_print]
+// as a sample that's saved somewhere other than the dictionary.
+claim never uses files except [files.read, io.update, io.save_or_print, save_new]
 claim never uses io.update except [add]
 claim never uses io.save_or_print except [write_sample]
+claim never uses save_new except [write_sample]
 
 fn main() -> u8 {
   command = cli.read<Command>("liftlog") catch e { return cli.report(e) }
@@ -63,7 +67,7 @@ fn main() -> u8 {
 
 fn run(command: Command) {
   claim if command is :list(_) | :expand(_, _) {
-    io.update never called and io.save_or_print never called
+    io.update never called and io.save_or_print never called and save_new never called
   }
 
   match command {
@@ -160,6 +164,14 @@ fn write_sample(file: cli.File, options: Sample) {
     }
   }
 
+  // Unless it's asked to, it only writes to what's already there if that's no ordinary file.
+  claim before io.save_or_print(target, _) {
+    if target is some(path) and not options.replace {
+      last io.stat(path) returned some(found)
+        and (found.kind != :file or is_stream(path) returned true)
+    }
+  }
+
   dictionary = load(file)
   releases: List<Size> = if options.releases.is_empty() {
     List.filled_by(dictionary.releases.size, position => Size(position))
@@ -170,14 +182,56 @@ fn write_sample(file: cli.File, options: Sample) {
   }
 
   if options.out is some(out) {
-    if io.is_same_file(out.path(), file.path()) { fail cannot("--out is the dictionary") }
+    if io.is_same_file(out.path(), file.path()) {
+      fail cannot("--out is the dictionary, which even --replace won't overwrite")
+    }
   } else if Terminal.is_terminal(:output) {
     fail cannot("a dump is binary, so name a file with --out, or use a pipe")
   }
 
-  io.save_or_print(options.out?.path(), write => {
+  write_out(options, write => {
     sample.generate(dictionary, releases, options.entries, options.seed, write)
   })
+}
+
+fn write_out(options: Sample, fill: fn(fn([u8]) fails io.Error) fails io.Error) {
+  if options.out is some(out) and not options.replace {
+    found = io.stat(out.path()) else {
+      // A link to nothing is followed, as it is by any save. The user named it in full.
+      target = file_details.resolve_link(out.path())
+      save_new(target, fill) catch io.Error { reason: :exists, .. } { fail already_exists(out) }
+      return
+    }
+
+    if found.kind is :file and not is_stream(out.path()) { fail already_exists(out) }
+  }
+
+  io.save_or_print(options.out?.path(), fill)
+}
+
+// This is `io.save_new` a piece at a time. It fails with :exists even if a file arrives meanwhile.
+fn save_new(path: Path, fill: fn(fn([u8]) fails io.Error) fails io.Error) {
+  claim before file_changes.SaveBatch.stage(_, _, _, how, _) { how.overwrite is :nothing }
+  claim never uses files except [
+    file_details.with_parent,
+    file_changes.save_many,
+    file_changes.SaveBatch.stage,
+  ]
+
+  options = SaveOptions { mode: 0o666, overwrite: :nothing }
+  file_details.with_parent(path, (folder, name) => {
+    file_changes.save_many((edit batch) => batch.stage(folder, name, options, fill))
+  })
+}
+
+// /dev/stdout and its like are links, which lead to an ordinary file if they've been redirected to
+// one. But a save doesn't follow them there, so it replaces nothing.
+fn is_stream(path: Path) -> Bool {
+  io.stat_no_follow(path)?.kind == :link and Disk.save_target(path) is :same
+}
+
+fn already_exists(out: cli.File) -> Stop {
+  cannot("{out.text()} already exists, so choose another name, or add --replace")
 }
 
 fn cannot(message: Str) -> Stop { Stop { exit_code: unusable, lines: [message] } }

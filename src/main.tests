@@ -434,7 +434,7 @@ test "after each add, list and expand agree with a plain model" (
 
 // Returns the releases and the message numbers in a sample, in order.
 fn outline_of_sample(options: Str) -> Text {
-  _ = succeed("sample d -o dump {options}")
+  _ = succeed("sample d -o dump --replace {options}")
   succeed("expand d dump")
     .lines()
     .map(line => {
@@ -470,12 +470,15 @@ test "sample refuses an unknown release, and spares the dictionary and the termi
   with_tool(() => {
     _ = succeed("add d old")
     expect run_command("sample d -r 2.5.0") == failure(2, "d has no release 2.5.0")
-    expect run_command("sample d -o ./d") == failure(2, "--out is the dictionary")
+    before = read_file_bytes("d")
+    expect run_command(each("sample d -o ./d", "sample d -o ./d --replace"))
+      == failure(2, "--out is the dictionary, which even --replace won't overwrite")
+    expect read_file_bytes("d") == before
     expect run_command("sample d", has_terminal: true).exit_code == 2
   })
 }
 
-test "sample leaves a file that exists alone" with scenarios {
+test "sample leaves a file that exists alone, unless it's told to replace it" with scenarios {
   target = each("other.dict", "fault.dump", "empty")
   with_tool(() => {
     _ = succeed("add d old new")
@@ -486,6 +489,10 @@ test "sample leaves a file that exists alone" with scenarios {
     expect run_command("sample d --out {target}")
       == failure(2, "{target} already exists, so choose another name, or add --replace")
     expect read_file_bytes(target) == before
+
+    expect succeed("sample d --out {target} --replace") == ""
+    _ = succeed("sample d --out fresh")
+    expect read_file_bytes(target) == read_file_bytes("fresh")
   })
 }
 
@@ -510,13 +517,15 @@ test "by any path, sample saves a file only if it's missing" with scenarios {
 }
 
 test "a file that arrives at any point during a sample is kept" with scenarios {
+  out = each("dump", "link")
   operation = each(1..=40)
   with_tool(() => {
     _ = succeed("add d old")
+    file_details.make_symlink("dump", "link")
     (outcome, was_first) = sim.pause_at_file_operation(
       operation,
       1m,
-      () => run_command("sample d -o dump"),
+      () => run_command("sample d -o {out}"),
       _ => {
         is_free = read_file_bytes("dump") is none
         write_file("dump", upgrade_dump)
@@ -535,6 +544,13 @@ test "of two samples that want one name, only one gets it" with scenarios {
   with_tool(() => {
     _ = succeed("add d old")
     check_concurrent("sample d -o dump --seed 1", "sample d -o dump --seed 2")
+  })
+}
+
+test "whatever fails during a sample, a new file is whole or missing" with scenarios {
+  with_tool(() => {
+    _ = succeed("add d old")
+    check_all_or_nothing("sample d -o dump")
   })
 }
 

@@ -38,6 +38,38 @@ expect_text out 'firmware 2.5.0 (not in the dictionary)'
 expect_text out '104  Brake released'
 expect_text err '4 entries could only be shown as raw bytes'
 
+# Without --replace, sample spares a file and a link to one. With it, the link stays a link.
+cp rollback.dump before.dump
+ln -s rollback.dump link.dump
+for name in rollback.dump link.dump; do
+  expect_exit 2 sample lift.dict --out $name
+  expect_text err --replace
+  cmp rollback.dump before.dump
+done
+cp before.dump replaced.dump
+ln -sf replaced.dump link.dump
+expect_exit 0 sample lift.dict --out link.dump --replace
+test -L link.dump
+
+# A new file gets the usual permissions, and --replace by itself has no effect.
+(umask 027; expect_exit 0 sample lift.dict --out expected.dump)
+ls -l expected.dump | grep -q '^-rw-r-----'
+cmp replaced.dump expected.dump
+expect_exit 0 sample lift.dict --replace
+cmp out expected.dump
+
+# Devices and pipes need no --replace, even if a stream has been redirected to a file.
+expect_exit 0 sample lift.dict --out /dev/null
+expect_exit 0 sample lift.dict --out /dev/stdout
+cmp out expected.dump
+expect_exit 0 sample lift.dict --out /dev/stderr
+cmp err expected.dump
+mkfifo dump.pipe
+timeout 10 cat dump.pipe > piped.dump &
+expect_exit 0 sample lift.dict --out dump.pipe
+wait
+cmp piped.dump expected.dump
+
 # Templates from a pipe are added even if the dictionary is replaced while they're on their way.
 mkfifo pipe
 timeout 10 sh -c 'exec > pipe; cp lift.dict next.dict; mv next.dict old.dict; echo release 3' &
