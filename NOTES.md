@@ -1,10 +1,7 @@
 # Notes
 
 ## Open questions about the spec
-- **Are the names of states and flags part of a message's wording or types?** I took it that they aren't. If they were, a number would read the same in every release, and there would be no definitions to switch. So a release may add, rename or renumber states and flags, and each release keeps its own. A blank's width, sign, style and the name of its table can never change.
-- **What is the controller's layout?** The spec gives none, so the one in README.md is mine. Each record carries its size, since an entry from an unknown release couldn't be stepped over otherwise. A real controller has to write this layout.
-- **Should there be a way to take back an add?** There's none, other than restoring the file. A templates file that was cut short, or has `# a remark` after a message, is valid, and its wording is then fixed for good. So is a release's name with an invisible character that isn't a space, such as U+200B.
-- **Will other programs write dictionaries?** I took it that none will. One with a valid checksum is trusted, apart from rule 8. It can name two releases alike, send control characters to the terminal, or make `sample` panic with a state or bit that doesn't fit its blank. The alternative is to check all of the templates' rules at each load.
+None.
 
 ## Rules that must always hold
 1. A message number is never reused for different wording or argument types, even after releases that left it out.
@@ -20,7 +17,10 @@
 11. `sample` never replaces a file unless it's asked to.
 
 ## Other rules
-- A release can't be changed or removed once it's added. Adding it again succeeds and does nothing if its definitions are the same, and is refused if they aren't.
+- The names of states and flags are neither wording nor types, and may differ by release. A blank's width, sign, style and the name of its table can never change.
+- The layout in README.md is the controller's, and it has no checksum.
+- Only liftlog writes dictionaries, so one with a valid checksum is trusted, apart from rule 8. Redirecting output onto a dictionary is the user's own mistake, and no command guards against it.
+- An add can't be taken back, so a release can't be changed or removed once it's added. Adding it again succeeds and does nothing if its definitions are the same, and is refused if they aren't.
 - If `add` can't print its summary, it exits with 2, though the releases have been saved.
 - Releases are ordered by when they were added, and not by their names. "A to B" in a listing means that order.
 - The name of a release or a table is one word, and is compared exactly. A release's name can't have any of Unicode's spaces either, such as a no-break space.
