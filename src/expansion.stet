@@ -31,13 +31,18 @@ pub Expansion is Iterator {
   }
 }
 
-// The rest of this file states what any bytes expand to, for claims.
+// The rest of this file states what any bytes expand to, for claims. The first two functions are
+// opaque, since the proof of a loop over the lines gets lost if it looks inside them.
 
 pub spec fn lines_of(bytes: [u8], dictionary: Dictionary) -> List<([u8], Bool)> {
+  opaque
+
   lines_from(bytes, 0, :not_recorded, dictionary)
 }
 
 pub spec fn Expansion.remaining(self) -> List<([u8], Bool)> {
+  opaque
+
   lines_from(@decoder.bytes, @decoder.offset, @decoder.writer, @decoder.dictionary)
 }
 
