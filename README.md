@@ -105,8 +105,8 @@ These are proved for all inputs. Each is followed by where its proof stops.
 src/expansion.stet and src/wording.stet specify, unless its output can't be written. It succeeds
 exactly when no entry, leftover or unknown firmware's name had to be shown as bytes, and making a
 line never panics.
-- Each record before any unused flash has one line, with its true offset, whatever the dictionary lacks. A padded varint has
-  its value, and one that's too large never wraps around.
+- Each record before any unused flash has one line, with its true offset, whatever the dictionary
+  lacks. A padded varint has its value, and one that's too large never wraps around.
 - Every byte belongs to exactly one line. A line is `unused` exactly when the bytes from there on are
   all `00` or all `ff`, and it has their true count and value.
 - An entry gets the template, the state names and the flag names of the release that the latest
@@ -142,15 +142,15 @@ templates file says is only tested, and so is that the command saves all of its 
 first, makes at most one update, and reports success only after it. That an update survives a crash,
 a power loss or another `add` is only tested, on a simulated machine.
 
-`sample` either saves under a name that has to be new, or has found that `--out` isn't the
-dictionary. In that second case, it was given `--replace`, or found something there other than an
-ordinary file, or a stream such as /dev/stdout. Telling a stream from a link to a file is only
-tested, and so is that a file which arrives during a sample is kept.
+`sample` only writes over what's at `--out` after finding that it isn't the dictionary. Without
+`--replace`, it also has to find that it isn't an ordinary file, or is a stream such as /dev/stdout.
+Its only other save asks the library to replace nothing. Telling a stream from a link to a file is
+only tested, and so is that a file which arrives during a sample is kept.
 
 **Also only tested:** listings, what a sample holds, error messages, noticing a damaged dictionary,
 and loading one that the first version saved. `add`, `list` and `expand` are compared with a plain
-model on generated histories. The largest test has 50 releases of 5,000 messages, and a dump of a
-million entries.
+model on generated histories. The largest test has 50 releases of 5,000 messages, a dump of a
+million entries, and runs of four million `00` or `ff` bytes.
 
 **Checked at run time:** each dictionary that's loaded, for its checksum and for the rule about
 tables above. That its states and bits fit their blanks isn't checked again, so `sample` can panic
