@@ -15,6 +15,9 @@ None.
 9. No state or flag name is shown unmarked after an entry that its release couldn't have written, until the next firmware record.
 10. Every byte of a dump belongs to exactly one line, and an `unused` line never hides a byte of another value.
 11. `sample` never replaces a file unless it's asked to.
+12. `summary` counts every entry that `expand` shows exactly once, with its own release and text, so the counts add up at every level.
+13. An outline's ranges cover every value in its group, and both ends were logged.
+14. The order in which dumps are given changes only a summary's last lines.
 
 ## Other rules
 - The names of states and flags are neither wording nor types, and may differ by release. A blank's width, sign, style and the name of its table can never change.
@@ -36,3 +39,7 @@ None.
 - A damaged dictionary is refused by every command, and one that breaks rule 8 is refused as a format that this version can't read. `add` never overwrites a file that isn't a dictionary.
 - Without `--replace`, `sample` also refuses an empty file, and one that arrives while it's at work. It creates the file that a link to nothing names. `--out /dev/stdout` and its like count as devices, even if they've been redirected to a file.
 - Without `--out`, `sample` doesn't write to a terminal. A release with no messages writes only its firmware record.
+- In a summary, entries that read alike are one text, even if their values differ, as when two states have one name. An outline's ranges still cover all of their values.
+- An outline shows a brace in the wording once, as `expand` does. It has no mark of doubt, since it shows no state or flag.
+- A dump that's named twice is counted twice. Its name is printed byte for byte, whatever it holds.
+- When `summary` exits with 1, it prints `expand`'s message on standard error, once, with the total for all of the dumps.
