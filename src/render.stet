@@ -1,5 +1,5 @@
 // Turns what was read from a dump into lines for people.
-import ./decoder { Entry, Line, Unused }
+import ./decoder { Entry, Line, RawReason, Unused }
 import ./dictionary { Dictionary }
 import ./dump
 import ./release { Number, Table }
@@ -12,11 +12,9 @@ pub fn line_text(line: Line) -> Text {
   claim result.bytes == wording.of_line(line)
 
   text = match line.reading {
-    :firmware(name, true) => "firmware {release_name(name)}"
-    :firmware(name, false) => "firmware {release_name(name)} (not in the dictionary)"
-    :decoded(entry) => "{number_column(entry.number)}  {message(entry)}{doubt_mark(entry)}"
-    :raw(record, reason) =>
-      "{number_column(record.number)}  raw {raw_bytes(record.payload)} ({reason.message})"
+    :firmware(name, is_known) => firmware_text(name, is_known)
+    :decoded(entry) => "{number_column(entry.number)}  {decoded_text(entry)}"
+    :raw(record, reason) => "{number_column(record.number)}  {raw_text(record.payload, reason)}"
     :leftover(bytes) => "leftover {raw_bytes(bytes)} (not a whole record)"
     :unused(flash) => unused(flash)
   }
@@ -31,6 +29,17 @@ pub fn is_raw(line: Line) -> Bool {
     :decoded(_) | :unused(_) => false
     :raw(_, _) | :leftover(_) => true
   }
+}
+
+pub fn firmware_text(name: [u8], is_known: Bool) -> Text {
+  "firmware {release_name(name)}{if is_known { "" } else { " (not in the dictionary)" }}"
+}
+
+// An entry's text is all that its line has after its number.
+pub fn decoded_text(entry: Entry) -> Text { message(entry) + doubt_mark(entry) }
+
+pub fn raw_text(payload: [u8], reason: RawReason) -> Text {
+  "raw {raw_bytes(payload)} ({reason.message})"
 }
 
 fn number_column(number: Number) -> Text { "{number}".pad_start(5) }
