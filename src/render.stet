@@ -2,8 +2,9 @@
 import ./decoder { Entry, Line, RawReason, Unused }
 import ./dictionary { Dictionary }
 import ./dump
+import ./group { Range }
 import ./release { Number, Table }
-import ./template { Blank, Places }
+import ./template { Blank, Places, Template }
 import ./wording
 
 // The line starts with the record's offset in hex, so that it can be found in a hex dump.
@@ -100,17 +101,43 @@ fn argument(blank: Blank, value: Int, dictionary: Dictionary, release: Size) -> 
 
   claim result.bytes == wording.of_argument(blank, value, dictionary, release)
 
+  :named(id) = blank.style else return numeral(blank, value)
+  names = dictionary.table_in(release, id) else never
+  match id.kind {
+    :states => state(value, names)
+    :flags => flags(value, names)
+  }
+}
+
+// A message's wording, with each blank standing for all of the values in its range.
+pub fn outline(template: Template, ranges: [Range]) -> Text {
+  require ranges.size == template.blanks.size
+
+  var text = copy template.wording[0]
+  for i, blank in template.blanks {
+    text.add(span(blank, ranges[i]))
+    text.add(template.wording[i + 1])
+  }
+
+  text
+}
+
+fn span(blank: Blank, range: Range) -> Text {
+  require blank.storage.holds(range.lowest) and blank.storage.holds(range.highest)
+
+  if blank.style is :named(id) { return "\{{id.name}}" }
+  lowest = numeral(blank, range.lowest)
+  if range.lowest == range.highest { lowest } else { "{lowest}..{numeral(blank, range.highest)}" }
+}
+
+fn numeral(blank: Blank, value: Int) -> Text {
+  proved require blank.storage.holds(value) and blank.style is not :named(_)
+
   match blank.style {
     :plain => "{value}"
     :hex => "0x{value.hex(2 * blank.storage.size)}"
     :decimals(places) => with_decimals(value, places)
-    :named(id) => {
-      names = dictionary.table_in(release, id) else never
-      match id.kind {
-        :states => state(value, names)
-        :flags => flags(value, names)
-      }
-    }
+    :named(_) => never
   }
 }
 

@@ -41,3 +41,18 @@ test "a release's name from a dump can't control the terminal" {
   expect release_name([0xff]) == "[ff]"
   expect release_name([]) == "[]"
 }
+
+fn outlined(source: Str, ends: [(Int, Int)]) -> Text {
+  outline(template.parse(source), ends.map(((lowest, highest)) => Range { lowest, highest }))
+}
+
+test "an outline shows each range in its blank's style, or one value if its ends are equal" {
+  expect outlined(`{i16 decimals 1} mm`, [(-32, 100)]) == "-3.2..10.0 mm"
+  expect outlined(`{u16 hex} after {u32}`, [(42, 258), (9, 9)]) == "0x002a..0x0102 after 9"
+  expect outlined(`{i8}`, [(-128, -1)]) == "-128..-1"
+}
+
+test "an outline names a table even for one value, and shows the wording's braces once" {
+  expect outlined(`{u8 states door} {u8 flags chain}`, [(3, 3), (0, 5)]) == `{door} {chain}`
+  expect outlined(`{{{u8}}}`, [(1, 2)]) == `{1..2}`
+}
