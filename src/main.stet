@@ -3,21 +3,31 @@ import cli
 import file_changes { SaveOptions }
 import file_details
 import io
+import system
 import ./dictionary { Dictionary }
 import ./dictionary_file
 import ./expansion
 import ./listing
 import ./release { Release }
 import ./sample
+import ./summary
+import ./tally { Tally }
 
 // Keeps a dictionary of an elevator controller's log messages, and expands its fault dumps.
 type Command =
   | add(dictionary: cli.File, templates: Files)  // add releases, creating the dictionary if needed
   | list(dictionary: cli.File)  // print each entry, with the releases in which it applied
   | expand(dictionary: cli.File, dump: cli.FileOrDash)  // print a dump as readable lines
+  | summary(dictionary: cli.File, dumps: Dumps, Summary)  // count what recurs, by firmware
   | sample(dictionary: cli.File, Sample)  // make up a dump
 
 type Files = List<cli.File> where it.size > 0
+
+type Dumps = List<cli.FileOrDash> where it.size > 0
+
+data Summary {
+  top: summary.Top = 3,  // how many of a message's commonest texts to list
+}
 
 data Sample {
   out: cli.File?,        // where to save the dump, in place of standard output
@@ -28,6 +38,7 @@ data Sample {
 }
 
 Command is cli.Cli
+Summary is cli.Cli
 
 Sample is cli.Cli {
   out as "-o --out FILE", releases as "-r --release NAME", entries as "-n --entries"
@@ -66,7 +77,7 @@ fn main() -> u8 {
 }
 
 fn run(command: Command) {
-  claim if command is :list(_) | :expand(_, _) {
+  claim if command is :list(_) | :expand(_, _) | :summary(_, _, _) {
     io.update never called and io.save_or_print never called and save_new never called
   }
 
@@ -75,6 +86,7 @@ fn run(command: Command) {
     :list(dictionary) => io.with_stdout(print => print(listing.describe(load(dictionary))))
     :expand(dictionary, dump) =>
       expand(load(dictionary), io.reader_or_stdin(dump.path()).read_all())
+    :summary(dictionary, dumps, options) => summarize(dictionary, dumps, options.top)
     :sample(dictionary, options) => write_sample(dictionary, options)
   }
 }
@@ -149,11 +161,35 @@ fn expand(dictionary: Dictionary, dump: [u8]) {
     }
   )
 
-  if raw_count > 0 {
-    fail Stop {
-      exit_code: incomplete,
-      lines: ["{raw_count.with_noun("entry", "entries")} could only be shown as raw bytes"],
-    }
+  if raw_count > 0 { fail shown_as_bytes(raw_count) }
+}
+
+// Nothing is printed until every dump has been read, and only one is in memory at a time.
+fn summarize(file: cli.File, dumps: [cli.FileOrDash], top: summary.Top) {
+  if dumps.count(dump => dump.file() is none) > 1 {
+    fail cannot("only one dump can be -, since standard input is only read once")
+  }
+
+  dictionary = load(file)
+  var counted = Tally.new(dictionary), last_lines = List<u8>(), raw_count = 0
+  for dump in dumps {
+    totals = counted.add_dump(io.reader_or_stdin(dump.path()).read_all())
+    last_lines.extend(summary.dump_line(system.raw_name_bytes(dump.text()), totals))
+    raw_count += totals.raw_count
+  }
+
+  io.with_stdout(print => {
+    print(summary.sections(counted, top))
+    print(last_lines)
+  })
+
+  if raw_count > 0 { fail shown_as_bytes(raw_count) }
+}
+
+fn shown_as_bytes(count: Int) -> Stop {
+  Stop {
+    exit_code: incomplete,
+    lines: ["{count.with_noun("entry", "entries")} could only be shown as raw bytes"],
   }
 }
 

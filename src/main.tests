@@ -67,7 +67,7 @@ test "add never overwrites a file that isn't a dictionary" with scenarios {
 }
 
 test "every command refuses a damaged dictionary, and leaves it as it is" with scenarios {
-  command = each("add d new", "list d", "expand d -", "sample d -o dump")
+  command = each("add d new", "list d", "expand d -", "summary d -", "sample d -o dump")
   with_tool(() => {
     _ = succeed("add d old")
     var damaged = read_file_bytes("d") else panic("add saved nothing")
@@ -428,6 +428,264 @@ test "after each add, list and expand agree with a plain model" (
       outcome = run_command("expand d dump")
       expect outcome.stdout == model.expanded(kept, events, unused)
       expect outcome.exit_code == if outcome.stdout.contains("raw [") { 1 } else { 0 }
+    }
+  })
+}
+
+const templates_2_9 = """
+  release 2.9.0
+  states door
+    0 closed
+    1 opening
+    2 open
+    3 closing
+  flags chain
+    0 pit switch
+    1 governor
+    2 car gate
+  message 101 Door \{u8 states door} at floor \{i8}
+  message 102 Safety chain open: \{u8 flags chain}
+  message 103 Stopped \{i16 decimals 1} mm off level
+  message 104 Brake released
+  """
+
+const templates_2_10 = """
+  release 2.10.0
+  states door
+    0 closed
+    1 opening
+    2 open
+    3 nudging
+    4 closing
+  flags chain
+    0 pit switch
+    1 governor
+    2 car gate
+  message 101 Door \{u8 states door} at floor \{i8}
+  message 102 Safety chain open: \{u8 flags chain}
+  message 103 Stopped \{i16 decimals 1} mm off level
+  message 105 Drive fault \{u16 hex} after \{u32} starts
+  """
+
+const to_2_9: List<u8> = concat([[0, 5], "2.9.0"])
+const to_2_10: List<u8> = concat([[0, 6], "2.10.0"])
+
+// The releases' order in the dictionary isn't that of their names.
+fn with_two_cars(scene: fn()) {
+  with_tool(() => {
+    write_file("2.9.0.txt", templates_2_9)
+    write_file("2.10.0.txt", templates_2_10)
+    expect succeed("add lift.dict 2.9.0.txt 2.10.0.txt")
+      == "added 2.9.0: 4 messages, 4 new\nadded 2.10.0: 4 messages, 1 new\n"
+    write_file("car1.dump", concat([
+      to_2_9,
+      [101, 2, 3, 7, 104, 0, 101, 2, 3, 7],
+      to_2_10,
+      [101, 2, 3, 7, 103, 2, 22, 0, 101, 2, 4, 7, 101, 2, 3, 7, 101, 2, 1, 10],
+      [103, 2, 22, 0, 101, 2, 2, 2, 101, 2, 3, 7, 101, 2, 4, 7],
+    ]))
+    write_file("car2.dump", concat([
+      [101, 2, 3, 7],
+      to_2_10,
+      [103, 2, 100, 0, 103, 2, 194, 128, 103, 2, 5, 0],
+      [105, 6, 2, 1, 9, 0, 0, 0, 105, 6, 42, 0, 9, 0, 0, 0, 102, 1, 5, 102, 1, 0],
+      to_2_9,
+      [104, 0, 101, 2, 3, 1, 101, 2, 1],
+    ]))
+    scene()
+  })
+}
+
+test "summary groups each release's entries, and lists their three commonest texts" with scenarios {
+  with_two_cars(() => {
+    expect run_command("summary lift.dict car1.dump") == CommandResult {
+      stdout: """
+        firmware 2.9.0: 3 entries
+          2 x 101  Door closing at floor 7
+          1 x 104  Brake released
+
+        firmware 2.10.0: 9 entries
+          7 x 101  Door \{door} at floor 2..10
+              3 x Door nudging at floor 7
+              2 x Door closing at floor 7
+              1 x Door open at floor 2
+              1 more
+          2 x 103  Stopped 2.2 mm off level
+
+        car1.dump: 12 entries
+
+        """,
+    }
+  })
+}
+
+test "summary counts several dumps together, and lists as many texts as --top says" with scenarios {
+  with_two_cars(() => {
+    expect run_command("summary lift.dict car1.dump car2.dump --top 1") == CommandResult {
+      exit_code: 1,
+      stdout: """
+        firmware 2.9.0: 5 entries
+          3 x 101  Door \{door} at floor 1..7
+              2 x Door closing at floor 7
+              1 more
+          2 x 104  Brake released
+
+        firmware 2.10.0: 16 entries
+          7 x 101  Door \{door} at floor 2..10
+              3 x Door nudging at floor 7
+              4 more
+          5 x 103  Stopped -3257.4..10.0 mm off level
+              2 x Stopped 2.2 mm off level
+              3 more
+          2 x 102  Safety chain open: \{chain}
+              1 x Safety chain open: <none>
+              1 more
+          2 x 105  Drive fault 0x002a..0x0102 after 9 starts
+              1 x Drive fault 0x002a after 9 starts
+              1 more
+
+        no release recorded yet: 1 entry
+          1 x 101  raw [03 07] (no release recorded yet)
+
+        car1.dump: 12 entries
+        car2.dump: 10 entries, 3 leftover bytes at 00003b
+
+        """,
+      stderr: "liftlog: 2 entries could only be shown as raw bytes\n",
+    }
+  })
+}
+
+test "a summary's ties go by number, and then by text" with scenarios {
+  with_two_cars(() => {
+    expect run_command("summary lift.dict car2.dump") == CommandResult {
+      exit_code: 1,
+      stdout: """
+        firmware 2.9.0: 2 entries
+          1 x 101  Door closing at floor 1
+          1 x 104  Brake released
+
+        firmware 2.10.0: 7 entries
+          3 x 103  Stopped -3257.4..10.0 mm off level
+              1 x Stopped -3257.4 mm off level
+              1 x Stopped 0.5 mm off level
+              1 x Stopped 10.0 mm off level
+          2 x 102  Safety chain open: \{chain}
+              1 x Safety chain open: <none>
+              1 x Safety chain open: pit switch + car gate
+          2 x 105  Drive fault 0x002a..0x0102 after 9 starts
+              1 x Drive fault 0x002a after 9 starts
+              1 x Drive fault 0x0102 after 9 starts
+
+        no release recorded yet: 1 entry
+          1 x 101  raw [03 07] (no release recorded yet)
+
+        car2.dump: 10 entries, 3 leftover bytes at 00003b
+
+        """,
+      stderr: "liftlog: 2 entries could only be shown as raw bytes\n",
+    }
+  })
+}
+
+test "a summary keeps the entries of a release in doubt apart" with scenarios {
+  dump = concat([
+    to_2_9,
+    [101, 2, 3, 2],
+    [1, 6],
+    "2.10.0",
+    [101, 2, 3, 2, 101, 1, 3, 103, 2, 22, 0, 102, 1, 1, 102, 1, 2],
+    to_2_9,
+    [101, 2, 3, 2],
+    to_2_10,
+  ])
+  with_two_cars(() => {
+    expect run_command("summary lift.dict -", input: dump) == CommandResult {
+      exit_code: 1,
+      stdout: """
+        firmware 2.9.0: 2 entries
+          2 x 101  Door closing at floor 2
+
+        firmware 2.9.0 (release in doubt): 6 entries
+          2 x 102  Safety chain open: \{chain}
+              1 x Safety chain open: governor (release in doubt)
+              1 x Safety chain open: pit switch (release in doubt)
+          1 x 1  raw [32 2e 31 30 2e 30] (not a message of this release)
+          1 x 101  Door closing at floor 2 (release in doubt)
+          1 x 101  raw [03] (wrong size for this message)
+          1 x 103  Stopped 2.2 mm off level
+
+        firmware 2.10.0: 0 entries
+
+        -: 8 entries
+
+        """,
+      stderr: "liftlog: 2 entries could only be shown as raw bytes\n",
+    }
+  })
+}
+
+test "a summary has unknown releases after known ones, by their names' bytes" with scenarios {
+  dump = concat([
+    [0, 3],
+    "3.0",
+    [101, 2, 3, 2, 101, 2, 1, 2, 101, 2, 3, 2, 104, 0],
+    [0, 4],
+    "10.0",
+    to_2_10,
+    [101, 2, 1, 0, 0, 0, 0, 0, 0, 0],
+  ])
+  with_two_cars(() => {
+    expect run_command("summary lift.dict -", input: dump) == CommandResult {
+      exit_code: 1,
+      stdout: """
+        firmware 2.10.0: 1 entry
+          1 x 101  Door opening at floor 0
+
+        firmware 10.0 (not in the dictionary): 0 entries
+
+        firmware 3.0 (not in the dictionary): 4 entries
+          3 x 101  raw (unknown release)
+              2 x raw [03 02] (unknown release)
+              1 x raw [01 02] (unknown release)
+          1 x 104  raw [] (unknown release)
+
+        -: 5 entries, the last record may be cut short
+
+        """,
+      stderr: "liftlog: 4 entries could only be shown as raw bytes\n",
+    }
+  })
+}
+
+test "a summary has a line for an empty dump, and warns of a cut without failing" with scenarios {
+  dump = concat([to_2_9, List.filled(1200, concat([[104, 0]])).join([]), [0, 0, 0, 0]])
+  with_two_cars(() => {
+    write_file("empty.dump", "")
+    expect run_command("summary lift.dict empty.dump -", input: dump) == CommandResult {
+      stdout: """
+        firmware 2.9.0: 1,200 entries
+          1,200 x 104  Brake released
+
+        empty.dump: 0 entries
+        -: 1,200 entries, the last record may be cut short
+
+        """,
+    }
+  })
+}
+
+test "summary prints nothing for a wrong argument, or a file that can't be used" with scenarios {
+  with_two_cars(() => {
+    expect run_command("summary lift.dict car1.dump missing.dump")
+      == failure(2, "missing.dump: no such file or folder")
+    expect run_command("summary car1.dump car1.dump")
+      == failure(2, "car1.dump: this isn't a dictionary")
+    expect run_command("summary lift.dict - car1.dump -")
+      == failure(2, "only one dump can be -, since standard input is only read once")
+    for rest in ["", "car2.dump .", "car1.dump --top 0", "car1.dump --top -1", "- --top x"] {
+      outcome = run_command("summary lift.dict {rest}")
+      expect outcome.exit_code == 2 and outcome.stdout == "" and outcome.stderr != ""
     }
   })
 }
