@@ -1,10 +1,11 @@
 // These tests run the real main on a simulated machine.
 import file_details
+import random
 import sim
 import server/scenarios {
   CommandResult, check_all_or_nothing, check_concurrent, read_file_bytes, run_command, write_file,
 }
-import ./model { Event, Flash, Sketch }
+import ./model { Dump, Event, Flash, Sketch }
 
 const old_templates: [u8] = embed "../examples/2.4.0.txt"
 const new_templates: [u8] = embed "../examples/2.5.0.txt"
@@ -327,15 +328,18 @@ test "unused flash doesn't excuse what came before it" with scenarios {
 type Piece = run(Flash) | other(u8) | release | door_at
 type Pieces = List<Piece> where it.size <= 8
 
-test "a line says unused exactly when all of the bytes from it on are" (pieces: Pieces)
-    with scenarios {
-  image: List<u8> = pieces.flat_map(piece => match piece {
+fn image_of(pieces: [Piece]) -> List<u8> {
+  pieces.flat_map(piece => match piece {
     :run(flash) => flash.bytes()
     :other(byte) => [byte]
     :release => copy upgrade_dump[..7]
     :door_at => [101, 2, 1]
   })
+}
 
+test "a line says unused exactly when all of the bytes from it on are" (pieces: Pieces)
+    with scenarios {
+  image = image_of(pieces)
   with_tool(() => {
     _ = succeed("add d old")
     outcome = run_command("expand d -", input: image)
@@ -687,6 +691,113 @@ test "summary prints nothing for a wrong argument, or a file that can't be used"
       outcome = run_command("summary lift.dict {rest}")
       expect outcome.exit_code == 2 and outcome.stdout == "" and outcome.stderr != ""
     }
+  })
+}
+
+// An event happens several times over, so that counts differ and tie.
+type Burst = (Event, Few)
+type Bursts = List<Burst> where it.size <= 16
+type Drafts = List<(Bursts, Flash?)> where 1 <= it.size <= 3
+type Sketches = List<Sketch> where 1 <= it.size <= 5
+type Few = Int where 1 <= it <= 3
+
+test "summary agrees with a plain model, in whatever order the dumps are given" (
+  sketches: Sketches,
+  drafts: Drafts,
+  top: Few,
+  seed: Int,
+) with scenarios {
+  dumps = drafts.map(((bursts, unused)) => Dump {
+    events: bursts.flat_map(((event, times)) => List.filled(times, event)),
+    unused,
+  })
+
+  with_tool(() => {
+    var kept = List<Sketch>()
+    for sketch in sketches {
+      kept = model.added(kept, [sketch]) else continue
+      write_file("t", sketch.file())
+      _ = succeed("add d t")
+    }
+
+    for at, dump in dumps { write_file("{at}", dump.bytes()) }
+    var order = List.filled_by(dumps.size, at => at), rng = random.new(seed)
+    exit_code = order.map(at => run_command("expand d {at}").exit_code).max()
+    for _ in 0..2 {
+      outcome = run_command("summary d {order.map(at => "{at}").join(" ")} --top {top}")
+      last_lines = order.map(at => dumps[at].last_line("{at}")).join("")
+      expect outcome.stdout == model.summarized(kept, dumps, top) + last_lines
+      expect outcome.exit_code == exit_code
+      rng.shuffle(edit order)
+    }
+  })
+}
+
+test "of any bytes, a summary counts just the entries that expand shows" (pieces: Pieces)
+    with scenarios {
+  image = image_of(pieces)
+  with_tool(() => {
+    _ = succeed("add d old")
+    expanded = run_command("expand d -", input: image)
+    outcome = run_command("summary d - --top 1000", input: image)
+    expect outcome.exit_code == expanded.exit_code and outcome.stderr == expanded.stderr
+
+    entries = expanded.stdout.lines().filter_map(line => {
+      (number, text) = line[8..].trim_start().cut_text("  ")
+      if number.to_u64() is none { none } else { text }
+    })
+
+    for text in entries {
+      count = entries.count(other => other == text)
+      expect count == outcome.stdout.lines()
+        .filter(line => line.ends_with(" {text}"))
+        .sum(line => line.words().first()?.to_int() else panic("a line has no count"))
+    }
+
+    expect outcome.stdout.contains("-: {entries.size} entr")
+  })
+}
+
+test "a summary tells firmwares apart by their bytes, and shows them as expand does"
+    with scenarios {
+  with_two_cars(() => {
+    dump = concat([[0, 1, 0xff, 0, 4], "[ff]", [0, 1, 'z', 0, 1, '\n', 0, 1, 0xff, 9]])
+    expect run_command("summary lift.dict -", input: dump) == CommandResult {
+      exit_code: 1,
+      stdout: """
+        firmware [0a] (not in the dictionary): 0 entries
+
+        firmware [ff] (not in the dictionary): 0 entries
+
+        firmware z (not in the dictionary): 0 entries
+
+        firmware [ff] (not in the dictionary): 0 entries
+
+        -: 0 entries, 1 leftover byte at 000012
+
+        """,
+      stderr: "liftlog: 4 entries could only be shown as raw bytes\n",
+    }
+  })
+}
+
+test "states with one name are one text in a summary, and every count has commas" with scenarios {
+  with_tool(() => {
+    write_file("t", "release 1\nstates s\n0 idle\n1 idle\nmessage 1000 \{u8 states s}")
+    _ = succeed("add d t")
+    states = List.filled_by(4004, at => concat([[0xe8, 7, 1, u8(at % 4)]]))
+    write_file("two", concat([[0, 1, '1'], states[..2].join([])]))
+    write_file("all", concat([[0, 1, '1'], states.join([]), List.filled(1000, u8(0x80))]))
+    expect succeed("summary d two") == "firmware 1: 2 entries\n  2 x 1000  idle\n\ntwo: 2 entries\n"
+    expect run_command("summary d all --top 1").stdout == """
+      firmware 1: 4,004 entries
+        4,004 x 1000  \{s}
+            2,002 x idle
+            2,002 more
+
+      all: 4,004 entries, 1,000 leftover bytes at 003e93
+
+      """
   })
 }
 

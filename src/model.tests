@@ -209,3 +209,123 @@ fn raw_line(event: Event, reason: Str) -> Text {
   bytes = event.payload().map(byte => Int(byte).to_radix(16, 2)).join(" ")
   "{"{event.number()}".pad_start(5)}  raw [{bytes}] ({reason})"
 }
+
+// A dump for a summary. It ends in unused flash, or else in a record that lacks its last bytes.
+pub data Dump { events: List<Event>, unused: Flash? }
+
+pub fn Dump.bytes(self) -> List<u8> { @written() + (@unused?.bytes() else [1, 3, 7]) }
+
+fn Dump.written(self) -> List<u8> { @events.flat_map(event => event.record()) }
+
+pub fn Dump.last_line(self, name: Str) -> Text {
+  start = "{name}: {entries(@events.count(event => event is not :firmware(_)))}"
+  unused = @unused else return "{start}, 3 leftover bytes at {@written().size.to_radix(16, 6)}\n"
+  is_cut = unused.size > 0 and @written().last() == unused.bytes()[0]
+  if is_cut { "{start}, the last record may be cut short\n" } else { "{start}\n" }
+}
+
+// An entry as `expanded` shows it, and the heading that it goes under.
+data Counted { heading: Text, event: Event, text: Text }
+
+fn Counted.is_raw(self) -> Bool { @text.starts_with("raw [") }
+
+fn counted(kept: [Sketch], events: [Event]) -> List<Counted> {
+  lines = expanded(kept, events, Flash { is_erased: false, size: 0 })
+  var found = List<Counted>(), heading = "no release recorded yet"
+  for at, line in lines.lines() {
+    if events[at] is :firmware(_) {
+      heading = line[8..]
+      continue
+    }
+
+    is_misfit = line.ends_with("of this release)") or line.ends_with("for this message)")
+    if is_misfit and not heading.ends_with("doubt)") { heading.add(" (release in doubt)") }
+    found.push(Counted { heading, event: events[at], text: line[15..] })
+  }
+
+  found
+}
+
+// Returns all but the last lines. It's for fewer than 1,000 entries.
+pub fn summarized(kept: [Sketch], dumps: [Dump], top: Int) -> Text {
+  all = dumps.flat_map(dump => counted(kept, dump.events))
+  events = dumps.flat_map(dump => copy dump.events)
+
+  // Each heading, and whether it's shown without entries.
+  var headings = List<(Text, Bool)>()
+  for sketch in kept {
+    headings.push(("firmware {sketch.name.name}", events.has(:firmware(sketch.name))))
+    headings.push(("firmware {sketch.name.name} (release in doubt)", false))
+  }
+
+  for name in Name.all {
+    if kept.any(sketch => sketch.name == name) { continue }
+    headings.push(("firmware {name.name} (not in the dictionary)", events.has(:firmware(name))))
+  }
+
+  headings.push(("no release recorded yet", false))
+
+  is_signed = kept.any(sketch => sketch.message_1 == :signed)
+  var text = ""
+  for (heading, is_named) in headings {
+    section = all.filter(entry => entry.heading == heading)
+    if section.is_empty() and not is_named { continue }
+    text.add("{heading}: {entries(section.size)}\n")
+    for size in reverse 1..=section.size {
+      for (number, is_raw) in [(1, false), (1, true), (300, false), (300, true)] {
+        group = section.filter(entry => entry.event.number() == number and entry.is_raw() == is_raw)
+        if group.size == size { text.add(group_lines(group, is_signed, top)) }
+      }
+    }
+
+    text.add("\n")
+  }
+
+  text
+}
+
+fn group_lines(group: [Counted], is_signed: Bool, top: Int) -> Text {
+  start = "  {group.size} x {group[0].event.number()}  "
+  texts = group.map(entry => copy entry.text).sorted()
+  if texts.first() == texts.last() { return "{start}{texts[0]}\n" }
+
+  var lines = "{start}{outline(group, is_signed)}\n", listed = List<Text>()
+  for size in reverse 1..=group.size {
+    for text in texts {
+      if texts.count(other => other == text) == size
+          and listed.size < top
+          and not listed.has(text) {
+        lines.add("      {size} x {text}\n")
+        listed.push(text)
+      }
+    }
+  }
+
+  more = texts.count(text => not listed.has(text))
+  if more == 0 { lines } else { "{lines}      {more} more\n" }
+}
+
+fn outline(group: [Counted], is_signed: Bool) -> Text {
+  if group[0].is_raw() {
+    return "raw {group[0].text.cut_text("] ").1 else panic("no reason")}"
+  }
+
+  values = group
+    .map(entry => match entry.event {
+      :door(_, level) => Int(level) - if is_signed and level >= 32_768 { 65_536 } else { 0 }
+      :chain(_, code) => Int(code)
+      else => panic("it can't be decoded")
+    })
+    .sorted()
+
+  ends = [values[0], values[values.size - 1]][..if values[0] == values.last() { 1 } else { 2 }]
+  if group[0].event is :door(_, _) {
+    "Door \{door} at {ends.map(end => (F64(end) / 100.0).to_fixed(2)).join("..")}"
+  } else {
+    "Chain \{chain} \{{ends.map(end => "0x{end.to_radix(16, 2)}").join("..")}}"
+  }
+}
+
+fn entries(count: Int) -> Text {
+  if count == 1 { "1 entry" } else { "{count} entries" }
+}
