@@ -694,24 +694,16 @@ test "summary prints nothing for a wrong argument, or a file that can't be used"
   })
 }
 
-// An event happens several times over, so that counts differ and tie.
-type Burst = (Event, Few)
-type Bursts = List<Burst> where it.size <= 16
-type Drafts = List<(Bursts, Flash?)> where 1 <= it.size <= 3
 type Sketches = List<Sketch> where 1 <= it.size <= 5
-type Few = Int where 1 <= it <= 3
+type Top = Int where 1 <= it <= 4
 
 test "summary agrees with a plain model, in whatever order the dumps are given" (
   sketches: Sketches,
-  drafts: Drafts,
-  top: Few,
+  top: Top,
   seed: Int,
 ) with scenarios {
-  dumps = drafts.map(((bursts, unused)) => Dump {
-    events: bursts.flat_map(((event, times)) => List.filled(times, event)),
-    unused,
-  })
-
+  var rng = random.new(seed)
+  dumps = List.filled_by(rng.between(1, 4), _ => model.busy_dump(edit rng))
   with_tool(() => {
     var kept = List<Sketch>()
     for sketch in sketches {
@@ -721,7 +713,7 @@ test "summary agrees with a plain model, in whatever order the dumps are given" 
     }
 
     for at, dump in dumps { write_file("{at}", dump.bytes()) }
-    var order = List.filled_by(dumps.size, at => at), rng = random.new(seed)
+    var order = List.filled_by(dumps.size, at => at)
     exit_code = order.map(at => run_command("expand d {at}").exit_code).max()
     for _ in 0..2 {
       outcome = run_command("summary d {order.map(at => "{at}").join(" ")} --top {top}")

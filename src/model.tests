@@ -1,5 +1,6 @@
 // A slow, plain liftlog, written from the spec and the README, for main.tests to compare with. It
 // keeps a list of whole releases, and shares no code with the program.
+import random { Rng }
 
 // With so few choices, generated releases often clash, repeat and undo each other.
 pub type Name = r1 | r2 | r3 | r4
@@ -212,6 +213,23 @@ fn raw_line(event: Event, reason: Str) -> Text {
 
 // A dump for a summary. It ends in unused flash, or else in a record that lacks its last bytes.
 pub data Dump { events: List<Event>, unused: Flash? }
+
+// A generated list of events seldom has a group with several texts, or counts that tie.
+pub fn busy_dump(edit rng: Rng) -> Dump {
+  events: List<Event> = List.filled_by(rng.below(60), _ => {
+    small = [0, 1, 9][rng.below(3)]
+    wide = u16([0, 5, 513, 32_767, 32_768, 65_535, rng.below(65_536)][rng.below(7)])
+    match rng.below(16) {
+      0..=2 => :firmware(Name.all[rng.below(4)])
+      3 => :short(u8(small))
+      4..=10 => :door(u8(small), wide)
+      else => :chain(u16(small), u8.wrap(wide))
+    }
+  })
+
+  unused = Flash { is_erased: rng.chance(0.5), size: rng.below(4) }
+  Dump { events, unused: if rng.chance(0.8) { unused } else { none } }
+}
 
 pub fn Dump.bytes(self) -> List<u8> { @written() + (@unused?.bytes() else [1, 3, 7]) }
 
