@@ -27,11 +27,12 @@ fn Range.including(self, value: Int) -> Range {
 pub fn Group.entry_count(self) -> Int { @texts.values().sum() }
 
 // Returns at most `limit` texts with their counts. Ties are in the order of their bytes.
-pub fn Group.commonest(self, limit: Int) -> List<(Text, Int)> {
+pub fn Group.commonest(self, limit: Int) -> List<(Str, Int)> {
   require limit >= 0
 
-  var counted: List<(Text, Int)> = @texts.map((text, count) => (copy text, count))
-  counted.sort_by(((text, count)) => (-count, text[..]))
+  var counted = List<(Str, Int)>()
+  for text, count in @texts { counted.push((text, count)) }
+  counted.sort_by(((text, count)) => (-count, text))
   counted.truncate(limit)
   counted
 }

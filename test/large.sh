@@ -29,6 +29,56 @@ awk '
   END { exit !(right == 1000000 && NR == 1000050) }
 ' out
 
+# Its summary has a section for each release, and the counts add up at every level.
+timeout 60 "$PROGRAM" summary lift.dict large.dump > out
+test "$(grep -c '^firmware 1\.1..: 20,000 entries$' out)" = 50
+tr -d , < out | awk '
+  /^  [0-9]/ { grouped += $1; if (/\{mode\}/) outlined += $1 }
+  /^      [0-9]/ { listed += $1 }
+  END { exit !(grouped == 1000000 && listed == outlined && listed > 0) }
+'
+
+# A thousand small dumps share one load of the dictionary.
+"$PROGRAM" sample lift.dict --release 1.149 --entries 10 --out small.dump
+mkdir small
+for number in $(seq 1000); do ln small.dump small/$number; done
+timeout 60 "$PROGRAM" summary lift.dict small/* > out
+test "$(head -n 1 out)" = 'firmware 1.149: 10,000 entries'
+test "$(grep -c '^small/.*: 10 entries$' out)" = 1000
+
+# A million entries that all differ, in one group. Each is message 1, with a value of four bytes.
+printf 'release a\nmessage 1 Fault {u32 hex}\n' > a.txt
+"$PROGRAM" add a.dict a.txt > out
+million() {
+  LC_ALL=C awk -v format="$1" 'BEGIN {
+    for (i = 999999; i >= 0; i--) {
+      printf format, 128 + i % 100, 128 + int(i / 100) % 100, 1 + int(i / 10000)
+    }
+  }'
+}
+{ printf '\000\001a'; million '\001\004\001%c%c%c'; } > texts.dump
+timeout 60 "$PROGRAM" summary a.dict texts.dump --top 1 > out
+cat > expected <<END
+firmware a: 1,000,000 entries
+  1,000,000 x 1  Fault 0x01808001..0x64e3e301
+      1 x Fault 0x01808001
+      999,999 more
+
+texts.dump: 1,000,000 entries
+END
+cmp out expected
+
+# A million different numbers, from an unknown firmware whose name has a million bytes.
+{
+  printf '\000\300\204\075'
+  head -c 1000000 /dev/zero | tr '\000' n
+  million '%c%c%c\001x'
+} > numbers.dump
+code=0
+timeout 60 "$PROGRAM" summary a.dict numbers.dump > out 2> err || code=$?
+test $code = 1
+test "$(grep -c '^  1 x [0-9]*  raw \[78\] (unknown release)$' out)" = 1000000
+
 # However long it is, a run of 00 or ff is one line at the end of a dump, and is read as records
 # anywhere else. Looking to the end of the run again for each record would take hours.
 head -c 4000000 /dev/zero > 00.dump

@@ -38,6 +38,13 @@ expect_text out 'firmware 2.5.0 (not in the dictionary)'
 expect_text out '104  Brake released'
 expect_text err '4 entries could only be shown as raw bytes'
 
+# A summary has a dump's name as it was given, even if that isn't UTF-8.
+odd_name=$(printf './car \377.dump')
+if cp rollback.dump "$odd_name" 2> err; then
+  expect_exit 0 summary lift.dict "$odd_name"
+  test "$(tail -n 1 out)" = "$odd_name: 8 entries"
+fi
+
 # Without --replace, sample spares a file and a link to one. With it, the link stays a link.
 cp rollback.dump before.dump
 ln -s rollback.dump link.dump
@@ -81,7 +88,7 @@ expect_text out 'releases 2.4.0, 2.5.0, 3'
 # Every command exits with 2 if its output can't be written. An add has been saved by then.
 if [ -c /dev/full ]; then
   for command in 'add new.dict 2.4.0.txt' 'list new.dict' 'sample new.dict' \
-    'expand new.dict rollback.dump'; do
+    'expand new.dict rollback.dump' 'summary new.dict rollback.dump'; do
     code=0
     "$PROGRAM" $command > /dev/full 2> err || code=$?
     [ "$code" = 2 ] || { echo "$command: expected exit code 2, but got $code"; exit 1; }
