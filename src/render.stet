@@ -14,8 +14,9 @@ pub fn line_text(line: Line) -> Text {
 
   text = match line.reading {
     :firmware(name, is_known) => firmware_text(name, is_known)
-    :decoded(entry) => "{number_column(entry.number)}  {decoded_text(entry)}"
-    :raw(record, reason) => "{number_column(record.number)}  {raw_text(record.payload, reason)}"
+    :decoded(entry) => "{number_column(entry.number)}  {message(entry)}{doubt_mark(entry)}"
+    :raw(record, reason) =>
+      "{number_column(record.number)}  raw {raw_bytes(record.payload)} ({reason.message})"
     :leftover(bytes) => "leftover {raw_bytes(bytes)} (not a whole record)"
     :unused(flash) => unused(flash)
   }
@@ -36,7 +37,8 @@ pub fn firmware_text(name: [u8], is_known: Bool) -> Text {
   "firmware {release_name(name)}{if is_known { "" } else { " (not in the dictionary)" }}"
 }
 
-// An entry's text is all that its line has after its number.
+// An entry's text is all that its line has after its number. `line_text` doesn't call these two,
+// since one more Text for each line slows it by a tenth.
 pub fn decoded_text(entry: Entry) -> Text { message(entry) + doubt_mark(entry) }
 
 pub fn raw_text(payload: [u8], reason: RawReason) -> Text {
@@ -71,7 +73,8 @@ fn unused(flash: Unused) -> Text {
   "unused {flash.size.with_noun("byte")} of {Int(flash.fill).hex(2)}{warning}"
 }
 
-fn message(entry: Entry) -> Text {
+// This and the other helpers that a summary shares are inline, so that `expand` keeps its speed.
+inline fn message(entry: Entry) -> Text {
   claim result.bytes
     == wording.of_message(entry.template, entry.values, entry.dictionary, entry.release)
 
@@ -87,7 +90,7 @@ fn message(entry: Entry) -> Text {
 }
 
 // Only the names of states and flags differ between releases, so only they can be another's.
-fn doubt_mark(entry: Entry) -> Str {
+inline fn doubt_mark(entry: Entry) -> Str {
   if entry.is_in_doubt and entry.template.blanks.any(blank => blank.style is :named(_)) {
     " (release in doubt)"
   } else {
@@ -130,7 +133,7 @@ fn span(blank: Blank, range: Range) -> Text {
   if range.lowest == range.highest { lowest } else { "{lowest}..{numeral(blank, range.highest)}" }
 }
 
-fn numeral(blank: Blank, value: Int) -> Text {
+inline fn numeral(blank: Blank, value: Int) -> Text {
   proved require blank.storage.holds(value) and blank.style is not :named(_)
 
   match blank.style {
