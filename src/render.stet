@@ -34,14 +34,24 @@ pub fn is_raw(line: Line) -> Bool {
 }
 
 pub fn firmware_text(name: [u8], is_known: Bool) -> Text {
+  claim result.bytes == wording.of_firmware(name, is_known)
+
   "firmware {release_name(name)}{if is_known { "" } else { " (not in the dictionary)" }}"
 }
 
 // An entry's text is all that its line has after its number. `line_text` doesn't call these two,
 // since one more Text for each line slows it by a tenth.
-pub fn decoded_text(entry: Entry) -> Text { message(entry) + doubt_mark(entry) }
+pub fn decoded_text(entry: Entry) -> Text {
+  claim result.bytes
+    == wording.of_message(entry.template, entry.values, entry.dictionary, entry.release)
+      + wording.of_doubt(entry.template, entry.is_in_doubt)
+
+  message(entry) + doubt_mark(entry)
+}
 
 pub fn raw_text(payload: [u8], reason: RawReason) -> Text {
+  claim result.bytes == wording.of_raw_text(payload, reason)
+
   "raw {raw_bytes(payload)} ({reason.message})"
 }
 
@@ -116,6 +126,8 @@ fn argument(blank: Blank, value: Int, dictionary: Dictionary, release: Size) -> 
 pub fn outline(template: Template, ranges: [Range]) -> Text {
   require ranges.size == template.blanks.size
 
+  claim result.bytes == wording.of_outline(template, ranges)
+
   var text = copy template.wording[0]
   for i, blank in template.blanks {
     text.add(span(blank, ranges[i]))
@@ -128,6 +140,8 @@ pub fn outline(template: Template, ranges: [Range]) -> Text {
 fn span(blank: Blank, range: Range) -> Text {
   require blank.storage.holds(range.lowest) and blank.storage.holds(range.highest)
 
+  claim result.bytes == wording.of_range(blank, range)
+
   if blank.style is :named(id) { return "\{{id.name}}" }
   lowest = numeral(blank, range.lowest)
   if range.lowest == range.highest { lowest } else { "{lowest}..{numeral(blank, range.highest)}" }
@@ -135,6 +149,8 @@ fn span(blank: Blank, range: Range) -> Text {
 
 inline fn numeral(blank: Blank, value: Int) -> Text {
   proved require blank.storage.holds(value) and blank.style is not :named(_)
+
+  claim result.bytes == wording.of_numeral(blank, value)
 
   match blank.style {
     :plain => "{value}"

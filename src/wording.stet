@@ -1,6 +1,7 @@
 // What a dump's lines have to say, for claims. Nothing here runs, and none of it calls render.
 import ./decoder { Line, RawReason }
 import ./dictionary { Dictionary }
+import ./group { Range }
 import ./release { Table }
 import ./template { Blank, Places, Template }
 
@@ -27,7 +28,11 @@ pub spec fn of_firmware(name: [u8], is_known: Bool) -> [u8] {
 }
 
 pub spec fn of_raw(number: u64, payload: [u8], reason: RawReason) -> [u8] {
-  of_number(number) + "raw ".bytes + of_bytes(payload) + " ({reason.message})".bytes
+  of_number(number) + of_raw_text(payload, reason)
+}
+
+pub spec fn of_raw_text(payload: [u8], reason: RawReason) -> [u8] {
+  "raw ".bytes + of_bytes(payload) + " ({reason.message})".bytes
 }
 
 pub spec fn of_leftover(bytes: [u8]) -> [u8] {
@@ -80,15 +85,33 @@ pub spec fn of_doubt(template: Template, is_in_doubt: Bool) -> [u8] {
 
 // Names come from the table as it was in `release`, and from no other version of it.
 pub spec fn of_argument(blank: Blank, value: Int, dictionary: Dictionary, release: Size) -> [u8] {
+  :named(id) = blank.style else return of_numeral(blank, value)
+  names = dictionary.table_in(release, id) else return []
+  if id.kind is :states { of_state(value, names) } else { of_flags(value, names) }
+}
+
+pub spec fn of_numeral(blank: Blank, value: Int) -> [u8] {
   match blank.style {
     :plain => signed_decimal(value)
     :hex => "0x".bytes + hex_digits(value, 2 * blank.storage.size)
     :decimals(places) => of_decimal(value, places)
-    :named(id) => {
-      names = dictionary.table_in(release, id) else return []
-      if id.kind is :states { of_state(value, names) } else { of_flags(value, names) }
-    }
+    :named(_) => []
   }
+}
+
+// The template's wording, with each range in the place of its blank, as far as there are ranges.
+pub spec fn of_outline(template: Template, ranges: [Range]) -> [u8] {
+  count = ranges.size
+  if count == 0 or count > template.blanks.size { return template.wording[0].bytes }
+  of_outline(template, ranges[..count - 1])
+    + of_range(template.blanks[count - 1], ranges[count - 1])
+    + template.wording[count].bytes
+}
+
+pub spec fn of_range(blank: Blank, range: Range) -> [u8] {
+  if blank.style is :named(id) { return `{`.bytes + id.name.bytes + `}`.bytes }
+  if range.lowest == range.highest { return of_numeral(blank, range.lowest) }
+  of_numeral(blank, range.lowest) + "..".bytes + of_numeral(blank, range.highest)
 }
 
 // A number in hex, with zeros in front if it's shorter than `width`.
