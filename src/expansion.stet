@@ -48,7 +48,7 @@ pub spec fn Expansion.remaining(self) -> List<([u8], Bool)> {
 
 // Each record has one line. Only a firmware record changes the release, and only unused flash
 // or bytes that aren't a record end the dump early.
-spec fn lines_from(
+pub spec fn lines_from(
   bytes: [u8],
   offset: Int,
   writer: Writer,
@@ -77,7 +77,7 @@ spec fn lines_from(
   }
 }
 
-spec fn entry_text(
+pub spec fn entry_text(
   number: u64,
   payload: [u8],
   writer: Writer,

@@ -84,3 +84,11 @@ pub fn Group.commonest(self, limit: Int) -> List<(Str, Int)> {
 spec fn comes_before(a: (Str, Int), b: (Str, Int)) -> Bool {
   a.1 > b.1 or (a.1 == b.1 and a.0 < b.0)
 }
+
+// The order in which entries were added leaves no trace in the counts or the ranges.
+pub proof fn order_is_ignored(a: Group, b: Group) {
+  require is_permutation(a.logged, b.logged)
+
+  claim every text: Text { a.texts.get(text) == b.texts.get(text) }
+  claim a.ranges == b.ranges
+}

@@ -1,9 +1,13 @@
 // Counts the entries of any number of dumps, by the release that wrote them and by their message.
-import ./decoder { RawReason }
+import ./decoder { RawReason, Writer }
 import ./dictionary { Dictionary }
-import ./group { Group }
+import ./entries { Shown }
+import ./expansion
+import ./group { Group, Logged }
 import ./release { Number }
 import ./render
+
+part proofs/tally
 
 // What wrote a section's entries. A known release has its position in the dictionary.
 pub type Origin = known(release: Size, is_in_doubt: Bool) | unknown(name: List<u8>) | not_recorded
@@ -12,12 +16,10 @@ pub type Origin = known(release: Size, is_in_doubt: Bool) | unknown(name: List<u
 pub data Kind { number: Number, raw: RawReason? }
 
 pub type Section = Map<Kind, Group>
+pub type Sections = Map<Origin, Section>
 
 // A firmware that was named has a section even if it wrote nothing.
-pub type Tally {
-  pub readonly dictionary: read Dictionary,
-  pub readonly sections: Map<Origin, Section>,
-}
+pub type Tally { pub readonly dictionary: read Dictionary, pub readonly sections: Sections }
 
 // How a dump ends. It's `maybe_cut` if the record before unused flash may be cut short.
 pub type Ending = whole | leftover(offset: Size, size: Size) | maybe_cut
@@ -29,11 +31,39 @@ pub fn Tally.new(dictionary: Dictionary) -> Tally { Tally { dictionary, sections
 
 // Each dump is read on its own, so no release or doubt carries over from the one before.
 pub fn Tally.add_dump(edit self, bytes: [u8]) -> DumpTotals {
+  spec shown = entries.of(bytes, old @dictionary)
+
+  // Each group gains just those of the dump's entries that belong in it.
+  claim has_gained(old @sections, @sections, shown)
+
+  claim result.entry_count == shown.size
+  claim result.raw_count == expansion.lines_of(bytes, @dictionary).count(line => line.1)
+  claim identical(@dictionary, old @dictionary)
+
   var lines = decoder.new(@dictionary, bytes), totals = DumpTotals {}
 
   // The section isn't looked up for each entry, since an unknown name can be of any length.
   var section = @open(:not_recorded)
-  while lines.next() is some(line) {
+  spec var firmware: [u8] = []
+  spec var done: List<Shown> = []
+  loop {
+    invariant identical(lines.dictionary, @dictionary) and lines.bytes == bytes
+    invariant identical(@dictionary, old @dictionary)
+    invariant 0 <= section < @sections.size
+      and is_origin(@sections.key_at(section), lines.writer, firmware)
+    invariant shown == done + entries.from(bytes, lines.offset, firmware, lines.writer, @dictionary)
+    invariant has_gained(old @sections, @sections, done)
+    invariant totals.entry_count == done.size
+    invariant expansion.lines_of(bytes, @dictionary).count(line => line.1)
+      == totals.raw_count
+        + expansion.lines_from(bytes, lines.offset, lines.writer, @dictionary).count(line => line.1)
+
+    spec (offset, writer) = (lines.offset, lines.writer)
+    line = lines.next() else break
+    spec firmware = if line.reading is :firmware(name, _) { name } else { firmware }
+    spec earlier = done
+    spec found = entries.at(bytes, offset, firmware, writer, @dictionary)
+    spec done += found
     if render.is_raw(line) { totals.raw_count += 1 }
     match line.reading {
       :firmware(name, _) => section = @open(
@@ -41,14 +71,39 @@ pub fn Tally.add_dump(edit self, bytes: [u8]) -> DumpTotals {
       )
       :decoded(entry) => {
         kind = Kind { number: entry.number, raw: none }
-        @count(section, kind, render.decoded_text(entry), entry.values)
+        text = render.decoded_text(entry)
+        prove found.size == 1
+          and found[0].logged == Logged { text: text.bytes, values: entry.values }
+        spec before = @sections
+        @count(section, kind, text, entry.values)
+        proof gained_one_more(
+          old @sections,
+          before,
+          @sections,
+          earlier,
+          found[0],
+          before.key_at(section),
+          kind,
+        )
         totals.entry_count += 1
       }
       :raw(record, reason) => {
         // The entry that begins a doubt is in doubt too.
         if lines.writer is :known(release, _) { section = @open(:known(release, true)) }
         kind = Kind { number: record.number, raw: reason }
-        @count(section, kind, render.raw_text(record.payload, reason), [])
+        text = render.raw_text(record.payload, reason)
+        prove found.size == 1 and found[0].logged == Logged { text: text.bytes, values: [] }
+        spec before = @sections
+        @count(section, kind, text, [])
+        proof gained_one_more(
+          old @sections,
+          before,
+          @sections,
+          earlier,
+          found[0],
+          before.key_at(section),
+          kind,
+        )
         totals.entry_count += 1
       }
       :leftover(rest) => totals.ending = :leftover(line.offset, rest.size)
@@ -60,8 +115,67 @@ pub fn Tally.add_dump(edit self, bytes: [u8]) -> DumpTotals {
 }
 
 // Returns the position of the origin's section, which is added if it's missing.
-fn Tally.open(edit self, origin: Origin) -> Int { @sections.position_or_insert(origin, Map()) }
+fn Tally.open(edit self, origin: Origin) -> Int {
+  claim 0 <= result < @sections.size and @sections.key_at(result) == origin
+  claim every other: Origin {
+    every kind: Kind {
+      logged_in(@sections, other, kind) == logged_in(old @sections, other, kind)
+    }
+  }
+
+  @sections.position_or_insert(origin, Map())
+}
 
 fn Tally.count(edit self, section: Int, kind: Kind, text: Str, values: [Int]) {
+  claim @sections.keys() == (old @sections).keys()
+  claim has_added(old @sections, @sections, (old @sections).key_at(section), kind, Logged {
+    text: text.bytes,
+    values,
+  })
+
   @sections.value_at(section).get_or_insert(kind, Group.new()).add(text, values)
+}
+
+// The rest of this file states where an entry belongs, for claims.
+
+spec fn has_gained(before: Sections, after: Sections, shown: [Shown]) -> Bool {
+  every origin: Origin {
+    every kind: Kind {
+      logged_in(after, origin, kind)
+        == logged_in(before, origin, kind) + belonging(shown, origin, kind)
+    }
+  }
+}
+
+spec fn has_added(before: Sections, after: Sections, to: Origin, of: Kind, new: Logged) -> Bool {
+  every origin: Origin {
+    every kind: Kind {
+      logged_in(after, origin, kind)
+        == logged_in(before, origin, kind) + if origin == to and kind == of { [new] } else { [] }
+    }
+  }
+}
+
+spec fn logged_in(sections: Sections, origin: Origin, kind: Kind) -> [Logged] {
+  section = sections.get(origin) else return []
+  group = section.get(kind) else return []
+  group.logged
+}
+
+spec fn belonging(shown: [Shown], origin: Origin, kind: Kind) -> [Logged] {
+  shown
+    .filter(
+      entry => is_origin(origin, entry.writer, entry.firmware)
+        and kind.number == entry.number
+        and kind.raw == entry.raw
+    )
+    .map(entry => entry.logged)
+}
+
+spec fn is_origin(origin: Origin, writer: Writer, firmware: [u8]) -> Bool {
+  match origin {
+    :known(release, is_in_doubt) => writer == :known(release, is_in_doubt)
+    :unknown(name) => writer is :unknown and name == firmware
+    :not_recorded => writer is :not_recorded
+  }
 }
