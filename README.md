@@ -30,9 +30,39 @@ The last of those prints each record after its offset in hex:
 | `list DICTIONARY` | Prints each entry once, with the releases in which it applied. |
 | `sample DICTIONARY` | Makes up a dump with every message of every release. `--release NAME`, which can be repeated, chooses the releases and their order, `--entries N` writes N random entries for each, and `--seed N` varies them. It goes to `--out FILE`, or to a pipe. If FILE is an ordinary file that exists, or a link to one, it's refused unless you add `--replace`. The dictionary itself is always refused. |
 | `expand DICTIONARY DUMP` | Prints a dump, which is `-` for standard input. An entry that can't be decoded is shown as in `101  raw [03 ff] (unknown release)`, and the rest are still read. |
+| `summary DICTIONARY DUMP...` | Counts the dumps' entries together, by firmware and by message. One dump may be `-`. `--top N` lists each message's N commonest texts, in place of 3. |
 
 The exit code is 1 if templates were refused or some of a dump was shown as raw bytes, and 2 for a
 wrong argument or a file that can't be used.
+
+## Summaries
+
+`summary` shows which faults recur, and whether they began with an update. It reads each dump on its
+own, as `expand` does, and exits with 1 if `expand` would for any of them. If a file can't be used,
+it prints no summary.
+
+    firmware 2.5.0: 9 entries
+      7 x 101  Door {door} at floor 2..10
+          3 x Door nudging at floor 7
+          2 x Door closing at floor 7
+          1 x Door open at floor 2
+          1 more
+      2 x 103  Stopped 2.2 mm off level
+
+    car1.dump: 9 entries
+
+Each firmware that a dump names has a section. Known releases come first, in the dictionary's order,
+and each is followed by a section for its entries in doubt, if it has any. Unknown ones come next,
+by their names' bytes, and last come any entries from before a dump's first firmware record.
+
+In a section, a message's decoded entries are one group, and its raw entries are another. The largest
+comes first, then the lower number, then decoded before raw. If a group's entries don't all read
+alike, it starts with an outline, in which a blank shows its lowest and highest values or its table's
+name. A raw group's outline is its reason. The commonest texts follow, with ties in the order of
+their bytes, and `1 more` counts the entries that remain.
+
+Each dump then has a line, in the order given. It may end with `, 3 leftover bytes at 00003b`, or
+with `, the last record may be cut short`.
 
 ## Templates
 
@@ -122,6 +152,21 @@ records that those bytes spell, which may not be the ones that the controller wr
 right files and choosing the exit code are only tested. So are the size and range of each type, the
 words for each raw reason, and that a hex blank is unsigned, which the proof takes from the code.
 
+**Summarizing dumps.** For any bytes and any dictionary:
+- Each entry of a dump is counted exactly once, under its own release, doubt and number, and with the
+  text that `expand` is specified to print. src/entries.stet says which records those are.
+- A group's counts add up to its entries, and a dump's count of entries is right. So is its count of
+  lines that `expand` could only show as bytes.
+- A group's ranges cover all of its values, and both ends of each were logged. An outline shows the
+  ranges that it's given, each in its blank's style.
+- The commonest texts have their true counts and are in order, and none is passed over.
+- The order in which a group's entries arrive changes neither its counts nor its ranges.
+
+The proof stops at those counts and outlines, and doesn't rule out a panic. Laying them out is only
+tested. That includes which sections appear, the order of sections and groups, the totals in headings
+and before `more`, the last lines and the exit code. So it's also only tested that the dumps' order
+changes nothing but the last lines.
+
 **Adding a release.**
 - No two releases in a dictionary give one number different wording or argument types. A new release
   is refused exactly when it would, the refusal has just those numbers, and it changes nothing.
@@ -138,9 +183,9 @@ words for each raw reason, and that a hex blank is unsigned, which the proof tak
 The proof is about one parsed release and a dictionary in memory. That parsing keeps all that a
 templates file says is only tested, and so is that the command saves all of its releases or none.
 
-**Changing files.** `list` and `expand` change no file. `add` does all its reading of templates
-first, makes at most one update, and reports success only after it. That an update survives a crash,
-a power loss or another `add` is only tested, on a simulated machine.
+**Changing files.** `list`, `expand` and `summary` change no file. `add` does all its reading of
+templates first, makes at most one update, and reports success only after it. That an update survives
+a crash, a power loss or another `add` is only tested, on a simulated machine.
 
 `sample` only writes over what's at `--out` after finding that it isn't the dictionary. Without
 `--replace`, it also has to find that it isn't an ordinary file, or is a stream such as /dev/stdout.
@@ -148,9 +193,10 @@ Its only other save asks the library to replace nothing. Telling a stream from a
 only tested, and so is that a file which arrives during a sample is kept.
 
 **Also only tested:** listings, what a sample holds, error messages, noticing a damaged dictionary,
-and loading one that the first version saved. `add`, `list` and `expand` are compared with a plain
-model on generated histories. The largest test has 50 releases of 5,000 messages, a dump of a
-million entries, and runs of four million `00` or `ff` bytes.
+and loading one that the first version saved. `add`, `list`, `expand` and `summary` are compared
+with a plain model on generated histories. The largest test has 50 releases of 5,000 messages, a dump
+of a million entries, and runs of four million `00` or `ff` bytes. It also summarizes a million
+entries that all differ, and a thousand small dumps.
 
 **Checked at run time:** each dictionary that's loaded, for its checksum and for the rule about
 tables above. That its states and bits fit their blanks isn't checked again, so `sample` can panic
