@@ -1,11 +1,11 @@
 # Notes
 
 ## Open questions about the spec
-None.
+- Does a controller ever log a firmware record when its release hasn't changed, as at a restart? For now, every such record is taken for a change. So in a wrapped dump, the entries before one stay raw with `--running`, even if it names the same release, and even if it's cut short.
 
 ## Rules that must always hold
 1. A message number is never reused for different wording or argument types, even after releases that left it out.
-2. Each entry is decoded with the release that wrote it, and never with another. That's the release that the latest firmware record named, since a dump has no other evidence. Rule 9 is for damage that hides such a record.
+2. Each entry is decoded with the release that wrote it, and never with another. That's the release that the latest firmware record named. `--running` only tells which release wrote last, so it's only used for a dump with no firmware record at all. Rule 9 is for damage that hides such a record.
 3. An entry from an unknown release appears as raw bytes, and the entries after it are still read.
 4. Adding a release never changes how an earlier release's entries read.
 5. The dictionary remembers exactly what each release defined, and stores an unchanged entry once.
@@ -15,9 +15,10 @@ None.
 9. No state or flag name is shown unmarked after an entry that its release couldn't have written, until the next firmware record.
 10. Every byte of a dump belongs to exactly one line, and an `unused` line never hides a byte of another value.
 11. `sample` never replaces a file unless it's asked to.
-12. `summary` counts every entry that `expand` shows exactly once, with its own release and text, so the counts add up at every level.
+12. Given the same `--running` or none, `summary` counts just the entries that `expand` shows, each exactly once, with its own release and text, so the counts add up at every level.
 13. An outline's ranges cover every value in its group, and both ends were logged.
 14. The order in which dumps are given changes only a summary's last lines.
+15. The output always says when `--running` was relied on, and never when it wasn't.
 
 ## Other rules
 - The names of states and flags are neither wording nor types, and may differ by release. A blank's width, sign, style and the name of its table can never change.
@@ -30,7 +31,9 @@ None.
 - Wording is compared exactly too, apart from the space around it and inside its blanks. Mending a typo takes a new number.
 - A release may drop a message, and a later one may bring it back unchanged.
 - Every state or bit in a table has to fit in each blank that uses the table. Templates can't have control characters other than tabs, or marks that change the direction of text, even in a comment.
-- Entries before a dump's first firmware record are raw bytes, since no release is guessed.
+- Entries before a dump's first firmware record are raw bytes, even with `--running`, since an earlier release wrote them and none is guessed.
+- For `--running`, any record numbered 0 is a firmware record, whatever it names, and so is a `leftover` that starts with that number. Unused flash isn't one, and the rest of a leftover isn't searched for one.
+- `--running` is relied on even if all of a dump's entries turn out raw, since it gives them their reasons. If the first is raw, they're all in doubt, and a summary gets no empty section for the release itself.
 - Where a dump stops holding whole records, as at a cut at its end or at ten bytes of `ff` that another byte follows, the rest is shown as one `leftover` line of bytes. A shorter run of `ff` in the middle is read as part of the next record's number.
 - Unused flash only begins where a record would. If erased flash begins inside a record's number or size, it's all part of the `leftover`.
 - Zero bytes in the middle of a dump aren't padding. Each pair of them between records is a change to a firmware with an empty name.
