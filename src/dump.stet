@@ -67,6 +67,38 @@ pub fn find_unused(bytes: [u8]) -> Size {
   if bytes.find_last_where(byte => byte != fill) is some(other) { other + 1 } else { 0 }
 }
 
+// Whether the dump has entries and no change of firmware, so that the release which wrote last
+// wrote them all. A change that was cut short counts too, since another release had taken over.
+pub fn has_only_entries(bytes: [u8]) -> Bool {
+  claim result == (starts_with_record(bytes) and not changes_firmware(bytes))
+
+  unused_from = find_unused(bytes)
+  var offset: Size = 0
+  while offset < unused_from {
+    invariant offset <= bytes.size and (offset == 0 or starts_with_record(bytes))
+    invariant changes_firmware(bytes) == changes_firmware(bytes[offset..])
+
+    if first_number(bytes[offset..]) == firmware_change { return false }
+    (_, after) = split_record(bytes[offset..]) else break
+    offset = bytes.size - after.size
+  }
+
+  offset > 0
+}
+
+// Returns the number of the first record, which needn't be whole.
+fn first_number(bytes: [u8]) -> u64? {
+  claim if varint_in(bytes) is some((number, _)) {
+    result is some(found) and found == number
+  } else {
+    result is none
+  }
+
+  var input = cursor.new(bytes)
+  proof library_reads_varints(input.rest)
+  input.varint() catch _ { return none }
+}
+
 // Returns the name in a firmware record's payload, or none unless it's one printable word.
 pub fn printable_name(payload: [u8]) -> Str? {
   text = try payload.utf8()
@@ -99,6 +131,19 @@ pub spec fn record_in(bytes: [u8]) -> Found? {
   (size, body) = varint_in(after_number) else return none
   if size > body.size { return none }
   Found { number, payload: body[..size], rest: body[size..] }
+}
+
+pub spec fn starts_with_record(bytes: [u8]) -> Bool {
+  not is_unused(bytes) and record_in(bytes) is not none
+}
+
+// Whether any record before unused flash has the number 0, even if the rest of it is missing.
+pub spec fn changes_firmware(bytes: [u8]) -> Bool {
+  decreases bytes.size
+
+  if is_unused(bytes) { return false }
+  if varint_in(bytes) is some((number, _)) and number == 0 { return true }
+  record_in(bytes) is some(record) and changes_firmware(record.rest)
 }
 
 // A varint ends at its first byte below 128. It may be padded to ten bytes, and has up to 64 bits.
