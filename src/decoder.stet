@@ -51,12 +51,19 @@ pub type Decoder {
 } where offset <= bytes.size
   claim dump.is_unused_from(@bytes, @unused_from)
 
-pub fn new(dictionary: Dictionary, bytes: [u8]) -> Decoder {
-  claim result.writer == :not_recorded and result.bytes == bytes and result.offset == 0
-  claim identical(result.dictionary, dictionary)
+// `running` is the release that the controller was running when the dump was taken. The writer
+// starts out known only if that's relied on.
+pub fn new(dictionary: Dictionary, bytes: [u8], running: Size? = none) -> Decoder {
+  claim result.writer == first_writer(bytes, running)
+  claim identical(result.dictionary, dictionary) and result.bytes == bytes and result.offset == 0
 
-  unused_from = dump.find_unused(bytes)
-  Decoder { dictionary, bytes, offset: 0, writer: :not_recorded, unused_from }
+  writer: Writer = if running is some(release) and dump.has_only_entries(bytes) {
+    :known(release, false)
+  } else {
+    :not_recorded
+  }
+
+  Decoder { dictionary, bytes, offset: 0, writer, unused_from: dump.find_unused(bytes) }
 }
 
 pub Decoder is Iterator {
@@ -147,6 +154,17 @@ fn read_entry(record: Record, writer: Writer, dictionary: Dictionary) -> Reading
     dictionary.message_in(release, record.number) else return :raw(record, :unknown_message)
   values = arguments.unpack(template.blanks, record.payload) else return :raw(record, :wrong_size)
   :decoded(Entry { dictionary, number: record.number, release, is_in_doubt, template, values })
+}
+
+// The running release wrote what came after the last change of firmware, and nothing before it.
+pub spec fn first_writer(bytes: [u8], running: Size?) -> Writer {
+  if running is some(release)
+      and dump.starts_with_record(bytes)
+      and not dump.changes_firmware(bytes) {
+    :known(release, false)
+  } else {
+    :not_recorded
+  }
 }
 
 pub spec fn writer_named(name: [u8], dictionary: Dictionary) -> Writer {

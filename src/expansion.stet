@@ -8,12 +8,18 @@ import ./wording
 
 part proofs/expansion
 
-pub type Expansion { decoder: Decoder }
+// `notice` says that the running release was relied on. It's kept until it's been given out.
+pub type Expansion { notice: List<u8>?, decoder: Decoder }
 
-pub fn new(dictionary: Dictionary, bytes: [u8]) -> Expansion {
-  claim result.remaining() == lines_of(bytes, dictionary)
+pub fn new(dictionary: Dictionary, bytes: [u8], running: Size?) -> Expansion {
+  require if running is some(release) { release < dictionary.releases.size }
 
-  Expansion { decoder: decoder.new(dictionary, bytes) }
+  claim result.remaining() == lines_of(bytes, dictionary, running)
+
+  lines = decoder.new(dictionary, bytes, running)
+  :known(release, _) = lines.writer else return Expansion { notice: none, decoder: lines }
+  notice = render.running_line(dictionary.releases[release]).into_bytes()
+  Expansion { notice, decoder: lines }
 }
 
 // Gives each line, and whether its record could only be shown as bytes.
@@ -26,6 +32,7 @@ pub Expansion is Iterator {
       (old self).remaining().is_empty()
     }
 
+    if @notice.take() is some(notice) { return (notice, false) }
     line = try @decoder.next()
     (render.line_text(line).into_bytes(), render.is_raw(line))
   }
@@ -34,16 +41,20 @@ pub Expansion is Iterator {
 // The rest of this file states what any bytes expand to, for claims. The first two functions are
 // opaque, since the proof of a loop over the lines gets lost if it looks inside them.
 
-pub spec fn lines_of(bytes: [u8], dictionary: Dictionary) -> List<([u8], Bool)> {
+pub spec fn lines_of(bytes: [u8], dictionary: Dictionary, running: Size?) -> List<([u8], Bool)> {
   opaque
 
-  lines_from(bytes, 0, :not_recorded, dictionary)
+  writer = decoder.first_writer(bytes, running)
+  lines = lines_from(bytes, 0, writer, dictionary)
+  :known(release, _) = writer else return lines
+  [(wording.of_running(dictionary.releases[release].bytes), false)] + lines
 }
 
 pub spec fn Expansion.remaining(self) -> List<([u8], Bool)> {
   opaque
 
-  lines_from(@decoder.bytes, @decoder.offset, @decoder.writer, @decoder.dictionary)
+  lines = lines_from(@decoder.bytes, @decoder.offset, @decoder.writer, @decoder.dictionary)
+  if @notice is some(notice) { [(notice[..], false)] + lines } else { lines }
 }
 
 // Each record has one line. Only a firmware record changes the release, and only unused flash
@@ -98,8 +109,9 @@ pub spec fn entry_text(
 }
 
 // What a dictionary lacks never costs a line: a dump has as many with one as with any other.
-pub proof fn no_line_is_lost(bytes: [u8], a: Dictionary, b: Dictionary) {
-  claim lines_of(bytes, a).size == lines_of(bytes, b).size
+pub proof fn no_line_is_lost(bytes: [u8], a: Dictionary, b: Dictionary, running: Size?) {
+  claim lines_of(bytes, a, running).size == lines_of(bytes, b, running).size
 
-  same_count(bytes, 0, :not_recorded, a, :not_recorded, b)
+  spec writer = decoder.first_writer(bytes, running)
+  same_count(bytes, 0, writer, a, writer, b)
 }

@@ -17,13 +17,17 @@ import ./tally { Tally }
 type Command =
   | add(dictionary: cli.File, templates: Files)  // add releases, creating the dictionary if needed
   | list(dictionary: cli.File)  // print each entry, with the releases in which it applied
-  | expand(dictionary: cli.File, dump: cli.FileOrDash)  // print a dump as readable lines
+  | expand(dictionary: cli.File, dump: cli.FileOrDash, Expand)  // print a dump as readable lines
   | summary(dictionary: cli.File, dumps: Dumps, Summary)  // count what recurs, by firmware
   | sample(dictionary: cli.File, Sample)  // make up a dump
 
 type Files = List<cli.File> where it.size > 0
 
 type Dumps = List<cli.FileOrDash> where it.size > 0
+
+data Expand {
+  running: Text?,  // the release that was running when the dump was taken, if its log has wrapped
+}
 
 data Summary {
   top: summary.Top = 3,  // how many of a message's commonest texts to list
@@ -38,6 +42,7 @@ data Sample {
 }
 
 Command is cli.Cli
+Expand is cli.Cli { running as "--running NAME" }
 Summary is cli.Cli
 
 Sample is cli.Cli {
@@ -77,15 +82,18 @@ fn main() -> u8 {
 }
 
 fn run(command: Command) {
-  claim if command is :list(_) | :expand(_, _) | :summary(_, _, _) {
+  claim if command is :list(_) | :expand(_, _, _) | :summary(_, _, _) {
     io.update never called and io.save_or_print never called and save_new never called
   }
 
   match command {
     :add(dictionary, templates) => add(dictionary, templates)
     :list(dictionary) => io.with_stdout(print => print(listing.describe(load(dictionary))))
-    :expand(dictionary, dump) =>
-      expand(load(dictionary), io.reader_or_stdin(dump.path()).read_all())
+    :expand(file, dump, options) => {
+      dictionary = load(file)
+      running = options.running.map(name => find_release(file, dictionary, name))
+      expand(dictionary, io.reader_or_stdin(dump.path()).read_all(), running)
+    }
     :summary(dictionary, dumps, options) => summarize(dictionary, dumps, options.top)
     :sample(dictionary, options) => write_sample(dictionary, options)
   }
@@ -144,8 +152,8 @@ fn explain(refusal: dictionary.Refusal, known: Dictionary, new: Release) -> List
   }
 }
 
-fn expand(dictionary: Dictionary, dump: [u8]) {
-  spec lines = expansion.lines_of(dump, dictionary)
+fn expand(dictionary: Dictionary, dump: [u8], running: Size?) {
+  spec lines = expansion.lines_of(dump, dictionary, running)
 
   // It prints those lines and nothing else, and succeeds exactly when no line is raw.
   claim if not (fails io.Error) {
@@ -153,9 +161,8 @@ fn expand(dictionary: Dictionary, dump: [u8]) {
   }
 
   var raw_count = 0
-  all_lines = expansion.new(dictionary, dump)
   io.with_stdout(
-    print => for (text, is_raw) in all_lines {
+    print => for (text, is_raw) in expansion.new(dictionary, dump, running) {
       if is_raw { raw_count += 1 }
       print(text)
     }
@@ -212,9 +219,7 @@ fn write_sample(file: cli.File, options: Sample) {
   releases: List<Size> = if options.releases.is_empty() {
     List.filled_by(dictionary.releases.size, position => Size(position))
   } else {
-    options.releases.map(
-      name => dictionary.find_release(name) else fail cannot("{file.text()} has no release {name}")
-    )
+    options.releases.map(name => find_release(file, dictionary, name))
   }
 
   if options.out is some(out) {
@@ -273,6 +278,10 @@ fn already_exists(out: cli.File) -> Stop {
 fn cannot(message: Str) -> Stop { Stop { exit_code: unusable, lines: [message] } }
 
 fn load(file: cli.File) -> Dictionary { decode(file, io.read(file.path())) }
+
+fn find_release(file: cli.File, dictionary: Dictionary, name: Str) -> Size {
+  dictionary.find_release(name) else fail cannot("{file.text()} has no release {name}")
+}
 
 fn decode(file: cli.File, contents: [u8]) -> Dictionary {
   dictionary_file.decode(contents) catch problem { fail cannot("{file.text()}: {problem.message}") }

@@ -793,6 +793,114 @@ test "states with one name are one text in a summary, and every count has commas
   })
 }
 
+// The logs of both cars have wrapped.
+fn with_wrapped_logs(scene: fn()) {
+  both = "message 101 Door \{u8 states door} at floor \{i8}\n"
+    + "message 103 Stopped \{i16 decimals 1} mm off level\n"
+  with_tool(() => {
+    write_file(
+      "2.4.0.txt",
+      "release 2.4.0\nstates door\n2 open\n3 closing\n{both}message 104 Brake released\n",
+    )
+    write_file("2.5.0.txt", "release 2.5.0\nstates door\n2 open\n3 nudging\n4 closing\n{both}")
+    expect succeed("add lift.dict 2.4.0.txt 2.5.0.txt")
+      == "added 2.4.0: 3 messages, 3 new\nadded 2.5.0: 2 messages, 0 new\n"
+    write_file("car1.dump", [101, 2, 3, 7, 103, 2, 22, 0])
+    write_file("car2.dump", [101, 2, 3, 7, 104, 0, 101, 2, 4, 2, 103, 2, 5, 0, 101, 2, 3])
+    write_file("whole.dump", concat([
+      [0, 5],
+      "2.4.0",
+      [101, 2, 3, 7],
+      [0, 5],
+      "2.5.0",
+      [101, 2, 3, 9],
+    ]))
+    write_file("blank.dump", [u8(0); 8])
+    scene()
+  })
+}
+
+test "expand reads a wrapped log as the running release, and says so" with scenarios {
+  with_wrapped_logs(() => {
+    expect succeed("expand lift.dict car1.dump --running 2.5.0") == """
+      000000  firmware 2.5.0 (from --running)
+      000000    101  Door nudging at floor 7
+      000004    103  Stopped 2.2 mm off level
+
+      """
+    image = concat([[104, 0, 101, 2, 3, 7], [u8(0); 6]])
+    expect run_command("expand lift.dict - --running 2.4.0", input: image) == CommandResult {
+      stdout: """
+        000000  firmware 2.4.0 (from --running)
+        000000    104  Brake released
+        000002    101  Door closing at floor 7
+        000006  unused 6 bytes of 00
+
+        """,
+    }
+  })
+}
+
+test "the running release's entries can be raw or in doubt, like any others" with scenarios {
+  with_wrapped_logs(() => {
+    expect run_command("expand lift.dict car2.dump --running 2.5.0") == CommandResult {
+      exit_code: 1,
+      stdout: """
+        000000  firmware 2.5.0 (from --running)
+        000000    101  Door nudging at floor 7
+        000004    104  raw [] (not a message of this release)
+        000006    101  Door closing at floor 2 (release in doubt)
+        00000a    103  Stopped 0.5 mm off level
+        00000e  leftover [65 02 03] (not a whole record)
+
+        """,
+      stderr: "liftlog: 2 entries could only be shown as raw bytes\n",
+    }
+  })
+}
+
+test "expand doesn't mention --running for a dump that doesn't need it" with scenarios {
+  with_wrapped_logs(() => {
+    expect succeed("expand lift.dict whole.dump --running {each("2.4.0", "2.5.0")}") == """
+      000000  firmware 2.4.0
+      000007    101  Door closing at floor 7
+      00000b  firmware 2.5.0
+      000012    101  Door nudging at floor 9
+
+      """
+    expect succeed("expand lift.dict blank.dump --running 2.5.0")
+      == "000000  unused 8 bytes of 00\n"
+    expect succeed("expand lift.dict - --running 2.5.0") == ""
+    expect run_command("expand lift.dict - --running 2.5.0", input: [101, 2, 3]).stdout
+      == "000000  leftover [65 02 03] (not a whole record)\n"
+  })
+}
+
+// If 2.4.0 wrote the first entry, the door was closing, and 2.5.0 would say that it was nudging.
+test "entries from before a change of firmware stay raw, whatever is running" with scenarios {
+  change: List<u8> = each(
+    concat([[0, 5], "2.5.0", [101, 2, 3, 9]]),
+    concat([[0, 5], "2.5.0"]),
+    concat([[0, 5], "2.4.0"]),
+    concat([[0, 3], "9.0"]),
+    concat([[0, 5], "2."]),
+    concat([[0, 5], "2.", [u8(0xff); 9]]),
+  )
+  dump = concat([[101, 2, 3, 7], change])
+  with_wrapped_logs(() => {
+    outcome = run_command("expand lift.dict - --running 2.5.0", input: dump)
+    expect outcome.stdout.starts_with("000000    101  raw [03 07] (no release recorded yet)\n")
+    expect outcome == run_command("expand lift.dict -", input: dump)
+  })
+}
+
+test "a running release that isn't in the dictionary is refused, needed or not" with scenarios {
+  command = each("expand lift.dict whole.dump", "expand lift.dict car1.dump")
+  with_wrapped_logs(() => {
+    expect run_command("{command} --running 2.6.0") == failure(2, "lift.dict has no release 2.6.0")
+  })
+}
+
 // Returns the releases and the message numbers in a sample, in order.
 fn outline_of_sample(options: Str) -> Text {
   _ = succeed("sample d -o dump --replace {options}")

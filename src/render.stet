@@ -24,6 +24,13 @@ pub fn line_text(line: Line) -> Text {
   "{line.offset.hex(6)}  {text}\n"
 }
 
+// This stands in for the firmware record that a wrapped log has lost.
+pub fn running_line(name: [u8]) -> Text {
+  claim result.bytes == wording.of_running(name)
+
+  "{Int(0).hex(6)}  {firmware_text(name, is_known: true)} (from --running)\n"
+}
+
 // Whether the line only shows bytes. Those of a firmware's name may be entries that were misread.
 pub fn is_raw(line: Line) -> Bool {
   match line.reading {

@@ -37,7 +37,7 @@ pub fn Tally.add_dump(edit self, bytes: [u8]) -> DumpTotals {
   claim has_gained(old @sections, @sections, shown)
 
   claim result.entry_count == shown.size
-  claim result.raw_count == expansion.lines_of(bytes, @dictionary).count(line => line.1)
+  claim result.raw_count == expansion.lines_of(bytes, @dictionary, none).count(line => line.1)
   claim identical(@dictionary, old @dictionary)
 
   var lines = decoder.new(@dictionary, bytes), totals = DumpTotals {}
@@ -54,7 +54,7 @@ pub fn Tally.add_dump(edit self, bytes: [u8]) -> DumpTotals {
     invariant shown == done + entries.from(bytes, lines.offset, firmware, lines.writer, @dictionary)
     invariant has_gained(old @sections, @sections, done)
     invariant totals.entry_count == done.size
-    invariant expansion.lines_of(bytes, @dictionary).count(line => line.1)
+    invariant expansion.lines_of(bytes, @dictionary, none).count(line => line.1)
       == totals.raw_count
         + expansion.lines_from(bytes, lines.offset, lines.writer, @dictionary).count(line => line.1)
 

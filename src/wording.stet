@@ -27,6 +27,10 @@ pub spec fn of_firmware(name: [u8], is_known: Bool) -> [u8] {
   "firmware ".bytes + of_name(name) + if is_known { [] } else { " (not in the dictionary)".bytes }
 }
 
+pub spec fn of_running(name: [u8]) -> [u8] {
+  at(0, of_firmware(name, true) + " (from --running)".bytes)
+}
+
 pub spec fn of_raw(number: u64, payload: [u8], reason: RawReason) -> [u8] {
   of_number(number) + of_raw_text(payload, reason)
 }
