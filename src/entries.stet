@@ -11,8 +11,8 @@ import ./wording
 // began.
 pub spec data Shown { firmware: [u8], writer: Writer, number: u64, raw: RawReason?, logged: Logged }
 
-pub spec fn of(bytes: [u8], dictionary: Dictionary) -> List<Shown> {
-  from(bytes, 0, [], :not_recorded, dictionary)
+pub spec fn of(bytes: [u8], dictionary: Dictionary, running: Size?) -> List<Shown> {
+  from(bytes, 0, [], decoder.first_writer(bytes, running), dictionary)
 }
 
 // This steps through the records as `expansion.lines_from` does, and keeps just the entries.

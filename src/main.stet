@@ -31,6 +31,7 @@ data Expand {
 
 data Summary {
   top: summary.Top = 3,  // how many of a message's commonest texts to list
+  running: Text?,  // the release that was running when the dumps were taken, for logs that wrapped
 }
 
 data Sample {
@@ -43,7 +44,7 @@ data Sample {
 
 Command is cli.Cli
 Expand is cli.Cli { running as "--running NAME" }
-Summary is cli.Cli
+Summary is cli.Cli { running as "--running NAME" }
 
 Sample is cli.Cli {
   out as "-o --out FILE", releases as "-r --release NAME", entries as "-n --entries"
@@ -94,7 +95,7 @@ fn run(command: Command) {
       running = options.running.map(name => find_release(file, dictionary, name))
       expand(dictionary, io.reader_or_stdin(dump.path()).read_all(), running)
     }
-    :summary(dictionary, dumps, options) => summarize(dictionary, dumps, options.top)
+    :summary(dictionary, dumps, options) => summarize(dictionary, dumps, options)
     :sample(dictionary, options) => write_sample(dictionary, options)
   }
 }
@@ -172,21 +173,22 @@ fn expand(dictionary: Dictionary, dump: [u8], running: Size?) {
 }
 
 // Nothing is printed until every dump has been read, and only one is in memory at a time.
-fn summarize(file: cli.File, dumps: [cli.FileOrDash], top: summary.Top) {
+fn summarize(file: cli.File, dumps: [cli.FileOrDash], options: Summary) {
   if dumps.count(dump => dump.file() is none) > 1 {
     fail cannot("only one dump can be -, since standard input is only read once")
   }
 
   dictionary = load(file)
+  running = options.running.map(name => find_release(file, dictionary, name))
   var counted = Tally.new(dictionary), last_lines = List<u8>(), raw_count = 0
   for dump in dumps {
-    totals = counted.add_dump(io.reader_or_stdin(dump.path()).read_all())
-    last_lines.extend(summary.dump_line(system.raw_name_bytes(dump.text()), totals))
+    totals = counted.add_dump(io.reader_or_stdin(dump.path()).read_all(), running)
+    last_lines.extend(summary.dump_line(system.raw_name_bytes(dump.text()), totals, dictionary))
     raw_count += totals.raw_count
   }
 
   io.with_stdout(print => {
-    print(summary.sections(counted, top))
+    print(summary.sections(counted, options.top))
     print(last_lines)
   })
 

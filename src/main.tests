@@ -876,6 +876,50 @@ test "expand doesn't mention --running for a dump that doesn't need it" with sce
   })
 }
 
+test "summary counts wrapped logs under the running release, and says which" with scenarios {
+  dumps = "car1.dump whole.dump car2.dump blank.dump"
+  with_wrapped_logs(() => {
+    expect run_command("summary lift.dict {dumps} --running 2.5.0") == CommandResult {
+      exit_code: 1,
+      stdout: """
+        firmware 2.4.0: 1 entry
+          1 x 101  Door closing at floor 7
+
+        firmware 2.5.0: 4 entries
+          3 x 101  Door \{door} at floor 7..9
+              2 x Door nudging at floor 7
+              1 x Door nudging at floor 9
+          1 x 103  Stopped 2.2 mm off level
+
+        firmware 2.5.0 (release in doubt): 3 entries
+          1 x 101  Door closing at floor 2 (release in doubt)
+          1 x 103  Stopped 0.5 mm off level
+          1 x 104  raw [] (not a message of this release)
+
+        car1.dump: 2 entries, read as 2.5.0
+        whole.dump: 2 entries
+        car2.dump: 4 entries, read as 2.5.0, 3 leftover bytes at 00000e
+        blank.dump: 0 entries
+
+        """,
+      stderr: "liftlog: 2 entries could only be shown as raw bytes\n",
+    }
+  })
+}
+
+test "--running adds no empty section, even if all of its entries are in doubt" with scenarios {
+  with_wrapped_logs(() => {
+    expect succeed("summary lift.dict blank.dump --running 2.5.0") == "blank.dump: 0 entries\n"
+    expect run_command("summary lift.dict - --running 2.5.0", input: [104, 0, 0]).stdout == """
+      firmware 2.5.0 (release in doubt): 1 entry
+        1 x 104  raw [] (not a message of this release)
+
+      -: 1 entry, read as 2.5.0, the last record may be cut short
+
+      """
+  })
+}
+
 // If 2.4.0 wrote the first entry, the door was closing, and 2.5.0 would say that it was nudging.
 test "entries from before a change of firmware stay raw, whatever is running" with scenarios {
   change: List<u8> = each(
@@ -891,11 +935,13 @@ test "entries from before a change of firmware stay raw, whatever is running" wi
     outcome = run_command("expand lift.dict - --running 2.5.0", input: dump)
     expect outcome.stdout.starts_with("000000    101  raw [03 07] (no release recorded yet)\n")
     expect outcome == run_command("expand lift.dict -", input: dump)
+    expect run_command("summary lift.dict - --running 2.5.0", input: dump)
+      == run_command("summary lift.dict -", input: dump)
   })
 }
 
 test "a running release that isn't in the dictionary is refused, needed or not" with scenarios {
-  command = each("expand lift.dict whole.dump", "expand lift.dict car1.dump")
+  command = "{each("expand", "summary")} lift.dict {each("whole.dump", "car1.dump")}"
   with_wrapped_logs(() => {
     expect run_command("{command} --running 2.6.0") == failure(2, "lift.dict has no release 2.6.0")
   })

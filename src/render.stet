@@ -65,7 +65,7 @@ pub fn raw_text(payload: [u8], reason: RawReason) -> Text {
 fn number_column(number: Number) -> Text { "{number}".pad_start(5) }
 
 // A dump can hold any bytes here, and they mustn't reach the terminal or forge a line.
-fn release_name(name: [u8]) -> Text {
+pub fn release_name(name: [u8]) -> Text {
   claim result.bytes == wording.of_name(name)
 
   if dump.printable_name(name) is some(text) { text } else { raw_bytes(name) }

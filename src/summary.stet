@@ -68,14 +68,20 @@ fn outline(kind: Kind, group: Group, dictionary: Dictionary) -> Text {
 }
 
 // A file's name needn't be UTF-8.
-pub fn dump_line(name: [u8], totals: DumpTotals) -> List<u8> {
+pub fn dump_line(name: [u8], totals: DumpTotals, dictionary: Dictionary) -> List<u8> {
+  notice = if totals.read_as is some(release) {
+    ", read as {render.release_name(dictionary.releases[release])}"
+  } else {
+    ""
+  }
+
   ending = match totals.ending {
     :whole => ""
     :leftover(offset, size) => ", {size.with_noun("leftover byte")} at {offset.hex(6)}"
     :maybe_cut => ", the last record may be cut short"
   }
 
-  concat([name, ": {entries(totals.entry_count)}{ending}\n"])
+  concat([name, ": {entries(totals.entry_count)}{notice}{ending}\n"])
 }
 
 fn entries(count: Int) -> Text { count.with_noun("entry", "entries") }

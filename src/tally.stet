@@ -1,6 +1,7 @@
 // Counts the entries of any number of dumps, by the release that wrote them and by their message.
 import ./decoder { RawReason, Writer }
 import ./dictionary { Dictionary }
+import ./dump
 import ./entries { Shown }
 import ./expansion
 import ./group { Group, Logged }
@@ -25,22 +26,31 @@ pub type Tally { pub readonly dictionary: read Dictionary, pub readonly sections
 pub type Ending = whole | leftover(offset: Size, size: Size) | maybe_cut
 
 // `raw_count` is how many lines `expand` could only show as bytes, which aren't all entries.
-pub data DumpTotals { entry_count: Int = 0, raw_count: Int = 0, ending: Ending = :whole }
+// `read_as` is the running release, if that was relied on.
+pub data DumpTotals {
+  entry_count: Int = 0,
+  raw_count: Int = 0,
+  read_as: Size? = none,
+  ending: Ending = :whole,
+}
 
 pub fn Tally.new(dictionary: Dictionary) -> Tally { Tally { dictionary, sections: Map() } }
 
 // Each dump is read on its own, so no release or doubt carries over from the one before.
-pub fn Tally.add_dump(edit self, bytes: [u8]) -> DumpTotals {
-  spec shown = entries.of(bytes, old @dictionary)
+pub fn Tally.add_dump(edit self, bytes: [u8], running: Size? = none) -> DumpTotals {
+  spec shown = entries.of(bytes, old @dictionary, running)
 
   // Each group gains just those of the dump's entries that belong in it.
   claim has_gained(old @sections, @sections, shown)
 
   claim result.entry_count == shown.size
-  claim result.raw_count == expansion.lines_of(bytes, @dictionary, none).count(line => line.1)
+  claim result.raw_count == expansion.lines_of(bytes, @dictionary, running).count(line => line.1)
+  claim result.read_as
+    == if decoder.first_writer(bytes, running) is :known(_, _) { running } else { none }
   claim identical(@dictionary, old @dictionary)
 
-  var lines = decoder.new(@dictionary, bytes), totals = DumpTotals {}
+  var lines = decoder.new(@dictionary, bytes, running), totals = DumpTotals {}
+  if lines.writer is :known(release, _) { totals.read_as = release }
 
   // The section isn't looked up for each entry, since an unknown name can be of any length.
   var section = @open(:not_recorded)
@@ -50,11 +60,12 @@ pub fn Tally.add_dump(edit self, bytes: [u8]) -> DumpTotals {
     invariant identical(lines.dictionary, @dictionary) and lines.bytes == bytes
     invariant identical(@dictionary, old @dictionary)
     invariant 0 <= section < @sections.size
-      and is_origin(@sections.key_at(section), lines.writer, firmware)
+    invariant is_origin(@sections.key_at(section), lines.writer, firmware)
+      or (lines.offset == 0 and lines.writer is :known(_, false) and dump.starts_with_record(bytes))
     invariant shown == done + entries.from(bytes, lines.offset, firmware, lines.writer, @dictionary)
     invariant has_gained(old @sections, @sections, done)
     invariant totals.entry_count == done.size
-    invariant expansion.lines_of(bytes, @dictionary, none).count(line => line.1)
+    invariant expansion.lines_of(bytes, @dictionary, running).count(line => line.1)
       == totals.raw_count
         + expansion.lines_from(bytes, lines.offset, lines.writer, @dictionary).count(line => line.1)
 
@@ -70,6 +81,9 @@ pub fn Tally.add_dump(edit self, bytes: [u8]) -> DumpTotals {
         if lines.writer is :known(release, _) { :known(release, false) } else { :unknown(name) }
       )
       :decoded(entry) => {
+        // No firmware record has opened the running release's section, and the option alone
+        // mustn't.
+        if line.offset == 0 { section = @open(:known(entry.release, false)) }
         kind = Kind { number: entry.number, raw: none }
         text = render.decoded_text(entry)
         prove found.size == 1
