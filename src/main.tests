@@ -697,6 +697,18 @@ test "summary prints nothing for a wrong argument, or a file that can't be used"
 type Sketches = List<Sketch> where 1 <= it.size <= 5
 type Top = Int where 1 <= it <= 4
 
+// Adds those that don't clash to the dictionary d, and returns them.
+fn add_each(sketches: [Sketch]) -> List<Sketch> {
+  var kept = List<Sketch>()
+  for sketch in sketches {
+    kept = model.added(kept, [sketch]) else continue
+    write_file("t", sketch.file())
+    _ = succeed("add d t")
+  }
+
+  kept
+}
+
 test "summary agrees with a plain model, in whatever order the dumps are given" (
   sketches: Sketches,
   top: Top,
@@ -705,13 +717,7 @@ test "summary agrees with a plain model, in whatever order the dumps are given" 
   var rng = random.new(seed)
   dumps = List.filled_by(rng.between(1, 4), _ => model.busy_dump(edit rng))
   with_tool(() => {
-    var kept = List<Sketch>()
-    for sketch in sketches {
-      kept = model.added(kept, [sketch]) else continue
-      write_file("t", sketch.file())
-      _ = succeed("add d t")
-    }
-
+    kept = add_each(sketches)
     for at, dump in dumps { write_file("{at}", dump.bytes()) }
     var order = List.filled_by(dumps.size, at => at)
     exit_code = order.map(at => run_command("expand d {at}").exit_code).max()
@@ -728,10 +734,11 @@ test "summary agrees with a plain model, in whatever order the dumps are given" 
 test "of any bytes, a summary counts just the entries that expand shows" (pieces: Pieces)
     with scenarios {
   image = image_of(pieces)
+  option = each("", "--running 2.4.0")
   with_tool(() => {
     _ = succeed("add d old")
-    expanded = run_command("expand d -", input: image)
-    outcome = run_command("summary d - --top 1000", input: image)
+    expanded = run_command("expand d - {option}", input: image)
+    outcome = run_command("summary d - --top 1000 {option}", input: image)
     expect outcome.exit_code == expanded.exit_code and outcome.stderr == expanded.stderr
 
     entries = expanded.stdout.lines().filter_map(line => {
@@ -944,6 +951,50 @@ test "a running release that isn't in the dictionary is refused, needed or not" 
   command = "{each("expand", "summary")} lift.dict {each("whole.dump", "car1.dump")}"
   with_wrapped_logs(() => {
     expect run_command("{command} --running 2.6.0") == failure(2, "lift.dict has no release 2.6.0")
+  })
+}
+
+test "with --running, expand and summary agree with a plain model" (sketches: Sketches, seed: Int)
+    with scenarios {
+  var rng = random.new(seed)
+  dumps = List.filled_by(rng.between(1, 4), _ => model.busy_dump(edit rng).wrapped(edit rng))
+  with_tool(() => {
+    kept = add_each(sketches)
+    running = kept[rng.below(kept.size)].name
+    option = "--running {running.name}"
+    var exit_code = 0
+    for at, dump in dumps {
+      write_file("{at}", dump.bytes())
+      outcome = run_command("expand d {at} {option}")
+      expect outcome.stdout == dump.lines(kept, running)
+      expect outcome.exit_code == if outcome.stdout.contains("] (") { 1 } else { 0 }
+      exit_code = max(exit_code, outcome.exit_code)
+    }
+
+    var order = List.filled_by(dumps.size, at => at)
+    rng.shuffle(edit order)
+    outcome = run_command("summary d {order.map(at => "{at}").join(" ")} {option}")
+    last_lines = order.map(at => dumps[at].last_line("{at}", running)).join("")
+    expect outcome.stdout == model.summarized(kept, dumps, 3, running) + last_lines
+    expect outcome.exit_code == exit_code
+  })
+}
+
+test "of any bytes, the output names --running exactly if that changed it" (pieces: Pieces)
+    with scenarios {
+  (command, notice) = each(("expand", " (from --running)\n"), ("summary", ", read as 2.5.0"))
+  image = concat([each<List<u8>>([], [101, 2, 3, 7]), image_of(pieces)])
+  with_tool(() => {
+    _ = succeed("add d old new")
+    plain = run_command("{command} d -", input: image)
+    told = run_command("{command} d - --running 2.5.0", input: image)
+    if told.stdout.contains(notice) {
+      expect plain.stdout.contains("(no release recorded yet)")
+        and not plain.stdout.contains("firmware")
+      expect not told.stdout.contains("no release recorded yet")
+    } else {
+      expect told == plain
+    }
   })
 }
 

@@ -130,8 +130,20 @@ pub fn Flash.bytes(self) -> List<u8> {
   List.filled(@size, u8(if @is_erased { 0xff } else { 0 }))
 }
 
-pub fn expanded(kept: [Sketch], events: [Event], unused: Flash) -> Text {
-  var text = "", offset = 0, running: Name? = none, in_doubt = false
+// The release that's given with --running wrote the entries that no firmware record follows. It's
+// needed for those that none comes before, either.
+fn relied_on(events: [Event], given: Name?) -> Name? {
+  for at in reverse 0..events.size {
+    if events[at] is :firmware(_) { break }
+    if at == 0 { return given }
+  }
+
+  none
+}
+
+pub fn expanded(kept: [Sketch], events: [Event], unused: Flash, given: Name? = none) -> Text {
+  var text = "", offset = 0, running = relied_on(events, given), in_doubt = false
+  if running is some(name) { text.add("000000  firmware {name.name} (from --running)\n") }
   for event in events {
     if event is :firmware(name) {
       running = name
@@ -231,12 +243,26 @@ pub fn busy_dump(edit rng: Rng) -> Dump {
   Dump { events, unused: if rng.chance(0.8) { unused } else { none } }
 }
 
+// Drops the oldest records, which are as likely as not to include every firmware record.
+pub fn Dump.wrapped(self, edit rng: Rng) -> Dump {
+  last_change = @events.find_last_where(event => event is :firmware(_)) else -1
+  dropped = if rng.chance(0.5) { last_change + 1 } else { rng.below(@events.size + 1) }
+  Dump { ..self, events: copy @events[dropped..] }
+}
+
 pub fn Dump.bytes(self) -> List<u8> { @written() + (@unused?.bytes() else [1, 3, 7]) }
 
 fn Dump.written(self) -> List<u8> { @events.flat_map(event => event.record()) }
 
-pub fn Dump.last_line(self, name: Str) -> Text {
-  start = "{name}: {entries(@events.count(event => event is not :firmware(_)))}"
+pub fn Dump.lines(self, kept: [Sketch], given: Name?) -> Text {
+  if @unused is some(unused) { return expanded(kept, @events, unused, given) }
+  expanded(kept, @events, Flash { is_erased: false, size: 0 }, given)
+    + "{@written().size.to_radix(16, 6)}  leftover [01 03 07] (not a whole record)\n"
+}
+
+pub fn Dump.last_line(self, name: Str, given: Name? = none) -> Text {
+  var start = "{name}: {entries(@events.count(event => event is not :firmware(_)))}"
+  if relied_on(@events, given) is some(release) { start.add(", read as {release.name}") }
   unused = @unused else return "{start}, 3 leftover bytes at {@written().size.to_radix(16, 6)}\n"
   is_cut = unused.size > 0 and @written().last() == unused.bytes()[0]
   if is_cut { "{start}, the last record may be cut short\n" } else { "{start}\n" }
@@ -247,10 +273,11 @@ data Counted { heading: Text, event: Event, text: Text }
 
 fn Counted.is_raw(self) -> Bool { @text.starts_with("raw [") }
 
-fn counted(kept: [Sketch], events: [Event]) -> List<Counted> {
-  lines = expanded(kept, events, Flash { is_erased: false, size: 0 })
+fn counted(kept: [Sketch], events: [Event], given: Name?) -> List<Counted> {
+  lines = expanded(kept, events, Flash { is_erased: false, size: 0 }, given)
   var found = List<Counted>(), heading = "no release recorded yet"
-  for at, line in lines.lines() {
+  if relied_on(events, given) is some(name) { heading = "firmware {name.name}" }
+  for at, line in lines.lines().last_items(events.size) {
     if events[at] is :firmware(_) {
       heading = line[8..]
       continue
@@ -265,8 +292,8 @@ fn counted(kept: [Sketch], events: [Event]) -> List<Counted> {
 }
 
 // Returns all but the last lines. It's for fewer than 1,000 entries.
-pub fn summarized(kept: [Sketch], dumps: [Dump], top: Int) -> Text {
-  all = dumps.flat_map(dump => counted(kept, dump.events))
+pub fn summarized(kept: [Sketch], dumps: [Dump], top: Int, given: Name? = none) -> Text {
+  all = dumps.flat_map(dump => counted(kept, dump.events, given))
   events = dumps.flat_map(dump => copy dump.events)
 
   // Each heading, and whether it's shown without entries.
