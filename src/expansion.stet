@@ -110,6 +110,8 @@ pub spec fn entry_text(
 
 // What a dictionary lacks never costs a line: a dump has as many with one as with any other.
 pub proof fn no_line_is_lost(bytes: [u8], a: Dictionary, b: Dictionary, running: Size?) {
+  require if running is some(release) { release < a.releases.size and release < b.releases.size }
+
   claim lines_of(bytes, a, running).size == lines_of(bytes, b, running).size
 
   spec writer = decoder.first_writer(bytes, running)

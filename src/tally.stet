@@ -38,6 +38,8 @@ pub fn Tally.new(dictionary: Dictionary) -> Tally { Tally { dictionary, sections
 
 // Each dump is read on its own, so no release or doubt carries over from the one before.
 pub fn Tally.add_dump(edit self, bytes: [u8], running: Size? = none) -> DumpTotals {
+  require if running is some(release) { release < @dictionary.releases.size }
+
   spec shown = entries.of(bytes, old @dictionary, running)
 
   // Each group gains just those of the dump's entries that belong in it.
@@ -61,7 +63,7 @@ pub fn Tally.add_dump(edit self, bytes: [u8], running: Size? = none) -> DumpTota
     invariant identical(@dictionary, old @dictionary)
     invariant 0 <= section < @sections.size
     invariant is_origin(@sections.key_at(section), lines.writer, firmware)
-      or (lines.offset == 0 and lines.writer is :known(_, false) and dump.starts_with_record(bytes))
+      or (lines.offset == 0 and lines.writer is :known(_, _) and dump.starts_with_record(bytes))
     invariant shown == done + entries.from(bytes, lines.offset, firmware, lines.writer, @dictionary)
     invariant has_gained(old @sections, @sections, done)
     invariant totals.entry_count == done.size
@@ -81,9 +83,8 @@ pub fn Tally.add_dump(edit self, bytes: [u8], running: Size? = none) -> DumpTota
         if lines.writer is :known(release, _) { :known(release, false) } else { :unknown(name) }
       )
       :decoded(entry) => {
-        // No firmware record has opened the running release's section, and the option alone
-        // mustn't.
-        if line.offset == 0 { section = @open(:known(entry.release, false)) }
+        // The running release has no firmware record, so its section waits for an entry.
+        if line.offset == 0 { section = @open(:known(entry.release, entry.is_in_doubt)) }
         kind = Kind { number: entry.number, raw: none }
         text = render.decoded_text(entry)
         prove found.size == 1
