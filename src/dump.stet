@@ -18,6 +18,11 @@ pub spec fn record_bytes(number: u64, payload: [u8]) -> List<u8> {
   leb128.encoding(Int(number)) + leb128.encoding(payload.size) + payload
 }
 
+pub spec fn series_bytes(records: [Record]) -> List<u8> {
+  if records.is_empty() { return [] }
+  record_bytes(records[0].number, records[0].payload) + series_bytes(records[1..])
+}
+
 pub fn put_record(edit out: List<u8>, number: u64, payload: [u8]) {
   claim out == old out + record_bytes(number, payload)
 

@@ -2,7 +2,8 @@
 import ./arguments
 import ./decoder { Decoder, Writer }
 import ./dictionary { Dictionary }
-import ./dump
+import ./dump { Record }
+import ./entries
 import ./render
 import ./wording
 
@@ -116,4 +117,42 @@ pub proof fn no_line_is_lost(bytes: [u8], a: Dictionary, b: Dictionary, running:
 
   spec writer = decoder.first_writer(bytes, running)
   same_count(bytes, 0, writer, a, writer, b)
+}
+
+// What was logged before a change of firmware is never read as the running release. That holds
+// however little of the change was written, so long as it can't pass for unused flash.
+pub proof fn running_spares_earlier_entries(
+  earlier: [Record],
+  change: [u8],
+  dictionary: Dictionary,
+  running: Size,
+) {
+  spec bytes = dump.series_bytes(earlier) + change
+
+  require change.first() == 0 and not dump.is_unused(change)
+  require bytes.size <= Size.max_items()  // No dump in memory is longer.
+
+  claim lines_of(bytes, dictionary, running) == lines_of(bytes, dictionary, none)
+  claim entries.of(bytes, dictionary, running) == entries.of(bytes, dictionary, none)
+
+  dump.change_is_found(earlier, change)
+}
+
+// If the running release changes how any entry reads, there's one more line, which names it.
+// Otherwise it leaves no trace. A summary's `read_as` goes by the same `first_writer`.
+pub proof fn running_is_named_if_it_matters(bytes: [u8], dictionary: Dictionary, running: Size) {
+  require running < dictionary.releases.size
+
+  spec (told, plain) = (lines_of(bytes, dictionary, running), lines_of(bytes, dictionary, none))
+  spec matters = entries.of(bytes, dictionary, running) != entries.of(bytes, dictionary, none)
+
+  claim matters == (decoder.first_writer(bytes, running) is :known(_, _))
+  claim if matters {
+    told.size == plain.size + 1
+      and told[0].0 == wording.of_running(dictionary.releases[running].bytes)
+  } else {
+    told == plain
+  }
+
+  same_count(bytes, 0, :known(running, false), dictionary, :not_recorded, dictionary)
 }

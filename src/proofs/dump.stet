@@ -29,3 +29,21 @@ proof fn ends_at_first_small_byte(bytes: [u8], from: Int) {
     ends_at_first_small_byte(bytes, from + 1)
   }
 }
+
+// No series of records hides a change of firmware that comes after it.
+pub proof fn change_is_found(earlier: [Record], change: [u8]) {
+  require change.first() == 0 and not is_unused(change)
+  require (series_bytes(earlier) + change).size <= Size.max_items()
+  decreases earlier.size
+
+  claim changes_firmware(series_bytes(earlier) + change)
+
+  if not earlier.is_empty() {
+    spec rest = series_bytes(earlier[1..]) + change
+    spec bytes = record_bytes(earlier[0].number, earlier[0].payload) + rest
+    change_is_found(earlier[1..], change)
+    prove split_record(bytes) is some((_, after)) and after == rest
+    prove record_in(bytes) is some(record) and record.rest == rest
+    prove not is_unused(bytes)
+  }
+}
