@@ -43,7 +43,5 @@ pub proof fn change_is_found(earlier: [Record], change: [u8]) {
     spec bytes = record_bytes(earlier[0].number, earlier[0].payload) + rest
     change_is_found(earlier[1..], change)
     prove split_record(bytes) is some((_, after)) and after == rest
-    prove record_in(bytes) is some(record) and record.rest == rest
-    prove not is_unused(bytes)
   }
 }
