@@ -68,6 +68,20 @@ texts.dump: 1,000,000 entries
 END
 cmp out expected
 
+# The same entries after the log has wrapped. A change of firmware at the very end keeps them raw.
+tail -c +4 texts.dump > wrapped.dump
+timeout 60 "$PROGRAM" summary a.dict wrapped.dump --top 1 --running a > out
+sed 's/^texts.dump: .*/wrapped.dump: 1,000,000 entries, read as a/' expected | cmp - out
+timeout 60 "$PROGRAM" expand a.dict wrapped.dump --running a > out
+test "$(head -n 1 out)" = '000000  firmware a (from --running)'
+test "$(grep -c '  1  Fault 0x' out)" = 1000000
+
+printf '\000\001a' >> wrapped.dump
+code=0
+timeout 60 "$PROGRAM" expand a.dict wrapped.dump --running a > out 2> err || code=$?
+test $code = 1
+test "$(grep -c '(no release recorded yet)$' out)" = 1000000
+
 # A million different numbers, from an unknown firmware whose name has a million bytes.
 {
   printf '\000\300\204\075'
