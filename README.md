@@ -29,8 +29,8 @@ The last of those prints each record after its offset in hex:
 | `add DICTIONARY TEMPLATES...` | Adds all of the releases or none, and creates the dictionary if it's missing. It refuses a number that any release gave to other wording or argument types. |
 | `list DICTIONARY` | Prints each entry once, with the releases in which it applied. |
 | `sample DICTIONARY` | Makes up a dump with every message of every release. `--release NAME`, which can be repeated, chooses the releases and their order, `--entries N` writes N random entries for each, and `--seed N` varies them. It goes to `--out FILE`, or to a pipe. If FILE is an ordinary file that exists, or a link to one, it's refused unless you add `--replace`. The dictionary itself is always refused. |
-| `expand DICTIONARY DUMP` | Prints a dump, which is `-` for standard input. An entry that can't be decoded is shown as in `101  raw [03 ff] (unknown release)`, and the rest are still read. |
-| `summary DICTIONARY DUMP...` | Counts the dumps' entries together, by firmware and by message. One dump may be `-`. `--top N` lists each message's N commonest texts, in place of 3. |
+| `expand DICTIONARY DUMP` | Prints a dump, which is `-` for standard input. An entry that can't be decoded is shown as in `101  raw [03 ff] (unknown release)`, and the rest are still read. `--running NAME` reads a log that has wrapped. |
+| `summary DICTIONARY DUMP...` | Counts the dumps' entries together, by firmware and by message. One dump may be `-`. `--top N` lists each message's N commonest texts, in place of 3. `--running NAME` goes for each of the dumps. |
 
 The exit code is 1 if templates were refused or some of a dump was shown as raw bytes, and 2 for a
 wrong argument or a file that can't be used.
@@ -63,6 +63,27 @@ their bytes, and `1 more` counts the entries that remain.
 
 Each dump then has a line, in the order given. It may end with `, 3 leftover bytes at 00003b`, or
 with `, the last record may be cut short`.
+
+## Logs that have wrapped
+
+A full log drops its oldest records, and the firmware record goes first. Its entries are then raw, as
+`(no release recorded yet)`. Read the release off the controller's display, and give it to `expand`
+or `summary`:
+
+    liftlog expand lift.dict car1.dump --running 2.5.0
+
+    000000  firmware 2.5.0 (from --running)
+    000000    101  Door nudging at floor 7
+    000004    103  Stopped 2.2 mm off level
+
+The entries are then like any others of that release. A summary counts them in its sections, and the
+dump's line says `car1.dump: 2 entries, read as 2.5.0`. A release that isn't in the dictionary is
+refused, even if no dump needs it.
+
+The option is only used, and only mentioned, for a dump that has entries and no firmware record. If
+there's one further on, even one that's cut short, the entries before it stay raw. They're from
+before that change, so the running release can't be taken to have written them. Damage that hides
+such a record defeats this, and the entries before the damage are then read as NAME's, unmarked.
 
 ## Templates
 
@@ -140,8 +161,8 @@ line never panics.
 - Every byte belongs to exactly one line. A line is `unused` exactly when the bytes from there on are
   all `00` or all `ff`, and it has their true count and value.
 - An entry gets the template, the state names and the flag names of the release that the latest
-  firmware record named. If there's no such release or template, or the size is wrong, all of its
-  bytes are shown, with the true reason.
+  firmware record named, or that `--running` did, as below. If there's no such release or template,
+  or the size is wrong, all of its bytes are shown, with the true reason.
 - After an entry that its release couldn't have written, and until the next firmware record, each
   entry that shows a state or flags is marked as in doubt. No other line gets that mark.
 - A printed number reads back as the value that was logged, in plain, hex or decimal form.
@@ -166,6 +187,17 @@ The proof stops at those counts and outlines, and doesn't rule out a panic. Layi
 tested. That includes which sections appear, the order of sections and groups, the totals in headings
 and before `more`, the last lines and the exit code. So it's also only tested that the dumps' order
 changes nothing but the last lines.
+
+**`--running`.** All of the above holds with the option too, for any release in the dictionary.
+- It's used exactly when a dump has an entry and no firmware record, whole or cut short.
+- If records are followed by a change of firmware, it alters neither the lines nor the entries that
+  are counted, unless so little of the change was written that it looks like unused flash.
+- `expand` has one more line, which comes first and names the release, exactly when the option
+  changes how some entry reads. Otherwise its lines are the same as without it. A summary's totals
+  for a dump have the release in just the same cases.
+
+Printing `read as` from those totals is only tested. So are refusing an unknown name, passing the
+named release to both commands, and that the option adds no empty section.
 
 **Adding a release.**
 - No two releases in a dictionary give one number different wording or argument types. A new release
@@ -196,7 +228,7 @@ only tested, and so is that a file which arrives during a sample is kept.
 and loading one that the first version saved. `add`, `list`, `expand` and `summary` are compared
 with a plain model on generated histories. The largest test has 50 releases of 5,000 messages, a dump
 of a million entries, and runs of four million `00` or `ff` bytes. It also summarizes a million
-entries that all differ, and a thousand small dumps.
+entries that all differ, and a thousand small dumps, and reads a wrapped log of a million entries.
 
 **Checked at run time:** each dictionary that's loaded, for its checksum and for the rule about
 tables above. That its states and bits fit their blanks isn't checked again, so `sample` can panic
