@@ -150,58 +150,65 @@ short)`. Power can fail halfway through an entry, and "floor -1" may then be era
 
 ## What's proved, and what's only tested
 
-These are proved for all inputs. Each is followed by where its proof stops.
+These rules are proved for all inputs. Each group ends with where its proof stops.
 
-**Expanding a dump.** For any bytes and any dictionary, `expand` prints exactly the lines that
-src/expansion.stet and src/wording.stet specify, unless its output can't be written. It succeeds
-exactly when no entry, leftover or unknown firmware's name had to be shown as bytes, and making a
-line never panics.
-- Each record before any unused flash has one line, with its true offset, whatever the dictionary
-  lacks. A padded varint has its value, and one that's too large never wraps around.
+Two limits apply to both `expand` and `summary`. The proofs start from a loaded dictionary and a
+dump's bytes, so reading the right files and choosing the exit code are only tested. And they're
+about the records that those bytes spell. In a damaged dump, those may not be the ones that the
+controller wrote, and any records inside a `leftover` aren't seen.
+
+**Expanding a dump.** `expand` prints exactly these lines, unless its output can't be written.
+src/expansion.stet and src/wording.stet specify them in full.
+- Each record has one line, with its true offset, whatever the dictionary lacks. A padded varint has
+  its value, and one that's too large never wraps around.
 - Every byte belongs to exactly one line. A line is `unused` exactly when the bytes from there on are
   all `00` or all `ff`, and it has their true count and value.
 - An entry gets the template, the state names and the flag names of the release that the latest
   firmware record named, or that `--running` did, as below. If there's no such release or template,
   or the size is wrong, all of its bytes are shown, with the true reason.
-- After an entry that its release couldn't have written, and until the next firmware record, each
-  entry that shows a state or flags is marked as in doubt. No other line gets that mark.
+- After an entry whose number or size doesn't fit its release, and until the next firmware record,
+  each entry that shows a state or flags is marked as in doubt. No other line gets that mark.
 - A printed number reads back as the value that was logged, in plain, hex or decimal form.
 - A record and its argument values read back as they were written.
+- `expand` succeeds exactly when no entry, leftover or unknown firmware's name had to be shown as
+  bytes. Turning a record into a line never crashes.
 
-The proof starts from a loaded dictionary and the dump's bytes. In a damaged dump, it's about the
-records that those bytes spell, which may not be the ones that the controller wrote. Reading the
-right files and choosing the exit code are only tested. So are the size and range of each type, the
-words for each raw reason, and that a hex blank is unsigned, which the proof takes from the code.
+The size and range of each type are only tested. So are the words for each raw reason, and that a
+hex blank is unsigned.
 
-**Summarizing dumps.** For any bytes and any dictionary:
-- Each entry of a dump is counted exactly once, under its own release, doubt and number, and with the
-  text that `expand` is specified to print. src/entries.stet says which records those are.
-- A group's counts add up to its entries, and a dump's count of entries is right. So is its count of
+**Summarizing dumps.**
+- Each entry of a dump is counted exactly once, with the text that `expand` gives it. It's counted
+  under its own release and number, and apart from the others if it's in doubt.
+- A group's counts add up to its entries. A dump's count of entries is right, and so is its count of
   lines that `expand` could only show as bytes.
-- A group's ranges cover all of its values, and both ends of each were logged. An outline shows the
-  ranges that it's given, each in its blank's style.
+- A group's ranges cover all of its values, and both ends of each were logged. An outline shows a
+  range in its blank's style.
 - The commonest texts have their true counts and are in order, and none is passed over.
 - The order in which a group's entries arrive changes neither its counts nor its ranges.
 
-The proof stops at those counts and outlines, and doesn't rule out a panic. Laying them out is only
-tested. That includes which sections appear, the order of sections and groups, the totals in headings
-and before `more`, the last lines and the exit code. So it's also only tested that the dumps' order
-changes nothing but the last lines.
+The counting is proved, but putting the printed summary together is only tested. That includes which
+sections appear, their headings and totals, the order of sections and groups, the count before
+`more`, and the last lines. So it's also only tested that the dumps' order changes nothing but the
+last lines. The proof doesn't rule out a crash.
 
 **`--running`.** All of the above holds with the option too, for any release in the dictionary.
-- It's used exactly when a dump has an entry and no firmware record, whole or cut short.
-- If records are followed by a change of firmware, it alters neither the lines nor the entries that
-  are counted, unless so little of the change was written that it looks like unused flash.
-- `expand` has one more line, which comes first and names the release, exactly when the option
-  changes how some entry reads. Otherwise its lines are the same as without it. A summary's totals
-  for a dump have the release in just the same cases.
+- It's used exactly when a dump has an entry and no firmware record is found in it. One that's cut
+  short is found too, unless what remains of it looks like unused flash.
+- If whole records are followed by a change of firmware, the option alters neither the lines nor the
+  counts. The same exception applies.
+- `expand` starts with one more line, which names the release, exactly when the option changes how
+  some entry reads. Otherwise its lines are the same as without it.
 
-Printing `read as` from those totals is only tested. So are refusing an unknown name, passing the
-named release to both commands, and that the option adds no empty section.
+Damage can hide a firmware record, and so can an entry before it that was cut short. The option is
+then used, and entries that an earlier release wrote can get the wrong names, unmarked.
+
+`summary` is proved to note the release for the same dumps as `expand`, but printing `read as` is
+only tested. So are refusing an unknown name, passing the named release to both commands, and that
+the option adds no empty section.
 
 **Adding a release.**
 - No two releases in a dictionary give one number different wording or argument types. A new release
-  is refused exactly when it would, the refusal has just those numbers, and it changes nothing.
+  is refused exactly when it would. The refusal has just those numbers, and changes nothing.
 - A release whose name is already there is accepted exactly when all of its messages and tables are
   the same. Either way, nothing changes.
 - After a new release is added, looking up its messages and tables gives just what it defined, and
@@ -212,17 +219,20 @@ named release to both commands, and that the option adds no empty section.
   release's name is one printable word.
 - A dictionary's bytes load as the dictionary that was saved.
 
-The proof is about one parsed release and a dictionary in memory. That parsing keeps all that a
-templates file says is only tested, and so is that the command saves all of its releases or none.
+The proof is about adding one release to a dictionary in memory. It's only tested that a good
+templates file is accepted, that all it says is kept, and that `add` saves all of its releases or
+none.
 
-**Changing files.** `list`, `expand` and `summary` change no file. `add` does all its reading of
-templates first, makes at most one update, and reports success only after it. That an update survives
-a crash, a power loss or another `add` is only tested, on a simulated machine.
+**Changing files.**
+- `list`, `expand` and `summary` change no file.
+- `add` reads all of its templates first, saves at most once, and reports success only after that.
+- `sample` checks that `--out` isn't the dictionary before it writes over anything. Without
+  `--replace`, it only writes to what's there if that's no ordinary file, or is a stream such as
+  /dev/stdout.
 
-`sample` only writes over what's at `--out` after finding that it isn't the dictionary. Without
-`--replace`, it also has to find that it isn't an ordinary file, or is a stream such as /dev/stdout.
-Its only other save asks the library to replace nothing. Telling a stream from a link to a file is
-only tested, and so is that a file which arrives during a sample is kept.
+It's only tested, on a simulated machine, that a dictionary survives a crash, a power loss or two
+adds at once, and that a file which arrives during a sample is kept. Telling a stream from a link to
+a file is only tested too.
 
 **Also only tested:** listings, what a sample holds, error messages, noticing a damaged dictionary,
 and loading one that the first version saved. `add`, `list`, `expand` and `summary` are compared
