@@ -57,3 +57,57 @@ The owner has already accepted these two, and they still happen:
   raw bytes" when every entry was decoded.
 - A form feed at either end of a templates line is taken for space, and isn't refused as a control
   character. It doesn't reach the wording.
+
+## 2027-01-07, of 5e3bdb9
+
+**No bug found.** This second review looked where the first didn't: at the templates' grammar, `add`,
+`list`, `sample`, the arguments, and how the process is run. The gaps below are for the owner.
+
+### What was tried, on the built program
+- `add` and `list` agreed, in output and exit code, with a separate model on 12,000 adds over 1,500
+  histories. Those had several files to an add, repeats, reused numbers and one-character slips. About
+  3,000 samples of them had just the releases, messages and sizes asked for, and expanded in full.
+- `sample --out` by about 30 routes, such as descriptors, /proc, chains of links and `.` or `..` in a
+  path. None replaced a file without `--replace`, and none replaced the dictionary with it.
+- Odd, repeated and extreme options, closed and non-blocking streams, slow readers and writers,
+  signals, limits on file size and open files, and file names of 255 bytes or not in UTF-8. An add
+  keeps the dictionary's mode, owner and attributes, and extends one in the first format.
+- Size: 100,000 tables, 300,000 blanks in one message, 20,000 messages that share a table of 65,536
+  states, 2,000 releases that alternate between two products, and a 5 GiB image. None took over 9 s.
+- Not tried: denied permissions, since this session also ran as root.
+
+### Gaps that could hurt a user
+README.md or NOTES.md gives the rule behind each. Dumps are in hex. Gaps 3 and 5 use a dictionary of
+the two example releases.
+
+1. **Flags that are written as masks are accepted, and then name the wrong fault.** With the rows
+   `0x01 pit switch`, `0x02 governor` and `0x04 car gate`, as a C header would have them, a logged
+   `02` reads "Safety chain open: pit switch", and `04` reads "governor". Nothing is marked, and the
+   exit code is 0. A mask is only refused if it's too large for a position, as `0x08` is in a `u8`.
+   The release can't be corrected once it's added. Should a bit's position be refused in hex?
+2. **A comment at the end of a line becomes wording, for good.** `message 300 Overspeed  # ask Jo` is
+   accepted, and technicians see the comment. The next release is refused for reusing 300 if it
+   removes the comment. Should `add` warn of a `#` after a space, or have a way to try a file first?
+3. **One bad bit in unused flash of zeros turns `--running` off.** Take `65 02 03 07  67 02 16 01`,
+   filled with zeros to 64 KiB. With `--running 2.5.0`, both entries are decoded. Set byte 40,000 to
+   `01`, and both are raw, followed by nearly 20,000 lines of `firmware []`. The exit code is 1, but
+   no option recovers the entries. This is an easier way into the first review's gap 4. Should a
+   firmware record with an empty name count as a change, when no release can have that name?
+4. **`add lift.dict *.txt` can fix the releases in the wrong order.** The shell puts 2.10.0 before
+   2.8.0 and 2.9.0. `list` then shows `[2.10.0 to 2.9.0]`, and `summary` has 2.10.0's section first,
+   so a fault that began with that update can look like one that it cured. Should README.md warn?
+5. **Dumps that overlap are counted twice.** If a lift is read on Monday and again on Tuesday, a
+   summary of both shows a fault that happened once as `2 x`. NOTES.md only speaks of one dump that's
+   named twice. Joining dumps is worse: after `00 05 32 2e 34 2e 30  65 02 03 07`, the wrapped dump
+   `65 02 03 02` from a 2.5.0 lift reads "Door closing", unmarked and with exit code 0, even with
+   `--running 2.5.0`. The bytes can't show either case. Should README.md warn of both?
+
+The owner has already accepted that `sample` can panic on a dictionary that was altered and given a
+valid checksum. It did for one of 1,623 flipped bits, and no other command that reads one did.
+
+### Small things
+- The message on standard error also counts nameless firmware records as entries. For gap 3's dump,
+  `summary` prints "3 entries", and then "19,999 entries could only be shown as raw bytes".
+- A release's name may hold a zero-width space. `list` then seems to show 2.6.0, while `expand` says
+  `firmware 2.6.0 (not in the dictionary)`.
+- Ctrl-C during `sample --out` leaves its partial output in a hidden file that ends in `.saving~`.
