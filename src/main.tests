@@ -259,6 +259,31 @@ test "expand fails on a run of 00 or ff that any other byte follows" with scenar
   })
 }
 
+test "entries, firmware names and leftovers that are shown as bytes are counted apart"
+    with scenarios {
+  start = concat([[0, 5], "2.5.0", [101, 2, 3, 7]])
+  with_tool(() => {
+    _ = succeed("add d old new")
+    expect run_command("expand d -", input: start + [101] + List.filled(65_524, u8(0xff))).stderr
+      == "liftlog: 1 leftover could only be shown as raw bytes\n"
+
+    gap = concat([start, [0, 0, 0, 0], [101, 2, 3, 2], [101, 2, 3]])
+    expect run_command("expand d -", input: gap) == CommandResult {
+      exit_code: 1,
+      stdout: """
+        000000  firmware 2.5.0
+        000007    101  Door nudging at floor 7
+        00000b  firmware [] (not in the dictionary)
+        00000d  firmware [] (not in the dictionary)
+        00000f    101  raw [03 02] (unknown release)
+        000013  leftover [65 02 03] (not a whole record)
+
+        """,
+      stderr: "liftlog: 1 entry, 2 firmware names and 1 leftover could only be shown as raw bytes\n",
+    }
+  })
+}
+
 test "unused flash is one line, and doesn't make expand fail" with scenarios {
   fill = each(u8(0), u8(0xff))
   with_tool(() => {
