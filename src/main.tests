@@ -782,6 +782,55 @@ test "of any bytes, a summary counts just the entries that expand shows" (pieces
   })
 }
 
+// What a dump of the example releases may hold. After a part that's cut, records are misread.
+type Part =
+  | door
+  | chain
+  | level
+  | misfit
+  | cut
+  | update
+  | damaged_update
+  | future
+  | nameless
+  | erased
+
+type Parts = List<Part> where it.size <= 8
+type Images = List<Parts> where 1 <= it.size <= 3
+
+fn dump_of(parts: [Part]) -> List<u8> {
+  parts.flat_map(part => match part {
+    :door => concat([[101, 2, 3, 7]])
+    :chain => [102, 1, 5]
+    :level => [103, 2, 22, 0]
+    :misfit => [101, 1, 3]
+    :cut => [103, 2, 22]
+    :update => concat([[0, 5], "2.5.0"])
+    :damaged_update => concat([[1, 5], "2.5.0"])
+    :future => concat([[0, 3], "9.0"])
+    :nameless => [0, 0]
+    :erased => List.filled(10, u8(0xff))
+  })
+}
+
+test "of any dumps, standard error counts each kind of line that shows bytes" (images: Images)
+    with scenarios {
+  option = each("", "--running 2.5.0")
+  with_tool(() => {
+    _ = succeed("add d old new")
+    var names = "", expanded = ""
+    for at, parts in images {
+      write_file("{at}", dump_of(parts))
+      outcome = run_command("expand d {at} {option}")
+      expect outcome.stderr == model.complaint(outcome.stdout)
+      names.add(" {at}")
+      expanded.add(outcome.stdout)
+    }
+
+    expect run_command("summary d{names} {option}").stderr == model.complaint(expanded)
+  })
+}
+
 test "a summary tells firmwares apart by their bytes, and shows them as expand does"
     with scenarios {
   with_two_cars(() => {

@@ -173,6 +173,28 @@ pub fn expanded(kept: [Sketch], events: [Event], unused: Flash, given: Name? = n
   "{text}{offset.to_radix(16, 6)}  {unused_line(written, unused.bytes())}\n"
 }
 
+// What standard error says after these lines of `expand`, which have under 1,000 of each kind.
+pub fn complaint(expanded: Str) -> Text {
+  var counts = List<Text>()
+  for (sign, one, many) in [
+    ("  raw [", "entry", "entries"),
+    ("  firmware [", "firmware name", "firmware names"),
+    ("  leftover [", "leftover", "leftovers"),
+  ] {
+    count = expanded.lines().count(line => line.contains(sign))
+    if count > 0 { counts.push("{count} {if count == 1 { one } else { many }}") }
+  }
+
+  listed = match counts {
+    [] => return ""
+    [a] => "{a}"
+    [a, b] => "{a} and {b}"
+    else => "{counts[0]}, {counts[1]} and {counts[2]}"
+  }
+
+  "liftlog: {listed} could only be shown as raw bytes\n"
+}
+
 // It's for fewer than 1,000 unused bytes.
 pub fn unused_line(written: [u8], unused: [u8]) -> Text {
   count = if unused.size == 1 { "1 byte" } else { "{unused.size} bytes" }
