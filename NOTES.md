@@ -45,4 +45,4 @@
 - In a summary, entries that read alike are one text, even if their values differ, as when two states have one name. An outline's ranges still cover all of their values.
 - An outline shows a brace in the wording once, as `expand` does. It has no mark of doubt, since it shows no state or flag.
 - A dump that's named twice is counted twice. Its name is printed byte for byte, whatever it holds.
-- When `summary` exits with 1, it prints `expand`'s message on standard error, once, with the total for all of the dumps.
+- When `summary` exits with 1, it prints `expand`'s message on standard error, once, with the totals for all of the dumps.

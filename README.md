@@ -33,7 +33,10 @@ The last of those prints each record after its offset in hex:
 | `summary DICTIONARY DUMP...` | Counts the dumps' entries together, by firmware and by message. One dump may be `-`. `--top N` lists each message's N commonest texts, in place of 3. `--running NAME` goes for each of the dumps. |
 
 The exit code is 1 if templates were refused or some of a dump was shown as raw bytes, and 2 for a
-wrong argument or a file that can't be used.
+wrong argument or a file that can't be used. Standard error counts what was shown as bytes, and
+leaves out any count that's zero:
+
+    liftlog: 1 entry, 2 firmware names and 1 leftover could only be shown as raw bytes
 
 ## Summaries
 

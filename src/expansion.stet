@@ -5,6 +5,7 @@ import ./dictionary { Dictionary }
 import ./dump { Record }
 import ./entries
 import ./render
+import ./undecoded { RawCounts, RawPart }
 import ./wording
 
 part proofs/expansion
@@ -23,9 +24,9 @@ pub fn new(dictionary: Dictionary, bytes: [u8], running: Size?) -> Expansion {
   Expansion { notice, decoder: lines }
 }
 
-// Gives each line, and whether its record could only be shown as bytes.
+// Gives each line, and what it could only show as bytes.
 pub Expansion is Iterator {
-  fn next(edit self) -> (List<u8>, Bool)? {
+  fn next(edit self) -> (List<u8>, RawPart?)? {
     claim never panics
     claim if result is some(line) {
       (old self).remaining() == [line] + @remaining()
@@ -33,29 +34,33 @@ pub Expansion is Iterator {
       (old self).remaining().is_empty()
     }
 
-    if @notice.take() is some(notice) { return (notice, false) }
+    if @notice.take() is some(notice) { return (notice, none) }
     line = try @decoder.next()
-    (render.line_text(line).into_bytes(), render.is_raw(line))
+    (render.line_text(line).into_bytes(), render.raw_part(line))
   }
 }
 
 // The rest of this file states what any bytes expand to, for claims. The first two functions are
 // opaque, since the proof of a loop over the lines gets lost if it looks inside them.
 
-pub spec fn lines_of(bytes: [u8], dictionary: Dictionary, running: Size?) -> List<([u8], Bool)> {
+pub spec fn lines_of(
+  bytes: [u8],
+  dictionary: Dictionary,
+  running: Size?,
+) -> List<([u8], RawPart?)> {
   opaque
 
   writer = decoder.first_writer(bytes, running)
   lines = lines_from(bytes, 0, writer, dictionary)
   :known(release, _) = writer else return lines
-  [(wording.of_running(dictionary.releases[release].bytes), false)] + lines
+  [(wording.of_running(dictionary.releases[release].bytes), none)] + lines
 }
 
-pub spec fn Expansion.remaining(self) -> List<([u8], Bool)> {
+pub spec fn Expansion.remaining(self) -> List<([u8], RawPart?)> {
   opaque
 
   lines = lines_from(@decoder.bytes, @decoder.offset, @decoder.writer, @decoder.dictionary)
-  if @notice is some(notice) { [(notice[..], false)] + lines } else { lines }
+  if @notice is some(notice) { [(notice[..], none)] + lines } else { lines }
 }
 
 // Each record has one line. Only a firmware record changes the release, and only unused flash
@@ -65,26 +70,28 @@ pub spec fn lines_from(
   offset: Int,
   writer: Writer,
   dictionary: Dictionary,
-) -> List<([u8], Bool)> {
+) -> List<([u8], RawPart?)> {
   decreases bytes.size - offset
 
   if not 0 <= offset < bytes.size { return [] }
   rest = bytes[offset..]
   if dump.is_unused(rest) {
     may_follow_cut = offset > 0 and bytes[offset - 1] == rest[0]
-    return [(wording.at(offset, wording.of_unused(rest.size, rest[0], may_follow_cut)), false)]
+    return [(wording.at(offset, wording.of_unused(rest.size, rest[0], may_follow_cut)), none)]
   }
 
-  record = dump.record_in(rest) else return [(wording.at(offset, wording.of_leftover(rest)), true)]
+  record =
+    dump.record_in(rest) else return [(wording.at(offset, wording.of_leftover(rest)), :leftover)]
   next_offset = bytes.size - record.rest.size
   if record.number == 0 {
     new_writer = decoder.writer_named(record.payload, dictionary)
     text = wording.of_firmware(record.payload, new_writer is :known(_, _))
     is_raw = new_writer is :unknown and not wording.is_word(record.payload)
-    [(wording.at(offset, text), is_raw)] + lines_from(bytes, next_offset, new_writer, dictionary)
+    [(wording.at(offset, text), if is_raw { :firmware_name } else { none })]
+      + lines_from(bytes, next_offset, new_writer, dictionary)
   } else {
     (text, is_raw) = entry_text(u64(record.number), record.payload, writer, dictionary)
-    [(wording.at(offset, text), is_raw)]
+    [(wording.at(offset, text), if is_raw { :entry } else { none })]
       + lines_from(bytes, next_offset, decoder.writer_after(writer, is_raw), dictionary)
   }
 }
@@ -107,6 +114,12 @@ pub spec fn entry_text(
   values = arguments.values_in(payload, template.blanks)
   message = wording.of_message(template, values, dictionary, release)
   (wording.of_number(number) + message + wording.of_doubt(template, is_in_doubt), false)
+}
+
+pub spec fn are_counted(lines: [([u8], RawPart?)], counts: RawCounts) -> Bool {
+  counts.entries == lines.count(line => line.1 == :entry)
+    and counts.firmware_names == lines.count(line => line.1 == :firmware_name)
+    and counts.leftovers == lines.count(line => line.1 == :leftover)
 }
 
 // What a dictionary lacks never costs a line: a dump has as many with one as with any other.

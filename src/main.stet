@@ -12,6 +12,7 @@ import ./release { Release }
 import ./sample
 import ./summary
 import ./tally { Tally }
+import ./undecoded { RawCounts }
 
 // Keeps a dictionary of an elevator controller's log messages, and expands its fault dumps.
 type Command =
@@ -72,6 +73,7 @@ fn main() -> u8 {
   run(command) catch e {
     stop = match e {
       Stop(given) => given
+      RawCounts(raw) => shown_as_bytes(raw)
       io.Error(error) => cannot("{error.unquoted()}")
     }
 
@@ -158,18 +160,25 @@ fn expand(dictionary: Dictionary, dump: [u8], running: Size?) {
 
   // It prints those lines and nothing else, and succeeds exactly when no line is raw.
   claim if not (fails io.Error) {
-    io.printed() == lines.flat_map(line => line.0) and succeeds == not lines.any(line => line.1)
+    io.printed() == lines.flat_map(line => line.0) and succeeds == lines.all(line => line.1 is none)
   }
 
-  var raw_count = 0
+  // Otherwise it fails with the true count of each kind.
+  claim if fails RawCounts(counts) { expansion.are_counted(lines, counts) }
+
+  var raw = RawCounts {}
   io.with_stdout(
-    print => for (text, is_raw) in expansion.new(dictionary, dump, running) {
-      if is_raw { raw_count += 1 }
+    print => for (text, raw_part) in expansion.new(dictionary, dump, running) {
+      if raw_part is some(part) { raw.count(part) }
       print(text)
     }
   )
 
-  if raw_count > 0 { fail shown_as_bytes(raw_count) }
+  prove raw.entries == lines.count(line => line.1 == :entry)
+  prove raw.firmware_names == lines.count(line => line.1 == :firmware_name)
+  prove raw.leftovers == lines.count(line => line.1 == :leftover)
+  proof expansion.every_raw_line_is_counted(lines)
+  if not raw.is_empty() { fail raw }
 }
 
 // Nothing is printed until every dump has been read, and only one is in memory at a time.
@@ -180,11 +189,11 @@ fn summarize(file: cli.File, dumps: [cli.FileOrDash], options: Summary) {
 
   dictionary = load(file)
   running = options.running.map(name => find_release(file, dictionary, name))
-  var counted = Tally.new(dictionary), last_lines = List<u8>(), raw_count = 0
+  var counted = Tally.new(dictionary), last_lines = List<u8>(), raw = RawCounts {}
   for dump in dumps {
     totals = counted.add_dump(io.reader_or_stdin(dump.path()).read_all(), running)
     last_lines.extend(summary.dump_line(system.raw_name_bytes(dump.text()), totals, dictionary))
-    raw_count += totals.raw_count
+    raw.add(totals.raw)
   }
 
   io.with_stdout(print => {
@@ -192,14 +201,11 @@ fn summarize(file: cli.File, dumps: [cli.FileOrDash], options: Summary) {
     print(last_lines)
   })
 
-  if raw_count > 0 { fail shown_as_bytes(raw_count) }
+  if not raw.is_empty() { fail raw }
 }
 
-fn shown_as_bytes(count: Int) -> Stop {
-  Stop {
-    exit_code: incomplete,
-    lines: ["{count.with_noun("entry", "entries")} could only be shown as raw bytes"],
-  }
+fn shown_as_bytes(raw: RawCounts) -> Stop {
+  Stop { exit_code: incomplete, lines: ["{raw.text()} could only be shown as raw bytes"] }
 }
 
 fn write_sample(file: cli.File, options: Sample) {

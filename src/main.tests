@@ -171,7 +171,7 @@ test "expand shows every byte of a damaged dump, and succeeds on a sound one" wi
         000012  leftover [65 02 03] (not a whole record)
 
         """,
-      stderr: "liftlog: 4 entries could only be shown as raw bytes\n",
+      stderr: "liftlog: 3 entries and 1 leftover could only be shown as raw bytes\n",
     }
   })
 }
@@ -248,13 +248,13 @@ test "expand fails on a run of 00 or ff that any other byte follows" with scenar
     expect run_command("expand d -", input: [0, 0, 0xff]) == CommandResult {
       exit_code: 1,
       stdout: "000000  firmware [] (not in the dictionary)\n000002  unused 1 byte of ff\n",
-      stderr: "liftlog: 1 entry could only be shown as raw bytes\n",
+      stderr: "liftlog: 1 firmware name could only be shown as raw bytes\n",
     }
 
     expect run_command("expand d -", input: [0xff, 0xff, 0]) == CommandResult {
       exit_code: 1,
       stdout: "000000  leftover [ff ff 00] (not a whole record)\n",
-      stderr: "liftlog: 1 entry could only be shown as raw bytes\n",
+      stderr: "liftlog: 1 leftover could only be shown as raw bytes\n",
     }
   })
 }
@@ -344,7 +344,7 @@ test "unused flash doesn't excuse what came before it" with scenarios {
         00000d  unused 5 bytes of 00
 
         """,
-      stderr: "liftlog: 2 entries could only be shown as raw bytes\n",
+      stderr: "liftlog: 1 entry and 1 firmware name could only be shown as raw bytes\n",
     }
   })
 }
@@ -580,7 +580,7 @@ test "summary counts several dumps together, and lists as many texts as --top sa
         car2.dump: 10 entries, 3 leftover bytes at 00003b
 
         """,
-      stderr: "liftlog: 2 entries could only be shown as raw bytes\n",
+      stderr: "liftlog: 1 entry and 1 leftover could only be shown as raw bytes\n",
     }
   })
 }
@@ -612,7 +612,7 @@ test "a summary's ties go by number, and then by text" with scenarios {
         car2.dump: 10 entries, 3 leftover bytes at 00003b
 
         """,
-      stderr: "liftlog: 2 entries could only be shown as raw bytes\n",
+      stderr: "liftlog: 1 entry and 1 leftover could only be shown as raw bytes\n",
     }
   })
 }
@@ -849,7 +849,7 @@ test "a summary tells firmwares apart by their bytes, and shows them as expand d
         -: 0 entries, 1 leftover byte at 000012
 
         """,
-      stderr: "liftlog: 4 entries could only be shown as raw bytes\n",
+      stderr: "liftlog: 3 firmware names and 1 leftover could only be shown as raw bytes\n",
     }
   })
 }
@@ -935,7 +935,7 @@ test "the running release's entries can be raw or in doubt, like any others" wit
         00000e  leftover [65 02 03] (not a whole record)
 
         """,
-      stderr: "liftlog: 2 entries could only be shown as raw bytes\n",
+      stderr: "liftlog: 1 entry and 1 leftover could only be shown as raw bytes\n",
     }
   })
 }
@@ -983,7 +983,7 @@ test "summary counts wrapped logs under the running release, and says which" wit
         blank.dump: 0 entries
 
         """,
-      stderr: "liftlog: 2 entries could only be shown as raw bytes\n",
+      stderr: "liftlog: 1 entry and 1 leftover could only be shown as raw bytes\n",
     }
   })
 }

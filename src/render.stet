@@ -5,6 +5,7 @@ import ./dump
 import ./group { Range }
 import ./release { Number, Table }
 import ./template { Blank, Places, Template }
+import ./undecoded { RawPart }
 import ./wording
 
 // The line starts with the record's offset in hex, so that it can be found in a hex dump.
@@ -31,12 +32,13 @@ pub fn running_line(name: [u8]) -> Text {
   "{Int(0).hex(6)}  {firmware_text(name, is_known: true)} (from --running)\n"
 }
 
-// Whether the line only shows bytes. Those of a firmware's name may be entries that were misread.
-pub fn is_raw(line: Line) -> Bool {
+// What the line only shows as bytes. Those of a firmware's name may be entries that were misread.
+pub fn raw_part(line: Line) -> RawPart? {
   match line.reading {
-    :firmware(name, is_known) => not is_known and dump.printable_name(name) is none
-    :decoded(_) | :unused(_) => false
-    :raw(_, _) | :leftover(_) => true
+    :firmware(name, false) if dump.printable_name(name) is none => :firmware_name
+    :firmware(_, _) | :decoded(_) | :unused(_) => none
+    :raw(_, _) => :entry
+    :leftover(_) => :leftover
   }
 }
 

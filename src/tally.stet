@@ -7,6 +7,7 @@ import ./expansion
 import ./group { Group, Logged }
 import ./release { Number }
 import ./render
+import ./undecoded { RawCounts, RawPart }
 
 part proofs/tally
 
@@ -25,11 +26,10 @@ pub type Tally { pub readonly dictionary: read Dictionary, pub readonly sections
 // How a dump ends. It's `maybe_cut` if the record before unused flash may be cut short.
 pub type Ending = whole | leftover(offset: Size, size: Size) | maybe_cut
 
-// `raw_count` is how many lines `expand` could only show as bytes, which aren't all entries.
 // `read_as` is the running release, if that was relied on.
 pub data DumpTotals {
   entry_count: Int = 0,
-  raw_count: Int = 0,
+  raw: RawCounts = RawCounts {},
   read_as: Size? = none,
   ending: Ending = :whole,
 }
@@ -46,7 +46,11 @@ pub fn Tally.add_dump(edit self, bytes: [u8], running: Size? = none) -> DumpTota
   claim has_gained(old @sections, @sections, shown)
 
   claim result.entry_count == shown.size
-  claim result.raw_count == expansion.lines_of(bytes, @dictionary, running).count(line => line.1)
+  claim every part: RawPart {
+    result.raw.of(part)
+      == expansion.lines_of(bytes, @dictionary, running).count(line => line.1 == part)
+  }
+
   claim result.read_as
     == if decoder.first_writer(bytes, running) is :known(_, _) { running } else { none }
   claim identical(@dictionary, old @dictionary)
@@ -67,9 +71,12 @@ pub fn Tally.add_dump(edit self, bytes: [u8], running: Size? = none) -> DumpTota
     invariant shown == done + entries.from(bytes, lines.offset, firmware, lines.writer, @dictionary)
     invariant has_gained(old @sections, @sections, done)
     invariant totals.entry_count == done.size
-    invariant expansion.lines_of(bytes, @dictionary, running).count(line => line.1)
-      == totals.raw_count
-        + expansion.lines_from(bytes, lines.offset, lines.writer, @dictionary).count(line => line.1)
+    invariant every part: RawPart {
+      expansion.lines_of(bytes, @dictionary, running).count(line => line.1 == part)
+        == totals.raw.of(part)
+          + expansion.lines_from(bytes, lines.offset, lines.writer, @dictionary)
+            .count(line => line.1 == part)
+    }
 
     spec (offset, writer) = (lines.offset, lines.writer)
     line = lines.next() else break
@@ -77,7 +84,7 @@ pub fn Tally.add_dump(edit self, bytes: [u8], running: Size? = none) -> DumpTota
     spec earlier = done
     spec found = entries.at(bytes, offset, firmware, writer, @dictionary)
     spec done += found
-    if render.is_raw(line) { totals.raw_count += 1 }
+    if render.raw_part(line) is some(part) { totals.raw.count(part) }
     match line.reading {
       :firmware(name, _) => section = @open(
         if lines.writer is :known(release, _) { :known(release, false) } else { :unknown(name) }

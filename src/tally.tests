@@ -53,6 +53,9 @@ test "only entries count as entries, though other lines can be raw" {
   expect totals_of([]) == DumpTotals {}
   expect totals_of([0, 1, 'a', 1, 1, 0, 0xff]) == DumpTotals { entry_count: 1 }
   expect totals_of([0, 1, 'a', 1, 1, 0, 0]) == DumpTotals { entry_count: 1, ending: :maybe_cut }
-  expect totals_of([0, 1, ' ', 1, 0, 1, 9])
-    == DumpTotals { entry_count: 1, raw_count: 3, ending: :leftover(5, 2) }
+  expect totals_of([0, 1, ' ', 1, 0, 1, 9]) == DumpTotals {
+    entry_count: 1,
+    raw: RawCounts { entries: 1, firmware_names: 1, leftovers: 1 },
+    ending: :leftover(5, 2),
+  }
 }

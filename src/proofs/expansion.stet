@@ -24,3 +24,12 @@ proof fn same_count(
     same_count(bytes, next_offset, new_a, a, new_b, b)
   }
 }
+
+pub proof fn every_raw_line_is_counted(lines: [([u8], RawPart?)]) {
+  claim lines.all(line => line.1 is none)
+    == (lines.count(line => line.1 == :entry) == 0
+      and lines.count(line => line.1 == :firmware_name) == 0
+      and lines.count(line => line.1 == :leftover) == 0)
+
+  if not lines.is_empty() { every_raw_line_is_counted(lines[1..]) }
+}
