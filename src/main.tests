@@ -940,6 +940,55 @@ test "the running release's entries can be raw or in doubt, like any others" wit
   })
 }
 
+// 2.4.0 wrote the first entry of both, when the door was closing. The update's record was then
+// damaged in one, and swallowed by an entry that was cut short in the other.
+const flipped_update: List<u8> = concat([[101, 2, 3, 7], [1, 5], "2.5.0", [101, 2, 3, 2]])
+
+const swallowed_update: List<u8> =
+  concat([[101, 2, 3, 7, 103, 2, 22], [0, 5], "2.5.0", [101, 2, 3, 2]])
+
+test "damage in a wrapped log puts the running release in doubt from its first entry"
+    with scenarios {
+  dumps = "flipped.dump cut.dump sound.dump"
+  with_wrapped_logs(() => {
+    write_file("flipped.dump", flipped_update)
+    write_file("cut.dump", swallowed_update)
+    write_file("sound.dump", [101, 2, 2, 0, 0, 0, 0])
+    expect run_command("expand lift.dict flipped.dump --running 2.5.0") == CommandResult {
+      exit_code: 1,
+      stdout: """
+        000000  firmware 2.5.0 (from --running)
+        000000    101  Door nudging at floor 7 (release in doubt)
+        000004      1  raw [32 2e 35 2e 30] (not a message of this release)
+        00000b    101  Door nudging at floor 2 (release in doubt)
+
+        """,
+      stderr: "liftlog: 1 entry could only be shown as raw bytes\n",
+    }
+
+    expect run_command("summary lift.dict {dumps} --running 2.5.0") == CommandResult {
+      exit_code: 1,
+      stdout: """
+        firmware 2.5.0: 1 entry
+          1 x 101  Door open at floor 0
+
+        firmware 2.5.0 (release in doubt): 5 entries
+          3 x 101  Door \{door} at floor 2..7
+              2 x Door nudging at floor 7 (release in doubt)
+              1 x Door nudging at floor 2 (release in doubt)
+          1 x 1  raw [32 2e 35 2e 30] (not a message of this release)
+          1 x 103  Stopped 2.2 mm off level
+
+        flipped.dump: 3 entries, read as 2.5.0
+        cut.dump: 2 entries, read as 2.5.0, 10 leftover bytes at 000008
+        sound.dump: 1 entry, read as 2.5.0, the last record may be cut short
+
+        """,
+      stderr: "liftlog: 1 entry and 1 leftover could only be shown as raw bytes\n",
+    }
+  })
+}
+
 test "expand doesn't mention --running for a dump that doesn't need it" with scenarios {
   with_wrapped_logs(() => {
     expect succeed("expand lift.dict whole.dump --running {each("2.4.0", "2.5.0")}") == """
