@@ -169,3 +169,25 @@ pub proof fn running_is_named_if_it_matters(bytes: [u8], dictionary: Dictionary,
 
   same_count(bytes, 0, :known(running, false), dictionary, :not_recorded, dictionary)
 }
+
+// What's shown as bytes may be a change of firmware, so the running release may have written none
+// of what's before it. Then no name is unmarked. A dump that shows no bytes isn't doubted at all.
+pub proof fn damage_marks_every_name(bytes: [u8], dictionary: Dictionary, running: Size) {
+  require running < dictionary.releases.size
+  require decoder.first_writer(bytes, running) is :known(_, _)
+
+  spec shows_bytes = lines_of(bytes, dictionary, running).any(line => line.1 is not none)
+  spec shown = entries.of(bytes, dictionary, running)
+
+  claim every entry in shown { entry.writer == :known(running, shows_bytes) }
+  claim if shows_bytes {
+    every entry in shown { has_no_unmarked_name(entry, dictionary) }
+  }
+}
+
+spec fn has_no_unmarked_name(entry: entries.Shown, dictionary: Dictionary) -> Bool {
+  entry.raw is not none
+    or entry.logged.text.ends_with(" (release in doubt)".bytes)
+    or (dictionary.messages.get(entry.number) is some(message)
+      and every blank in message.template.blanks { blank.style is not :named(_) })
+}

@@ -1121,6 +1121,25 @@ test "of any bytes, the output names --running exactly if that changed it" (piec
   })
 }
 
+test "with --running, names are all marked if any bytes are shown, and otherwise none is" (
+  parts: Parts,
+) with scenarios {
+  command = each("expand", "summary --top 100")
+  dump = dump_of([Part.door] + parts)
+  with_tool(() => {
+    _ = succeed("add d old new")
+    outcome = run_command("{command} d - --running 2.5.0", input: dump)
+    if outcome.stdout.contains("(from --running)") or outcome.stdout.contains(", read as") {
+      for line in outcome.stdout.lines() {
+        has_name = (line.contains("Door") or line.contains("chain")) and not line.contains(`{`)
+        if has_name or line.starts_with("firmware") {
+          expect line.contains(" (release in doubt)") == (outcome.exit_code == 1)
+        }
+      }
+    }
+  })
+}
+
 // Returns the releases and the message numbers in a sample, in order.
 fn outline_of_sample(options: Str) -> Text {
   _ = succeed("sample d -o dump --replace {options}")
