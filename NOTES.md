@@ -12,7 +12,7 @@
 6. An add that's refused or interrupted leaves the dictionary as it was, and two adds at once are both kept.
 7. The values that are shown are the values that were logged.
 8. Every release has the tables that its messages use, in one version each.
-9. No state or flag name is shown unmarked after an entry that its release couldn't have written, until the next firmware record.
+9. No state or flag name is shown unmarked after an entry that its release couldn't have written, until the next firmware record. If `--running` is relied on for a dump, and any of it is shown as bytes, none of its names is unmarked.
 10. Every byte of a dump belongs to exactly one line, and an `unused` line never hides a byte of another value.
 11. `sample` never replaces a file unless it's asked to.
 12. Given the same `--running` or none, `summary` counts just the entries that `expand` shows, each exactly once, with its own release and text, so the counts add up at every level.
@@ -33,7 +33,7 @@
 - Every state or bit in a table has to fit in each blank that uses the table. Templates can't have control characters other than tabs, or marks that change the direction of text, even in a comment.
 - Entries before a dump's first firmware record are raw bytes, even with `--running`, since an earlier release wrote them and none is guessed.
 - For `--running`, any record numbered 0 is a firmware record, whatever it names, and so is a `leftover` that starts with that number. Unused flash isn't one, and the rest of a leftover isn't searched for one.
-- `--running` is relied on even if all of a dump's entries turn out raw, since it gives them their reasons. If the first is raw, they're all in doubt, and a summary gets no empty section for the release itself.
+- `--running` is relied on even if all of a dump's entries turn out raw, since it gives them their reasons.
 - Where a dump stops holding whole records, as at a cut at its end or at ten bytes of `ff` that another byte follows, the rest is shown as one `leftover` line of bytes. A shorter run of `ff` in the middle is read as part of the next record's number.
 - Unused flash only begins where a record would. If erased flash begins inside a record's number or size, it's all part of the `leftover`.
 - Zero bytes in the middle of a dump aren't padding. Each pair of them between records is a change to a firmware with an empty name.

@@ -79,14 +79,19 @@ or `summary`:
     000000    101  Door nudging at floor 7
     000004    103  Stopped 2.2 mm off level
 
-The entries are then like any others of that release. A summary counts them in its sections, and the
+The entries are then read with that release. A summary counts them in its sections, and the
 dump's line says `car1.dump: 2 entries, read as 2.5.0`. A release that isn't in the dictionary is
 refused, even if no dump needs it.
 
 The option is only used, and only mentioned, for a dump that has entries and no firmware record. If
 there's one further on, even one that's cut short, the entries before it stay raw. They're from
-before that change, so the running release can't be taken to have written them. Damage that hides
-such a record defeats this, and the entries before the damage are then read as NAME's, unmarked.
+before that change, so the running release can't be taken to have written them.
+
+Damage can hide such a record. So if the option is used for a dump that has a raw entry or a leftover
+anywhere, the release is in doubt from that dump's first entry. Each entry that shows a state or
+flags is marked, and a summary counts the whole dump in the section for entries in doubt. Unused
+flash casts no doubt, even if the record before it may be cut short. Damage that leaves only
+plausible entries can't be noticed, and they're all read as NAME's, unmarked.
 
 ## Templates
 

@@ -7,6 +7,7 @@ import ./template { Template }
 
 // The release that wrote an entry. A known one has its position in the dictionary. It's in doubt
 // after an entry that it couldn't have written, which may be a firmware record that was damaged.
+// The running release is in doubt before one too, since it only wrote what follows such a record.
 pub type Writer = not_recorded | unknown | known(release: Size, is_in_doubt: Bool)
 
 // Why an entry can only be shown as bytes.
@@ -54,16 +55,35 @@ pub type Decoder {
 // `running` is the release that the controller was running when the dump was taken. The writer
 // starts out known only if that's relied on.
 pub fn new(dictionary: Dictionary, bytes: [u8], running: Size? = none) -> Decoder {
-  claim result.writer == first_writer(bytes, running)
+  claim result.writer == first_writer(bytes, dictionary, running)
   claim identical(result.dictionary, dictionary) and result.bytes == bytes and result.offset == 0
 
   writer: Writer = if running is some(release) and dump.has_only_entries(bytes) {
-    :known(release, false)
+    :known(release, not can_decode_all(bytes, release, dictionary))
   } else {
     :not_recorded
   }
 
   Decoder { dictionary, bytes, offset: 0, writer, unused_from: dump.find_unused(bytes) }
+}
+
+// Whether the release could have written all of a dump that has no firmware record.
+fn can_decode_all(bytes: [u8], release: Size, dictionary: Dictionary) -> Bool {
+  claim result == not has_misfit(bytes, release, dictionary)
+
+  unused_from = dump.find_unused(bytes)
+  var offset: Size = 0
+  while offset < unused_from {
+    invariant offset <= bytes.size
+    invariant has_misfit(bytes, release, dictionary)
+      == has_misfit(bytes[offset..], release, dictionary)
+
+    (record, after) = dump.split_record(bytes[offset..]) else return false
+    if read_entry(record, :known(release, false), dictionary) is :raw(_, _) { return false }
+    offset = bytes.size - after.size
+  }
+
+  true
 }
 
 pub Decoder is Iterator {
@@ -157,14 +177,25 @@ fn read_entry(record: Record, writer: Writer, dictionary: Dictionary) -> Reading
 }
 
 // The running release wrote what came after the last change of firmware, and nothing before it.
-pub spec fn first_writer(bytes: [u8], running: Size?) -> Writer {
+pub spec fn first_writer(bytes: [u8], dictionary: Dictionary, running: Size?) -> Writer {
   if running is some(release)
       and dump.starts_with_record(bytes)
       and not dump.changes_firmware(bytes) {
-    :known(release, false)
+    :known(release, has_misfit(bytes, release, dictionary))
   } else {
     :not_recorded
   }
+}
+
+// Whether there's a leftover before unused flash, or a record that isn't one of the release's.
+pub spec fn has_misfit(bytes: [u8], release: Size, dictionary: Dictionary) -> Bool {
+  decreases bytes.size
+
+  if dump.is_unused(bytes) { return false }
+  record = dump.record_in(bytes) else return true
+  template = dictionary.message_in(release, u64(record.number)) else return true
+  record.payload.size != arguments.packed_size(template.blanks)
+    or has_misfit(record.rest, release, dictionary)
 }
 
 pub spec fn writer_named(name: [u8], dictionary: Dictionary) -> Writer {

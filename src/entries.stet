@@ -12,7 +12,7 @@ import ./wording
 pub spec data Shown { firmware: [u8], writer: Writer, number: u64, raw: RawReason?, logged: Logged }
 
 pub spec fn of(bytes: [u8], dictionary: Dictionary, running: Size?) -> List<Shown> {
-  from(bytes, 0, [], decoder.first_writer(bytes, running), dictionary)
+  from(bytes, 0, [], decoder.first_writer(bytes, dictionary, running), dictionary)
 }
 
 // This steps through the records as `expansion.lines_from` does, and keeps just the entries.

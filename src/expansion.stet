@@ -50,7 +50,7 @@ pub spec fn lines_of(
 ) -> List<([u8], RawPart?)> {
   opaque
 
-  writer = decoder.first_writer(bytes, running)
+  writer = decoder.first_writer(bytes, dictionary, running)
   lines = lines_from(bytes, 0, writer, dictionary)
   :known(release, _) = writer else return lines
   [(wording.of_running(dictionary.releases[release].bytes), none)] + lines
@@ -128,8 +128,9 @@ pub proof fn no_line_is_lost(bytes: [u8], a: Dictionary, b: Dictionary, running:
 
   claim lines_of(bytes, a, running).size == lines_of(bytes, b, running).size
 
-  spec writer = decoder.first_writer(bytes, running)
-  same_count(bytes, 0, writer, a, writer, b)
+  spec by_a = decoder.first_writer(bytes, a, running)
+  spec by_b = decoder.first_writer(bytes, b, running)
+  same_count(bytes, 0, by_a, a, by_b, b)
 }
 
 // What was logged before a change of firmware is never read as the running release. That holds
@@ -159,7 +160,7 @@ pub proof fn running_is_named_if_it_matters(bytes: [u8], dictionary: Dictionary,
   spec (told, plain) = (lines_of(bytes, dictionary, running), lines_of(bytes, dictionary, none))
   spec matters = entries.of(bytes, dictionary, running) != entries.of(bytes, dictionary, none)
 
-  claim matters == (decoder.first_writer(bytes, running) is :known(_, _))
+  claim matters == (decoder.first_writer(bytes, dictionary, running) is :known(_, _))
   claim if matters {
     told.size == plain.size + 1
       and told[0].0 == wording.of_running(dictionary.releases[running].bytes)
@@ -167,14 +168,15 @@ pub proof fn running_is_named_if_it_matters(bytes: [u8], dictionary: Dictionary,
     told == plain
   }
 
-  same_count(bytes, 0, :known(running, false), dictionary, :not_recorded, dictionary)
+  spec writer = decoder.first_writer(bytes, dictionary, running)
+  same_count(bytes, 0, writer, dictionary, :not_recorded, dictionary)
 }
 
 // What's shown as bytes may be a change of firmware, so the running release may have written none
 // of what's before it. Then no name is unmarked. A dump that shows no bytes isn't doubted at all.
 pub proof fn damage_marks_every_name(bytes: [u8], dictionary: Dictionary, running: Size) {
   require running < dictionary.releases.size
-  require decoder.first_writer(bytes, running) is :known(_, _)
+  require decoder.first_writer(bytes, dictionary, running) is :known(_, _)
 
   spec shows_bytes = lines_of(bytes, dictionary, running).any(line => line.1 is not none)
   spec shown = entries.of(bytes, dictionary, running)
@@ -183,6 +185,10 @@ pub proof fn damage_marks_every_name(bytes: [u8], dictionary: Dictionary, runnin
   claim if shows_bytes {
     every entry in shown { has_no_unmarked_name(entry, dictionary) }
   }
+
+  spec is_in_doubt = decoder.has_misfit(bytes, running, dictionary)
+  misfits_show_bytes(bytes, 0, running, is_in_doubt, dictionary)
+  doubt_stays_the_same(bytes, 0, running, is_in_doubt, dictionary)
 }
 
 spec fn has_no_unmarked_name(entry: entries.Shown, dictionary: Dictionary) -> Bool {

@@ -455,7 +455,7 @@ test "after each add, list and expand agree with a plain model" (
 
       expect succeed("list d") == model.listed(kept)
       outcome = run_command("expand d dump")
-      expect outcome.stdout == model.expanded(kept, events, unused)
+      expect outcome.stdout == Dump { events, unused }.lines(kept)
       expect outcome.exit_code == if outcome.stdout.contains("raw [") { 1 } else { 0 }
     }
   })
@@ -928,7 +928,7 @@ test "the running release's entries can be raw or in doubt, like any others" wit
       exit_code: 1,
       stdout: """
         000000  firmware 2.5.0 (from --running)
-        000000    101  Door nudging at floor 7
+        000000    101  Door nudging at floor 7 (release in doubt)
         000004    104  raw [] (not a message of this release)
         000006    101  Door closing at floor 2 (release in doubt)
         00000a    103  Stopped 0.5 mm off level
@@ -1015,14 +1015,16 @@ test "summary counts wrapped logs under the running release, and says which" wit
         firmware 2.4.0: 1 entry
           1 x 101  Door closing at floor 7
 
-        firmware 2.5.0: 4 entries
-          3 x 101  Door \{door} at floor 7..9
-              2 x Door nudging at floor 7
+        firmware 2.5.0: 3 entries
+          2 x 101  Door \{door} at floor 7..9
+              1 x Door nudging at floor 7
               1 x Door nudging at floor 9
           1 x 103  Stopped 2.2 mm off level
 
-        firmware 2.5.0 (release in doubt): 3 entries
-          1 x 101  Door closing at floor 2 (release in doubt)
+        firmware 2.5.0 (release in doubt): 4 entries
+          2 x 101  Door \{door} at floor 2..7
+              1 x Door closing at floor 2 (release in doubt)
+              1 x Door nudging at floor 7 (release in doubt)
           1 x 103  Stopped 0.5 mm off level
           1 x 104  raw [] (not a message of this release)
 
@@ -1047,6 +1049,14 @@ test "--running adds no empty section, even if all of its entries are in doubt" 
       -: 1 entry, read as 2.5.0, the last record may be cut short
 
       """
+    expect run_command("summary lift.dict - --running 2.5.0", input: [103, 2, 5, 0, 101]).stdout
+      == """
+        firmware 2.5.0 (release in doubt): 1 entry
+          1 x 103  Stopped 0.5 mm off level
+
+        -: 1 entry, read as 2.5.0, 1 leftover byte at 000004
+
+        """
   })
 }
 

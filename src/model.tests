@@ -141,10 +141,18 @@ fn relied_on(events: [Event], given: Name?) -> Name? {
   none
 }
 
-pub fn expanded(kept: [Sketch], events: [Event], unused: Flash, given: Name? = none) -> Text {
-  var text = "", offset = 0, running = relied_on(events, given), in_doubt = false
+// A release that's relied on is in doubt from the start if there's a raw entry or a leftover.
+fn starts_in_doubt(kept: [Sketch], dump: Dump, given: Name?) -> Bool {
+  writer =
+    kept.first_where(sketch => sketch.name == relied_on(dump.events, given)) else return false
+  dump.unused is none or dump.events.any(event => entry_line(event, writer).contains("raw ["))
+}
+
+pub fn Dump.lines(self, kept: [Sketch], given: Name? = none) -> Text {
+  var text = "", offset = 0, running = relied_on(@events, given)
+  var in_doubt = starts_in_doubt(kept, self, given)
   if running is some(name) { text.add("000000  firmware {name.name} (from --running)\n") }
-  for event in events {
+  for event in @events {
     if event is :firmware(name) {
       running = name
       in_doubt = false
@@ -168,9 +176,13 @@ pub fn expanded(kept: [Sketch], events: [Event], unused: Flash, given: Name? = n
     offset += event.record().size
   }
 
-  if unused.size == 0 { return text }
-  written = events.flat_map(event => event.record())
-  "{text}{offset.to_radix(16, 6)}  {unused_line(written, unused.bytes())}\n"
+  last = match @unused {
+    none => "leftover [01 03 07] (not a whole record)"
+    some(unused) if unused.size > 0 => unused_line(@written(), unused.bytes())
+    else => return text
+  }
+
+  "{text}{offset.to_radix(16, 6)}  {last}\n"
 }
 
 // What standard error says after these lines of `expand`, which have under 1,000 of each kind.
@@ -245,7 +257,7 @@ fn raw_line(event: Event, reason: Str) -> Text {
   "{"{event.number()}".pad_start(5)}  raw [{bytes}] ({reason})"
 }
 
-// A dump for a summary. It ends in unused flash, or else in a record that lacks its last bytes.
+// A dump ends in unused flash, or else in a record that lacks its last bytes.
 pub data Dump { events: List<Event>, unused: Flash? }
 
 // A generated list of events seldom has a group with several texts, or counts that tie.
@@ -276,12 +288,6 @@ pub fn Dump.bytes(self) -> List<u8> { @written() + (@unused?.bytes() else [1, 3,
 
 fn Dump.written(self) -> List<u8> { @events.flat_map(event => event.record()) }
 
-pub fn Dump.lines(self, kept: [Sketch], given: Name?) -> Text {
-  if @unused is some(unused) { return expanded(kept, @events, unused, given) }
-  expanded(kept, @events, Flash { is_erased: false, size: 0 }, given)
-    + "{@written().size.to_radix(16, 6)}  leftover [01 03 07] (not a whole record)\n"
-}
-
 pub fn Dump.last_line(self, name: Str, given: Name? = none) -> Text {
   var start = "{name}: {entries(@events.count(event => event is not :firmware(_)))}"
   if relied_on(@events, given) is some(release) { start.add(", read as {release.name}") }
@@ -290,16 +296,19 @@ pub fn Dump.last_line(self, name: Str, given: Name? = none) -> Text {
   if is_cut { "{start}, the last record may be cut short\n" } else { "{start}\n" }
 }
 
-// An entry as `expanded` shows it, and the heading that it goes under.
+// An entry as `Dump.lines` shows it, and the heading that it goes under.
 data Counted { heading: Text, event: Event, text: Text }
 
 fn Counted.is_raw(self) -> Bool { @text.starts_with("raw [") }
 
-fn counted(kept: [Sketch], events: [Event], given: Name?) -> List<Counted> {
-  lines = expanded(kept, events, Flash { is_erased: false, size: 0 }, given)
+fn counted(kept: [Sketch], dump: Dump, given: Name?) -> List<Counted> {
+  events = dump.events
+  all_lines = dump.lines(kept, given)
+  lines = all_lines.lines().filter(line => not line.ends_with("(from --running)"))
   var found = List<Counted>(), heading = "no release recorded yet"
   if relied_on(events, given) is some(name) { heading = "firmware {name.name}" }
-  for at, line in lines.lines().last_items(events.size) {
+  if starts_in_doubt(kept, dump, given) { heading.add(" (release in doubt)") }
+  for at, line in lines[..events.size] {
     if events[at] is :firmware(_) {
       heading = line[8..]
       continue
@@ -315,7 +324,7 @@ fn counted(kept: [Sketch], events: [Event], given: Name?) -> List<Counted> {
 
 // Returns all but the last lines. It's for fewer than 1,000 entries.
 pub fn summarized(kept: [Sketch], dumps: [Dump], top: Int, given: Name? = none) -> Text {
-  all = dumps.flat_map(dump => counted(kept, dump.events, given))
+  all = dumps.flat_map(dump => counted(kept, dump, given))
   events = dumps.flat_map(dump => copy dump.events)
 
   // Each heading, and whether it's shown without entries.

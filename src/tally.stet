@@ -52,7 +52,12 @@ pub fn Tally.add_dump(edit self, bytes: [u8], running: Size? = none) -> DumpTota
   }
 
   claim result.read_as
-    == if decoder.first_writer(bytes, running) is :known(_, _) { running } else { none }
+    == if decoder.first_writer(bytes, @dictionary, running) is :known(_, _) {
+      running
+    } else {
+      none
+    }
+
   claim identical(@dictionary, old @dictionary)
 
   var lines = decoder.new(@dictionary, bytes, running), totals = DumpTotals {}

@@ -33,3 +33,57 @@ pub proof fn every_raw_line_is_counted(lines: [([u8], RawPart?)]) {
 
   if not lines.is_empty() { every_raw_line_is_counted(lines[1..]) }
 }
+
+proof fn misfits_show_bytes(
+  bytes: [u8],
+  offset: Int,
+  release: Size,
+  is_in_doubt: Bool,
+  dictionary: Dictionary,
+) {
+  require 0 <= offset <= bytes.size and not dump.changes_firmware(bytes[offset..])
+  decreases bytes.size - offset
+
+  claim lines_from(bytes, offset, :known(release, is_in_doubt), dictionary)
+      .any(line => line.1 is not none)
+    == decoder.has_misfit(bytes[offset..], release, dictionary)
+
+  if not dump.is_unused(bytes[offset..]) and dump.record_in(bytes[offset..]) is some(record) {
+    spec next_offset = bytes.size - record.rest.size
+    prove record.rest == bytes[next_offset..]
+    misfits_show_bytes(bytes, next_offset, release, is_in_doubt, dictionary)
+  }
+}
+
+proof fn doubt_stays_the_same(
+  bytes: [u8],
+  offset: Int,
+  release: Size,
+  is_in_doubt: Bool,
+  dictionary: Dictionary,
+) {
+  require 0 <= offset <= bytes.size and not dump.changes_firmware(bytes[offset..])
+  require is_in_doubt or not decoder.has_misfit(bytes[offset..], release, dictionary)
+  decreases bytes.size - offset
+
+  spec shown = entries.from(bytes, offset, [], :known(release, is_in_doubt), dictionary)
+
+  claim every entry in shown { entry.writer == :known(release, is_in_doubt) }
+  claim if is_in_doubt {
+    every entry in shown { has_no_unmarked_name(entry, dictionary) }
+  }
+
+  if not dump.is_unused(bytes[offset..]) and dump.record_in(bytes[offset..]) is some(record) {
+    spec next_offset = bytes.size - record.rest.size
+    prove record.rest == bytes[next_offset..]
+    doubt_marks_names(u64(record.number), record.payload, release, dictionary)
+    doubt_stays_the_same(bytes, next_offset, release, is_in_doubt, dictionary)
+  }
+}
+
+proof fn doubt_marks_names(number: u64, payload: [u8], release: Size, dictionary: Dictionary) {
+  claim has_no_unmarked_name(
+    entries.shown(number, payload, [], :known(release, true), dictionary),
+    dictionary,
+  )
+}
