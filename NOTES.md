@@ -1,7 +1,7 @@
 # Notes
 
 ## Open questions about the spec
-- Does a controller ever log a firmware record when its release hasn't changed, as at a restart? For now, every such record is taken for a change. So in a wrapped dump, the entries before one stay raw with `--running`, even if it names the same release, and even if it's cut short.
+None.
 
 ## Rules that must always hold
 1. A message number is never reused for different wording or argument types, even after releases that left it out.
@@ -32,7 +32,7 @@
 - A release may drop a message, and a later one may bring it back unchanged.
 - Every state or bit in a table has to fit in each blank that uses the table. Templates can't have control characters other than tabs, or marks that change the direction of text, even in a comment.
 - Entries before a dump's first firmware record are raw bytes, even with `--running`, since an earlier release wrote them and none is guessed.
-- For `--running`, any record numbered 0 is a firmware record, whatever it names, and so is a `leftover` that starts with that number. Unused flash isn't one, and the rest of a leftover isn't searched for one.
+- For `--running`, any record numbered 0 is a change of firmware, even if its name is empty or the running release's, and so is a `leftover` that starts with that number. Unused flash isn't one, and the rest of a leftover isn't searched for one.
 - `--running` is relied on even if all of a dump's entries turn out raw, since it gives them their reasons.
 - Where a dump stops holding whole records, as at a cut at its end or at ten bytes of `ff` that another byte follows, the rest is shown as one `leftover` line of bytes. A shorter run of `ff` in the middle is read as part of the next record's number.
 - Unused flash only begins where a record would. If erased flash begins inside a record's number or size, it's all part of the `leftover`.

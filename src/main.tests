@@ -1067,6 +1067,7 @@ test "entries from before a change of firmware stay raw, whatever is running" wi
     concat([[0, 5], "2.5.0"]),
     concat([[0, 5], "2.4.0"]),
     concat([[0, 3], "9.0"]),
+    concat([[0, 0], [101, 2, 3, 9]]),
     concat([[0, 5], "2."]),
     concat([[0, 5], "2.", [u8(0xff); 9]]),
   )
