@@ -284,6 +284,49 @@ test "entries, firmware names and leftovers that are shown as bytes are counted 
   })
 }
 
+test "a long run of 00 or ff in a leftover is shown by its size" with scenarios {
+  start = concat([[0, 5], "2.5.0", [101, 2, 3, 7]])
+  zeros = [u8(0); 40]
+  (leftover, shown, size) = each(
+    (concat([[101], List.filled(65_524, u8(0xff))]), "65 (65,524 bytes of ff)", "65,525"),
+    (
+      concat([[101, 0x7f], zeros[..17], [1], zeros[..16], [2], zeros]),
+      "65 7f (17 bytes of 00) 01 00 00 00 00 00 00 00 00 00 00 00 00 00 00 00 00 02 (40 bytes of 00)",
+      "77",
+    ),
+  )
+
+  with_tool(() => {
+    _ = succeed("add d old new")
+    expect run_command("expand d -", input: start + leftover) == CommandResult {
+      exit_code: 1,
+      stdout: """
+        000000  firmware 2.5.0
+        000007    101  Door nudging at floor 7
+        00000b  leftover [{shown}] (not a whole record)
+
+        """,
+      stderr: "liftlog: 1 leftover could only be shown as raw bytes\n",
+    }
+
+    expect run_command("summary d -", input: start + leftover).stdout
+      .ends_with("-: 1 entry, {size} leftover bytes at 00000b\n")
+  })
+}
+
+test "a raw entry and a firmware's name show every byte of a long run" with scenarios {
+  run = [u8(0xff); 17]
+  shown = List.filled(17, "ff").join(" ")
+  with_tool(() => {
+    _ = succeed("add d old")
+    expect run_command("expand d -", input: concat([[0, 17], run, [9, 17], run])).stdout == """
+      000000  firmware [{shown}] (not in the dictionary)
+      000013      9  raw [{shown}] (unknown release)
+
+      """
+  })
+}
+
 test "unused flash is one line, and doesn't make expand fail" with scenarios {
   fill = each(u8(0), u8(0xff))
   with_tool(() => {
