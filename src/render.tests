@@ -56,3 +56,43 @@ test "an outline names a table even for one value, and shows the wording's brace
   expect outlined(`{u8 states door} {u8 flags chain}`, [(3, 3), (0, 5)]) == `{door} {chain}`
   expect outlined(`{{{u8}}}`, [(1, 2)]) == `{1..2}`
 }
+
+type Fill = zero | erased | other(u8)
+type RunSize = Int where 1 <= it <= 20
+type Runs = List<(Fill, RunSize)> where 1 <= it.size <= 8
+
+// Reads a leftover's line as a person would. Each piece is a byte, or a run that was shortened.
+fn pieces_of(line: Str) -> List<List<u8>> {
+  inside = line.strip_prefix("000000  leftover [")?.strip_suffix("] (not a whole record)\n")
+    else panic("it isn't a leftover")
+  var pieces = List<List<u8>>(), size = 1
+  for word in inside.replace(" bytes of ", " ").split(' ') {
+    if word.strip_prefix("(") is some(digits) {
+      size = digits.replace(",", "").to_int() else panic("a run has no size")
+    } else {
+      byte = word.trim_suffix(")").parse_digits(16) else panic("a byte isn't in hex")
+      pieces.push(List.filled(size, u8(byte)))
+      size = 1
+    }
+  }
+
+  pieces
+}
+
+test "a leftover reads back, and just its whole runs of over 16 of 00 or ff are shortened" (
+  runs: Runs,
+) {
+  scale = each(1, 100)
+  bytes = runs.flat_map(((fill, size)) => List.filled(size * scale, match fill {
+    :zero => u8(0)
+    :erased => 0xff
+    :other(byte) => byte
+  }))
+
+  pieces = pieces_of(line_text(Line { offset: 0, reading: :leftover(bytes) }))
+  expect pieces.join([]) == bytes
+  for run in pieces.chunks_by(piece => piece[0]) {
+    size = run.sum(piece => piece.size)
+    expect run.size == if size > 16 and run[0][0] is 0 | 0xff { 1 } else { size }
+  }
+}
