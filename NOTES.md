@@ -13,7 +13,7 @@ None.
 7. The values that are shown are the values that were logged.
 8. Every release has the tables that its messages use, in one version each.
 9. No state or flag name is shown unmarked after an entry that its release couldn't have written, until the next firmware record. If `--running` is relied on for a dump, and any of it is shown as bytes, none of its names is unmarked.
-10. Every byte of a dump belongs to exactly one line, and an `unused` line never hides a byte of another value.
+10. Every byte of a dump belongs to exactly one line, and an `unused` line never hides a byte of another value. Every byte of a leftover can be recovered from its line.
 11. `sample` never replaces a file unless it's asked to.
 12. Given the same `--running` or none, `summary` counts just the entries that `expand` shows, each exactly once, with its own release and text, so the counts add up at every level.
 13. An outline's ranges cover every value in its group, and both ends were logged.
@@ -35,7 +35,7 @@ None.
 - For `--running`, any record numbered 0 is a change of firmware, even if its name is empty or the running release's, and so is a `leftover` that starts with that number. Unused flash isn't one, and the rest of a leftover isn't searched for one.
 - `--running` is relied on even if all of a dump's entries turn out raw, since it gives them their reasons.
 - Where a dump stops holding whole records, as at a cut at its end or at ten bytes of `ff` that another byte follows, the rest is shown as one `leftover` line of bytes. A shorter run of `ff` in the middle is read as part of the next record's number.
-- Unused flash only begins where a record would. If erased flash begins inside a record's number or size, it's all part of the `leftover`.
+- Unused flash only begins where a record would. If erased flash begins inside a record's number or size, it's all part of the `leftover`. A run in a leftover is counted from the leftover's start, even if the record before ends in the same byte.
 - Zero bytes in the middle of a dump aren't padding. Each pair of them between records is a change to a firmware with an empty name.
 - A varint in a dump may be padded to ten bytes. One that is longer, or has over 64 bits, starts the leftover.
 - A release's name in a dump is shown as bytes unless it's one printable word. An unknown firmware makes `expand` exit with 1 if its name is shown as bytes, or if it wrote an entry.

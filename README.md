@@ -156,6 +156,12 @@ all `ff`, they get one last line, which isn't raw and doesn't make `expand` fail
 If the byte before them has their value too, the line ends with `(the record before may be cut
 short)`. Power can fail halfway through an entry, and "floor -1" may then be erased flash.
 
+Where a dump stops holding whole records, the rest is one `leftover`. In it, each whole run of more
+than 16 bytes of `00`, or of `ff`, is shown by its size. Raw entries and firmware names show every
+byte.
+
+    00000b  leftover [65 (65,524 bytes of ff)] (not a whole record)
+
 ## What's proved, and what's only tested
 
 These rules are proved for all inputs. Each group ends with where its proof stops.

@@ -18,7 +18,7 @@ pub fn line_text(line: Line) -> Text {
     :decoded(entry) => "{number_column(entry.number)}  {message(entry)}{doubt_mark(entry)}"
     :raw(record, reason) =>
       "{number_column(record.number)}  raw {raw_bytes(record.payload)} ({reason.message})"
-    :leftover(bytes) => "leftover {raw_bytes(bytes)} (not a whole record)"
+    :leftover(bytes) => "leftover [{with_runs_shortened(bytes)}] (not a whole record)"
     :unused(flash) => unused(flash)
   }
 
@@ -83,6 +83,38 @@ fn raw_bytes(bytes: [u8]) -> Text {
   }
 
   text + "]"
+}
+
+const longest_run_in_full = 16
+
+// A leftover may take in all of the unused flash, so a long run of 00 or ff is shown by its size.
+fn with_runs_shortened(bytes: [u8]) -> Text {
+  claim result.bytes == wording.of_runs(bytes)
+
+  var text = "", at: Size = 0
+  while at < bytes.size {
+    invariant at <= bytes.size
+      and text.bytes + wording.of_runs(bytes[at..]) == wording.of_runs(bytes)
+
+    byte = bytes[at]
+    run = if byte is 0 | 0xff {
+      bytes[at..].find_where(other => other != byte) else bytes.size - at
+    } else {
+      1
+    }
+
+    if run > longest_run_in_full {
+      text.add("({run.with_commas()} bytes of {Int(byte).hex(2)})")
+      at += run
+    } else {
+      text.add(Int(byte).hex(2))
+      at += 1
+    }
+
+    if at < bytes.size { text.push(' ') }
+  }
+
+  text
 }
 
 fn unused(flash: Unused) -> Text {

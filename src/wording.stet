@@ -40,7 +40,23 @@ pub spec fn of_raw_text(payload: [u8], reason: RawReason) -> [u8] {
 }
 
 pub spec fn of_leftover(bytes: [u8]) -> [u8] {
-  "leftover ".bytes + of_bytes(bytes) + " (not a whole record)".bytes
+  "leftover [".bytes + of_runs(bytes) + "] (not a whole record)".bytes
+}
+
+// Each whole run of more than 16 bytes of 00 or of ff is shown by its size, and the rest in hex.
+pub spec fn of_runs(bytes: [u8]) -> [u8] {
+  decreases bytes.size
+
+  first = bytes.first() else return []
+  run = bytes.find_where(byte => byte != first) else bytes.size
+  is_long = run > 16 and first is 0 | 0xff
+  piece = if is_long { of_run(run, first) } else { hex_digits(Int(first), 2) }
+  rest = bytes[if is_long { run } else { 1 }..]
+  if rest.is_empty() { piece } else { piece + " ".bytes + of_runs(rest) }
+}
+
+spec fn of_run(size: Int, fill: u8) -> [u8] {
+  "(".bytes + decimal_with_commas(size) + " bytes of ".bytes + hex_digits(Int(fill), 2) + ")".bytes
 }
 
 pub spec fn of_unused(size: Int, fill: u8, may_follow_cut: Bool) -> [u8] {

@@ -107,4 +107,11 @@ for fill in 00 ff; do
   test $code = 1
 done
 test "$(grep -c 'firmware \[\]' 00.out)" = 2000000
-test "$(wc -w < ff.out)" = $((4000001 + 6))
+test "$(cat ff.out)" = '000000  leftover [(4,000,000 bytes of ff) 78] (not a whole record)'
+
+# A leftover of four million bytes, whose runs are all one too short to be shortened.
+{ head -c 16 ff.dump; yes 'aaaaaaaaaaaaaaaa' | head -c 4250000 | tr a '\000'; } > runs.dump
+code=0
+timeout 60 "$PROGRAM" expand lift.dict runs.dump > out 2> err || code=$?
+test $code = 1
+test "$(wc -w < out)" = $((4250016 + 6))
