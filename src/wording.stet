@@ -50,13 +50,18 @@ pub spec fn of_runs(bytes: [u8]) -> [u8] {
   first = bytes.first() else return []
   run = bytes.find_where(byte => byte != first) else bytes.size
   is_long = run > 16 and first is 0 | 0xff
-  piece = if is_long { of_run(run, first) } else { hex_digits(Int(first), 2) }
+  piece = if is_long { of_run(run, first) } else { of_byte(first) }
   rest = bytes[if is_long { run } else { 1 }..]
   if rest.is_empty() { piece } else { piece + " ".bytes + of_runs(rest) }
 }
 
 spec fn of_run(size: Int, fill: u8) -> [u8] {
-  "(".bytes + decimal_with_commas(size) + " bytes of ".bytes + hex_digits(Int(fill), 2) + ")".bytes
+  "(".bytes + decimal_with_commas(size) + " bytes of ".bytes + of_byte(fill) + ")".bytes
+}
+
+spec fn of_byte(byte: u8) -> [u8] {
+  digits = "0123456789abcdef".bytes
+  [digits[Int(byte) / 16], digits[Int(byte) % 16]]
 }
 
 pub spec fn of_unused(size: Int, fill: u8, may_follow_cut: Bool) -> [u8] {
@@ -188,3 +193,27 @@ pub proof fn numbers_read_back(blank: Blank, value: Int, dictionary: Dictionary,
 
   if blank.style is :decimals(places) { decimal_reads_back(value, places) }
 }
+
+// Every byte of a leftover can be recovered from its line.
+pub proof fn leftover_reads_back(bytes: [u8]) {
+  require 0 < bytes.size <= Size.max_items()  // No dump in memory is longer.
+
+  claim bytes_in(of_leftover(bytes)["leftover ".size..]) == bytes
+
+  runs_read_back(bytes, '[', "] (not a whole record)".bytes)
+}
+
+// Reads up to a closing bracket. Each byte or run comes after a bracket or a space.
+spec fn bytes_in(text: [u8]) -> [u8] {
+  decreases text.size
+
+  if text.size < 3 or text[0] == ']' { return [] }
+  if text[1] != '(' { return [byte_in(text[1..3])] + bytes_in(text[3..]) }
+  digits = text[2..].find_where(c => c == ' ') else return []
+  size = value_of_digits(text[2..2 + digits].filter(c => c != ','), 10)
+  fill_at = 2 + digits + " bytes of ".size
+  if size < 0 or text.size < fill_at + 3 { return [] }
+  range_list(0, size).map(_ => byte_in(text[fill_at..fill_at + 2])) + bytes_in(text[fill_at + 3..])
+}
+
+spec fn byte_in(digits: [u8]) -> u8 { u8(value_of_digits(digits, 16).floor_mod(256)) }

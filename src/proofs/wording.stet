@@ -22,3 +22,55 @@ proof fn digits_join(high: [u8], low: [u8]) {
 
   if low.size > 0 { digits_join(high, low[..low.size - 1]) }
 }
+
+proof fn runs_read_back(bytes: [u8], before: u8, after: [u8]) {
+  require 0 < bytes.size <= Size.max_items() and before != ']' and after.first() == ']'
+  decreases bytes.size
+
+  claim bytes_in([before] + of_runs(bytes) + after) == bytes
+
+  spec run = bytes.find_where(byte => byte != bytes[0]) else bytes.size
+  spec is_long = run > 16 and bytes[0] is 0 | 0xff
+  spec rest = bytes[if is_long { run } else { 1 }..]
+  spec tail = if rest.is_empty() { after } else { [u8(' ')] + of_runs(rest) + after }
+  if not rest.is_empty() { runs_read_back(rest, ' ', after) }
+  prove bytes_in(tail) == rest
+  if is_long {
+    prove [before] + of_runs(bytes) + after == [before] + of_run(run, bytes[0]) + tail
+    run_reads_back(run, bytes[0], before, tail)
+    prove bytes[..run] == range_list(0, run).map(_ => bytes[0])
+  } else {
+    prove [before] + of_runs(bytes) + after == [before] + of_byte(bytes[0]) + tail
+    byte_reads_back(bytes[0], before, tail)
+  }
+}
+
+proof fn byte_reads_back(byte: u8, before: u8, after: [u8]) {
+  require before != ']'
+
+  claim bytes_in([before] + of_byte(byte) + after) == [byte] + bytes_in(after)
+
+  spec hex = of_byte(byte)
+  spec text = [before] + hex + after
+  prove hex.size == 2 and byte_in(hex) == byte and hex[0] != '('
+  prove text[1..3] == hex and text[3..] == after
+}
+
+proof fn run_reads_back(size: Int, fill: u8, before: u8, after: [u8]) {
+  require 0 <= size <= Size.max_items() and before != ']'
+
+  claim bytes_in([before] + of_run(size, fill) + after)
+    == range_list(0, size).map(_ => fill) + bytes_in(after)
+
+  spec hex = of_byte(fill)
+  spec digits = decimal_with_commas(size)
+  spec text = [before] + of_run(size, fill) + after
+  spec fill_at = 2 + digits.size + 10
+  decimal_without_commas(size)
+  number_reads_back(size, 0)
+  prove hex.size == 2 and byte_in(hex) == fill
+  prove text[1] == '(' and text[2..2 + digits.size] == digits and text[2 + digits.size] == ' '
+  prove text[2..].find_where(c => c == ' ') == digits.size
+  prove value_of_digits(digits.filter(c => c != ','), 10) == size
+  prove text[fill_at..fill_at + 2] == hex and text[fill_at + 3..] == after
+}
