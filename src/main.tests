@@ -60,6 +60,29 @@ test "a refused add says why, and adds none of its releases" with scenarios {
   })
 }
 
+test "add refuses flags that are written as masks" with scenarios {
+  with_tool(() => {
+    _ = succeed("add d old")
+    before = read_file_bytes("d")
+    write_file(
+      "masks.txt",
+      """
+        release 2.6.0
+        flags chain
+          0x01 pit switch
+          0x02 governor
+          0x04 car gate
+        message 102 Safety chain open: \{u8 flags chain}
+        """,
+    )
+    expect run_command("add d new masks.txt") == failure(
+      1,
+      "masks.txt:3: a flag's number must be a bit's position, in decimal, and not a mask in hex",
+    )
+    expect read_file_bytes("d") == before
+  })
+}
+
 test "add never overwrites a file that isn't a dictionary" with scenarios {
   with_tool(() => {
     expect run_command("add old new") == failure(2, "old: this isn't a dictionary")
