@@ -107,3 +107,16 @@ test "a blank's table has to exist, and to fit in the blank" {
   expect refusal(start + "\{u8 flags a}\nflags a\n8 x")
     == `2: bit 8 of a doesn't fit in {u8 flags a}`
 }
+
+test "a flag's number is only ever its bit in decimal, though a state's may be in hex" {
+  bit = each(0..32)
+  flags = parse("release 1\nflags a\n{bit} x").tables[TableId { kind: :flags, name: "a" }]
+  expect flags.labels == [Label { value: bit, name: "x" }]
+
+  for value in [bit, 1 << bit] {
+    hex = value.hex(each(1, 8))
+    expect refusal("release 1\nflags a\n0x{hex} x")
+      == "3: a flag's number must be a bit's position, in decimal, and not a mask in hex"
+    expect parse("release 1\nflags a\nstates door\n0x{hex} x").tables[door].name_of(value) == "x"
+  }
+}
