@@ -112,8 +112,11 @@ Each release has a UTF-8 file with all of its definitions, and not just the chan
     message 102 Safety chain open: {u8 flags chain}
 
 A row of `states` names a value, and a row of `flags` names a bit's position. Numbers are decimal,
-or hex after `0x`, and messages start at 1. A blank starts with its type, which is `u8`, `u16`,
-`u32`, `i8`, `i16` or `i32`. For a brace in the wording, write `{{` or `}}`.
+or hex after `0x`, and messages start at 1. But a bit's position has to be decimal, so that a mask
+such as `0x04` is refused. A mask in decimal can't be noticed if it fits: `4` means bit 4.
+
+A blank starts with its type, which is `u8`, `u16`, `u32`, `i8`, `i16` or `i32`. For a brace in the
+wording, write `{{` or `}}`.
 
 | Blank | Shows |
 |-|-|

@@ -162,6 +162,11 @@ fn Draft.start_table(edit self, id: TableId) {
 }
 
 fn Draft.read_row(edit self, digits: Str, name: Str) {
+  // Masks are usually written in hex, and a small one would pass for another bit's position.
+  if @open_table?.kind == :flags and digits.lower_ascii().starts_with("0x") {
+    fail @mistake("a flag's number must be a bit's position, in decimal, and not a mask in hex")
+  }
+
   value = parse_integer(digits) else fail @mistake("expected message, states, flags or a number")
   id = @open_table else fail @mistake("a numbered row has to follow `states NAME` or `flags NAME`")
   row = "{id.kind.item} {value} of {id.name}"

@@ -120,3 +120,8 @@ test "a flag's number is only ever its bit in decimal, though a state's may be i
     expect parse("release 1\nflags a\nstates door\n0x{hex} x").tables[door].name_of(value) == "x"
   }
 }
+
+test "a mask that can't be read as a number gets the same advice" {
+  expect refusal("release 1\nflags a\n{each("0X02", "0x02u", "0x8000000000000000")} x")
+    == refusal("release 1\nflags a\n0x02 x")
+}
