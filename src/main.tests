@@ -83,6 +83,33 @@ test "add refuses flags that are written as masks" with scenarios {
   })
 }
 
+test "add refuses a comment at the end of a line, and accepts a # that's wording" with scenarios {
+  with_tool(() => {
+    _ = succeed("add d old")
+    before = read_file_bytes("d")
+    write_file("note.txt", "release 2.6.0\nmessage 300 Overspeed  # ask Jo\n")
+    expect run_command("add d new note.txt")
+      == failure(1, "note.txt:2: a comment needs its own line")
+    expect read_file_bytes("d") == before
+
+    write_file(
+      "2.6.0.txt",
+      """
+        release 2.6.0
+          # A comment has a line to itself.
+        flags chain
+          0 pit switch
+          1 relay #2
+        states mode
+          0x10 inspection
+        message 102 Safety chain open: \{u8 flags chain}
+        message 0x12c Relay #\{u8} stuck in \{u8 states mode}
+        """,
+    )
+    expect succeed("add d 2.6.0.txt") == "added 2.6.0: 2 messages, 1 new\n"
+  })
+}
+
 test "add never overwrites a file that isn't a dictionary" with scenarios {
   with_tool(() => {
     expect run_command("add old new") == failure(2, "old: this isn't a dictionary")
