@@ -125,3 +125,38 @@ test "a mask that can't be read as a number gets the same advice" {
   expect refusal("release 1\nflags a\n{each("0X02", "0x02u", "0x8000000000000000")} x")
     == refusal("release 1\nflags a\n0x02 x")
 }
+
+test "a comment at the end of any line is refused, or changes nothing" {
+  lines = [
+    "release 1",
+    "# a",
+    "",
+    "states s",
+    "0 x",
+    "flags f",
+    "1 y",
+    `message 1 m {u8}`,
+    "message 2 n",
+  ]
+  at = each(0..lines.size)
+  comment = each(" # ask Jo", "\t#\task \{Jo}", "  #", " #\r")
+  text = lines[..at + 1].join("\n") + comment + "\n" + lines[at + 1..].join("\n")
+  if refusal(text) == "accepted" {
+    expect parse(text) == parse(lines.join("\n"))
+  } else {
+    expect refusal(text).starts_with("{at + 1}: ")
+  }
+}
+
+test "wording or a name is refused exactly if a # stands alone in it" {
+  pieces = ["", " ", "\t", "#", "2", `{u8}`]
+  for code in 0..6.pow(5) {
+    text = List.filled_by(5, place => pieces[code / 6.pow(place) % 6]).join("")
+    if text.is_blank() { continue }
+    line = " {text} ".replace("\t", " ")
+    expected = if line.contains(" # ") { "3: a comment needs its own line" } else { "accepted" }
+    for start in ["#\nmessage 1", "states s\n1", "flags f\n1"] {
+      expect refusal("release 1\n{start} {text}") == expected
+    }
+  }
+}
