@@ -1,7 +1,7 @@
 # Notes
 
 ## Open questions about the spec
-None.
+- Should a release that's already in the dictionary be accepted again if its file has flags in hex, or a comment in a row? The ticket spares only messages, so for now it's refused. A build that adds every file each time has to leave that one out, or write the same numbers in decimal. A comment can't be taken off a row, since the release would then differ.
 
 ## Rules that must always hold
 1. A message number is never reused for different wording or argument types, even after releases that left it out.
@@ -19,16 +19,18 @@ None.
 13. An outline's ranges cover every value in its group, and both ends were logged.
 14. The order in which dumps are given changes only a summary's last lines.
 15. The output always says when `--running` was relied on, and never when it wasn't.
+16. Existing dictionaries open and keep their releases, and a later release can keep any of their messages.
 
 ## Other rules
 - The names of states and flags are neither wording nor types, and may differ by release. A blank's width, sign, style and the name of its table can never change.
 - The layout in README.md is the controller's, and it has no checksum.
 - Only liftlog writes dictionaries, so one with a valid checksum is trusted, apart from rule 8. Redirecting output onto a dictionary is the user's own mistake, and no command guards against it.
-- An add can't be taken back, so a release can't be changed or removed once it's added. Adding it again succeeds and does nothing if its definitions are the same, and is refused if they aren't.
+- An add can't be taken back, so a release can't be changed or removed once it's added. Adding it again succeeds and does nothing if its definitions are the same, and is refused if they aren't. Either way, its file is checked like a new one, so a flag in hex or a comment in a row is refused.
 - If `add` can't print its summary, it exits with 2, though the releases have been saved.
 - Releases are ordered by when they were added, and not by their names. "A to B" in a listing means that order.
 - The name of a release or a table is one word, and is compared exactly. A release's name can't have any of Unicode's spaces either, such as a no-break space.
 - Wording is compared exactly too, apart from the space around it and inside its blanks. Mending a typo takes a new number.
+- A `#` that stands alone is a comment even at the start of the wording or the name, or inside a blank. A message may keep one if any release had that number with the same template, even if it was dropped since.
 - A release may drop a message, and a later one may bring it back unchanged.
 - Every state or bit in a table has to fit in each blank that uses the table. Templates can't have control characters other than tabs, or marks that change the direction of text, even in a comment.
 - Entries before a dump's first firmware record are raw bytes, even with `--running`, since an earlier release wrote them and none is guessed.

@@ -128,6 +128,11 @@ wording, write `{{` or `}}`.
 
 A message's template can never change. The rows of a table can, and each release keeps its own.
 
+So that a comment can't become wording, a `#` that stands alone is refused in a message or a row's
+name. That's one with a space or a tab before it, and a space, a tab or the line's end after it.
+`Relay #2` and `Relay #{u8}` are fine, and so a comment like `#ask Jo` can't be noticed. A message
+that the dictionary already has, with that number and wording, is accepted with its `#`.
+
 ## The layout of a dump
 
 A dump is a series of records, with no header. A varint is unsigned LEB128, so it's one byte up to 127.

@@ -116,15 +116,16 @@ fn add(file: cli.File, templates: [cli.File]) {
   var summaries = List<Text>()
   io.update(file.path(), saved => {
     var dictionary = if saved is some(contents) { decode(file, contents) } else { Dictionary.new() }
-    summaries = sources.map(source => add_release(edit dictionary, parse_release(source)))
+    summaries =
+      sources.map(source => add_release(edit dictionary, parse_release(source, dictionary)))
     dictionary_file.encode(dictionary)
   })
 
   io.with_stdout(print => for summary in summaries { print("{summary}\n") })
 }
 
-fn parse_release(source: Source) -> Release {
-  release.parse(source.text) catch release.Mistake(mistake) {
+fn parse_release(source: Source, known: Dictionary) -> Release {
+  release.parse(source.text, known) catch release.Mistake(mistake) {
     fail Stop {
       exit_code: rejected,
       lines: ["{source.name}:{mistake.line_number}: {mistake.reason}"],

@@ -110,6 +110,46 @@ test "add refuses a comment at the end of a line, and accepts a # that's wording
   })
 }
 
+// This was saved before comments and masks were refused, so it can't be made again.
+const with_comments: [u8] = embed "../test/with_comments.dict"
+
+test "a dictionary that has comments still reads, and a release can keep its messages"
+    with scenarios {
+  start = "release 2.0\nflags chain\n  0 pit switch\n"
+  with_tool(() => {
+    write_file("d", with_comments)
+    for line in [
+      "message 303 Overspeed  # ask Jo",
+      "message 300 Overspeed  # ask Al",
+      `message 301 Chain {u16 flags chain}` + "\t#",
+      "  1 pit switch  # ask Jo",
+    ] {
+      write_file("t", start + line)
+      expect run_command("add d t") == failure(1, "t:4: a comment needs its own line")
+    }
+
+    // Release 1.1 dropped all three.
+    write_file(
+      "t",
+      start + """
+        message 0x12c Overspeed  # ask Jo
+        message 301 Chain \{ u8  flags chain }\t#
+        message 302 # \{\{spare}}
+        """,
+    )
+    expect succeed("add d t") == "added 2.0: 3 messages, 0 new\n"
+
+    dump = concat([[0, 3], "1.0", [0xad, 2, 1, 2], [0, 3], "2.0", [0xac, 2, 0]])
+    expect run_command("expand d -", input: dump).stdout == """
+      000000  firmware 1.0
+      000005    301  Chain pit switch  # ask Jo\t#
+      000009  firmware 2.0
+      00000e    300  Overspeed  # ask Jo
+
+      """
+  })
+}
+
 test "add never overwrites a file that isn't a dictionary" with scenarios {
   with_tool(() => {
     expect run_command("add old new") == failure(2, "old: this isn't a dictionary")

@@ -7,6 +7,7 @@
 //       1 open
 //
 //     message 101 Door is {u8 states door}
+import ./dictionary { Dictionary }
 import ./dump
 import ./template { Blank, TableId, Template }
 import ./wording
@@ -62,7 +63,8 @@ pub fn Table.name_of(self, value: Int) -> Str? {
   if label.value == value { label.name[..] } else { none }
 }
 
-pub fn parse(text: Str) -> Release {
+// `known` is the dictionary that the release is for.
+pub fn parse(text: Str, known: Dictionary = Dictionary.new()) -> Release {
   // `expand` shows the release's name as it's written, and not as bytes.
   claim if succeeds { wording.is_word(result.name.bytes) }
 
@@ -75,7 +77,7 @@ pub fn parse(text: Str) -> Release {
   var draft = Draft {}
   for index, line in text.lines() {
     draft.line_number = index + 1
-    draft.read_line(line.trim())
+    draft.read_line(line.trim(), known)
   }
 
   draft.finish()
@@ -112,7 +114,7 @@ type Draft {
 
 fn Draft.mistake(self, reason: Str) -> Mistake { Mistake { line_number: @line_number, reason } }
 
-fn Draft.read_line(edit self, line: Str) {
+fn Draft.read_line(edit self, line: Str, known: Dictionary) {
   // This goes for comments too, since an editor may show such a character as the end of the line.
   if line.char_list().any(c => c != '\t' and c.is_unsafe_to_print()) {
     fail @mistake("the line has a control character")
@@ -126,7 +128,7 @@ fn Draft.read_line(edit self, line: Str) {
   } else if keyword == "release" {
     fail @mistake("a file can only hold one release")
   } else if keyword == "message" {
-    @read_message(rest)
+    @read_message(rest, known)
   } else if template.TableKind.from_name(keyword) is some(kind) {
     [name] = rest.words().list() else fail @mistake(not_one_word)
     @start_table(TableId { kind, name })
@@ -137,8 +139,9 @@ fn Draft.read_line(edit self, line: Str) {
 
 const no_release = "the file has to start with `release NAME`"
 const not_one_word = "expected a name of one word"
+const comment_in_line = "a comment needs its own line"
 
-fn Draft.read_message(edit self, text: Str) {
+fn Draft.read_message(edit self, text: Str, known: Dictionary) {
   (digits, wording) = first_word(text)
   number = parse_integer(digits) else 0
   if number < 1 {
@@ -148,6 +151,11 @@ fn Draft.read_message(edit self, text: Str) {
   if wording.is_empty() { fail @mistake("message {number} has no wording") }
   if @message_lines.get(u64(number)) is some(earlier) {
     fail @mistake("message {number} is already defined on line {earlier}")
+  }
+
+  // A message that's in the dictionary can't be changed, so it may keep its comment.
+  if has_comment(wording) and not is_known(u64(number), wording, known) {
+    fail @mistake(comment_in_line)
   }
 
   @messages[u64(number)] = template.parse(wording) catch e { fail @mistake(e.reason) }
@@ -171,6 +179,7 @@ fn Draft.read_row(edit self, digits: Str, name: Str) {
   id = @open_table else fail @mistake("a numbered row has to follow `states NAME` or `flags NAME`")
   row = "{id.kind.item} {value} of {id.name}"
   if name.is_empty() { fail @mistake("{row} has no name") }
+  if has_comment(name) { fail @mistake(comment_in_line) }
   if not template.Storage.all.any(storage => can_log(storage, id.kind, value)) {
     fail @mistake("{row} doesn't fit in any type of blank")
   }
@@ -218,6 +227,15 @@ fn can_log(storage: template.Storage, kind: template.TableKind, value: Int) -> B
     :states => storage.holds(value)
     :flags => 0 <= value < 8 * storage.size
   }
+}
+
+// A # that stands alone starts a comment, and one in `Relay #2` doesn't.
+fn has_comment(text: Str) -> Bool { text.words().has("#") }
+
+// Whether any release gave this number to just this wording.
+fn is_known(number: Number, wording: Str, known: Dictionary) -> Bool {
+  entry = known.messages.get(number) else return false
+  entry.template == (template.parse(wording) catch _ { return false })
 }
 
 fn first_word(text: Str) -> (Str, Str) {

@@ -27,7 +27,7 @@ test "a file has a name, tables and messages, in any order after the name" {
 }
 
 test "wording and names are kept exactly, apart from the space around them" {
-  words = each("a  b", "a\tb", "A b", "# a # b", "message 2 a", "1 1", "é\u{a0}")
+  words = each("a  b", "a\tb", "A b", "#a #b", "message 2 a", "1 1", "é\u{a0}")
   parsed = parse("\u{feff}release 1\r\nstates door\r\n 1  {words} \r\nmessage 1 \t{words}\t\r\n")
   expect parsed.messages[1].wording == [words]
   expect parsed.tables[door].labels == [Label { value: 1, name: words }]
