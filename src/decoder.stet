@@ -74,7 +74,6 @@ fn can_decode_all(bytes: [u8], release: Size, dictionary: Dictionary) -> Bool {
   unused_from = dump.find_unused(bytes)
   var offset: Size = 0
   while offset < unused_from {
-    invariant offset <= bytes.size
     invariant has_misfit(bytes, release, dictionary)
       == has_misfit(bytes[offset..], release, dictionary)
 

@@ -50,7 +50,6 @@ proof fn misfits_show_bytes(
 
   if not dump.is_unused(bytes[offset..]) and dump.record_in(bytes[offset..]) is some(record) {
     spec next_offset = bytes.size - record.rest.size
-    prove record.rest == bytes[next_offset..]
     misfits_show_bytes(bytes, next_offset, release, is_in_doubt, dictionary)
   }
 }
@@ -75,15 +74,6 @@ proof fn doubt_stays_the_same(
 
   if not dump.is_unused(bytes[offset..]) and dump.record_in(bytes[offset..]) is some(record) {
     spec next_offset = bytes.size - record.rest.size
-    prove record.rest == bytes[next_offset..]
-    doubt_marks_names(u64(record.number), record.payload, release, dictionary)
     doubt_stays_the_same(bytes, next_offset, release, is_in_doubt, dictionary)
   }
-}
-
-proof fn doubt_marks_names(number: u64, payload: [u8], release: Size, dictionary: Dictionary) {
-  claim has_no_unmarked_name(
-    entries.shown(number, payload, [], :known(release, true), dictionary),
-    dictionary,
-  )
 }

@@ -34,11 +34,9 @@ proof fn runs_read_back(bytes: [u8], before: u8, after: [u8]) {
   spec rest = bytes[if is_long { run } else { 1 }..]
   spec tail = if rest.is_empty() { after } else { [u8(' ')] + of_runs(rest) + after }
   if not rest.is_empty() { runs_read_back(rest, ' ', after) }
-  prove bytes_in(tail) == rest
   if is_long {
     prove [before] + of_runs(bytes) + after == [before] + of_run(run, bytes[0]) + tail
     run_reads_back(run, bytes[0], before, tail)
-    prove bytes[..run] == range_list(0, run).map(_ => bytes[0])
   } else {
     prove [before] + of_runs(bytes) + after == [before] + of_byte(bytes[0]) + tail
     byte_reads_back(bytes[0], before, tail)
@@ -49,11 +47,6 @@ proof fn byte_reads_back(byte: u8, before: u8, after: [u8]) {
   require before != ']'
 
   claim bytes_in([before] + of_byte(byte) + after) == [byte] + bytes_in(after)
-
-  spec hex = of_byte(byte)
-  spec text = [before] + hex + after
-  prove hex.size == 2 and byte_in(hex) == byte and hex[0] != '('
-  prove text[1..3] == hex and text[3..] == after
 }
 
 proof fn run_reads_back(size: Int, fill: u8, before: u8, after: [u8]) {
