@@ -76,6 +76,13 @@ timeout 60 "$PROGRAM" expand a.dict wrapped.dump --running a > out
 test "$(head -n 1 out)" = '000000  firmware a (from --running)'
 test "$(grep -c '  1  Fault 0x' out)" = 1000000
 
+# A leftover at the very end puts them all in doubt.
+{ cat wrapped.dump; printf '\001'; } > cut.dump
+code=0
+timeout 60 "$PROGRAM" summary a.dict cut.dump --running a > out 2> err || code=$?
+test $code = 1
+test "$(grep '^firmware' out)" = 'firmware a (release in doubt): 1,000,000 entries'
+
 printf '\000\001a' >> wrapped.dump
 code=0
 timeout 60 "$PROGRAM" expand a.dict wrapped.dump --running a > out 2> err || code=$?
