@@ -189,20 +189,24 @@ src/expansion.stet and src/wording.stet specify them in full.
   firmware record named, or that `--running` did, as below. If there's no such release or template,
   or the size is wrong, all of its bytes are shown, with the true reason.
 - After an entry whose number or size doesn't fit its release, and until the next firmware record,
-  each entry that shows a state or flags is marked as in doubt. No other line gets that mark.
+  each entry that shows a state or flags is marked as in doubt. No other line gets that mark,
+  except with `--running`, as below.
+- A leftover has just its long runs of `00` or `ff` shortened, and every byte of it can be recovered
+  from its line.
 - A printed number reads back as the value that was logged, in plain, hex or decimal form.
 - A record and its argument values read back as they were written.
 - `expand` succeeds exactly when no entry, leftover or unknown firmware's name had to be shown as
-  bytes. Turning a record into a line never crashes.
+  bytes. Otherwise it has the true count of each of those three.
+- Turning a record into a line never crashes.
 
-The size and range of each type are only tested. So are the words for each raw reason, and that a
-hex blank is unsigned.
+The size and range of each type are only tested. So are the words for each raw reason, printing the
+three counts on standard error, and that a hex blank is unsigned.
 
 **Summarizing dumps.**
 - Each entry of a dump is counted exactly once, with the text that `expand` gives it. It's counted
   under its own release and number, and apart from the others if it's in doubt.
-- A group's counts add up to its entries. A dump's count of entries is right, and so is its count of
-  lines that `expand` could only show as bytes.
+- A group's counts add up to its entries. A dump's count of entries is right, and so are its counts of
+  the entries, firmware names and leftovers that `expand` could only show as bytes.
 - A group's ranges cover all of its values, and both ends of each were logged. An outline shows a
   range in its blank's style.
 - The commonest texts have their true counts and are in order, and none is passed over.
@@ -210,8 +214,8 @@ hex blank is unsigned.
 
 The counting is proved, but putting the printed summary together is only tested. That includes which
 sections appear, their headings and totals, the order of sections and groups, the count before
-`more`, and the last lines. So it's also only tested that the dumps' order changes nothing but the
-last lines. The proof doesn't rule out a crash.
+`more`, the last lines, and the totals on standard error. So it's also only tested that the dumps'
+order changes nothing but the last lines. The proof doesn't rule out a crash.
 
 **`--running`.** All of the above holds with the option too, for any release in the dictionary.
 - It's used exactly when a dump has an entry and no firmware record is found in it. One that's cut
@@ -220,9 +224,11 @@ last lines. The proof doesn't rule out a crash.
   counts. The same exception applies.
 - `expand` starts with one more line, which names the release, exactly when the option changes how
   some entry reads. Otherwise its lines are the same as without it.
+- If it's used for a dump that shows any bytes, all of that dump's entries are in doubt, and no state
+  or flag name is unmarked. If the dump shows none, no entry is in doubt.
 
-Damage can hide a firmware record, and so can an entry before it that was cut short. The option is
-then used, and entries that an earlier release wrote can get the wrong names, unmarked.
+Damage can hide a firmware record, and so can an entry before it that was cut short. If that leaves
+only plausible entries, those that an earlier release wrote can get the wrong names, unmarked.
 
 `summary` is proved to note the release for the same dumps as `expand`, but printing `read as` is
 only tested. So are refusing an unknown name, passing the named release to both commands, and that
@@ -241,9 +247,10 @@ the option adds no empty section.
   release's name is one printable word.
 - A dictionary's bytes load as the dictionary that was saved.
 
-The proof is about adding one release to a dictionary in memory. It's only tested that a good
-templates file is accepted, that all it says is kept, and that `add` saves all of its releases or
-none.
+The proof is about adding one release to a dictionary in memory, once its file has been accepted.
+It's only tested that a good templates file is accepted, that all it says is kept, and that `add`
+saves all of its releases or none. So is refusing a flag in hex or a comment at the end of a line,
+and that a message which already has such a comment can be kept.
 
 **Changing files.**
 - `list`, `expand` and `summary` change no file.
@@ -257,7 +264,7 @@ adds at once, and that a file which arrives during a sample is kept. Telling a s
 a file is only tested too.
 
 **Also only tested:** listings, what a sample holds, error messages, noticing a damaged dictionary,
-and loading one that the first version saved. `add`, `list`, `expand` and `summary` are compared
+and loading ones that earlier versions saved. `add`, `list`, `expand` and `summary` are compared
 with a plain model on generated histories. The largest test has 50 releases of 5,000 messages, a dump
 of a million entries, and runs of four million `00` or `ff` bytes. It also summarizes a million
 entries that all differ, and a thousand small dumps, and reads a wrapped log of a million entries.
