@@ -1,8 +1,5 @@
 # Notes
 
-## Open questions about the spec
-- Should a release that's already in the dictionary be accepted again if its file has flags in hex, or a comment in a row? The ticket spares only messages, so for now it's refused. A build that adds every file each time has to leave that one out, or write the same numbers in decimal. A comment can't be taken off a row, since the release would then differ.
-
 ## Rules that must always hold
 1. A message number is never reused for different wording or argument types, even after releases that left it out.
 2. Each entry is decoded with the release that wrote it, and never with another. That's the release that the latest firmware record named. `--running` only tells which release wrote last, so it's only used for a dump with no firmware record at all. Rule 9 is for damage that hides such a record.

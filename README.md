@@ -133,6 +133,11 @@ name. That's one with a space or a tab before it, and a space, a tab or the line
 `Relay #2` and `Relay #{u8}` are fine, and so a comment like `#ask Jo` can't be noticed. A message
 that the dictionary already has, with that number and wording, is accepted with its `#`.
 
+A file with flags in hex, or a comment in a row, is refused even if its release is already in the
+dictionary. A build that adds every file each time can leave that file out, since the dictionary
+keeps the release. For flags, it can also write the same numbers in decimal. Taking a comment off a
+row doesn't help, since the release would then differ from the one that was added.
+
 ## The layout of a dump
 
 A dump is a series of records, with no header. A varint is unsigned LEB128, so it's one byte up to 127.
