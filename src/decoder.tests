@@ -1,14 +1,9 @@
 import codec
-
-fn two_releases() -> Dictionary {
-  var both = Dictionary.new()
-  _ = both.add(release.parse("release a\nmessage 1 \{u8}\nmessage 2 gone"))
-  _ = both.add(release.parse("release b\nmessage 1 \{u8}"))
-  both
-}
+import ./fixtures { dictionary_of }
 
 fn readings(bytes: [u8]) -> List<Text> {
-  known = two_releases()
+  known =
+    dictionary_of(["release a\nmessage 1 \{u8}\nmessage 2 gone", "release b\nmessage 1 \{u8}"])
   new(known, bytes).map(line => match line.reading {
     :firmware(name, is_known) => "{line.offset}: {name.utf8_lossy()} {is_known}"
     :decoded(entry) => "{line.offset}: {entry.number} {entry.values} by {entry.release}"

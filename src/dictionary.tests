@@ -1,8 +1,4 @@
-fn dictionary_of(files: [Str]) -> Dictionary {
-  var dictionary = Dictionary.new()
-  for file in files { _ = dictionary.add(release.parse(file)) }
-  dictionary
-}
+import ./fixtures { dictionary_of }
 
 test "unchanged entries are shared, even when they come back after a gap" {
   first = "message 1 a\nstates door\n0 shut\n1 open"

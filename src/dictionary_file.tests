@@ -1,16 +1,15 @@
 import bytes { Bytes }
 import ./dictionary { MessageEntry, TableEntry }
+import ./fixtures { dictionary_of }
 import ./release { Number }
 import ./template { TableId }
 
-fn example() -> Dictionary {
-  var example = Dictionary.new()
-  _ = example.add(release.parse("release 1\nflags f\n0 pit\nmessage 1 a \{u8 flags f}"))
-  _ = example.add(release.parse("release 2\nmessage 2 b \{i16 decimals 1}"))
-  example
-}
+const example = dictionary_of([
+  "release 1\nflags f\n0 pit\nmessage 1 a \{u8 flags f}",
+  "release 2\nmessage 2 b \{i16 decimals 1}",
+])
 
-test "a dictionary reads back" { expect decode(encode(example())) == example() }
+test "a dictionary reads back" { expect decode(encode(example)) == example }
 
 // The first version of liftlog made this from the two files in examples/. Don't make it again.
 const first_format: [u8] = embed "../test/first_format.dict"
@@ -27,7 +26,7 @@ test "a dictionary that the first version saved still loads" {
 }
 
 test "a flipped bit or a cut is noticed, wherever it is" {
-  file = encode(example())
+  file = encode(example)
   for at in 0..file.size {
     expected: Unreadable = if at < 8 { :other_file } else { :damaged }
     var flipped = copy file
@@ -60,31 +59,29 @@ fn sealed(fields: Unchecked) -> List<u8> {
   concat([signature, crc.crc32(0, body).le_bytes(), body])
 }
 
-fn forged(releases: Size, messages_of: [Str], tables_of: [Str]) -> List<u8> {
+// Takes the messages of one dictionary and the tables of another, which have the same releases.
+fn forged(messages_from: Dictionary, tables_from: Dictionary) -> List<u8> {
   sealed(Unchecked {
-    releases: List.filled_by(releases, at => "{at}"),
-    messages: dictionary_of(messages_of).messages,
-    tables: dictionary_of(tables_of).tables,
+    releases: messages_from.releases,
+    messages: messages_from.messages,
+    tables: tables_from.tables,
   })
-}
-
-fn dictionary_of(definitions: [Str]) -> Dictionary {
-  var known = Dictionary.new()
-  for at, text in definitions { _ = known.add(release.parse("release {at}\n{text}")) }
-  known
 }
 
 test "a sound file is refused if any release lacks a table that its messages use" {
   table = "flags f\n0 pit"
   user = "{table}\nmessage 1 \{u8} \{u8 flags f}"
-  expect decode(forged(3, [user, "", user], [table, "", table])) succeeds
+  users = dictionary_of(["release 0\n{user}", "release 1", "release 2\n{user}"])
+  enough = dictionary_of(["release 0\n{table}", "release 1", "release 2\n{table}"])
+  expect decode(forged(users, enough)) succeeds
 
-  tables_of = each(["", "", ""], ["", table, table], [table, table, ""], [table, "", "states f"])
-  expect decode(forged(3, [user, "", user], tables_of)) fails :other_format
+  (a, b, c) = each(("", "", ""), ("", table, table), (table, table, ""), (table, "", "states f"))
+  lacking = dictionary_of(["release 0\n{a}", "release 1\n{b}", "release 2\n{c}"])
+  expect decode(forged(users, lacking)) fails :other_format
 }
 
 test "a sound file is refused if a release has two versions of a table" {
-  known = dictionary_of(["states s\n0 old", "states s\n0 new"])
+  known = dictionary_of(["release 0\nstates s\n0 old", "release 1\nstates s\n0 new"])
   var tables = copy known.tables
   tables[TableId { kind: :states, name: "s" }][0].applied.add(1)
   expect decode(sealed(Unchecked { releases: known.releases, tables: known.tables })) == known

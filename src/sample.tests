@@ -1,19 +1,11 @@
 import ./decoder
+import ./fixtures { dictionary_of }
 import ./render
 
-// The releases have no named values in common, and the last has no messages.
-fn example() -> Dictionary {
-  messages = """
-    message 1 \{u8} \{u16 hex} \{u32 decimals 3} \{i8} \{i16} \{i32} \{u32 hex}
-    message 70000 \{i8 states s} [\{u32 flags f}]
-    """
-
-  var known = Dictionary.new()
-  _ = known.add(release.parse("release a\nstates s\n-1 A\nflags f\n0 A\n{messages}"))
-  _ = known.add(release.parse("release b\nstates s\n9 B\nflags f\n31 B\n{messages}"))
-  _ = known.add(release.parse("release c"))
-  known
-}
+const messages = """
+  message 1 \{u8} \{u16 hex} \{u32 decimals 3} \{i8} \{i16} \{i32} \{u32 hex}
+  message 70000 \{i8 states s} [\{u32 flags f}]
+  """
 
 type Position = Int where 0 <= it <= 2
 
@@ -22,7 +14,13 @@ test "a sample expands in full, with its own releases' names" (
   entries: u8?,
   seed: Int,
 ) {
-  known = example()
+  // The releases have no named values in common, and the last has no messages.
+  known = dictionary_of([
+    "release a\nstates s\n-1 A\nflags f\n0 A\n{messages}",
+    "release b\nstates s\n9 B\nflags f\n31 B\n{messages}",
+    "release c",
+  ])
+
   var bytes = List<u8>()
   generate(
     known,

@@ -1,13 +1,12 @@
-fn two_releases() -> Dictionary {
-  var both = Dictionary.new()
-  _ = both.add(release.parse("release a\nstates s\n0 shut\nmessage 1 \{u8 states s}"))
-  _ = both.add(release.parse("release b\nstates s\n0 open\nmessage 1 \{u8 states s}"))
-  both
-}
+import ./fixtures { dictionary_of }
+
+const known = dictionary_of([
+  "release a\nstates s\n0 shut\nmessage 1 \{u8 states s}",
+  "release b\nstates s\n0 open\nmessage 1 \{u8 states s}",
+])
 
 // Returns a line for each section, with its texts and their counts.
 fn counted(dumps: [[u8]]) -> List<Text> {
-  known = two_releases()
   var tally = Tally.new(known)
   for bytes in dumps { _ = tally.add_dump(bytes) }
   tally.sections.map((origin, section) => {
@@ -44,7 +43,6 @@ test "neither a release nor a doubt carries over to the next dump" {
 }
 
 fn totals_of(bytes: [u8]) -> DumpTotals {
-  known = two_releases()
   var tally = Tally.new(known)
   tally.add_dump(bytes)
 }
