@@ -6,6 +6,10 @@ import server/scenarios {
   CommandResult, check_all_or_nothing, check_concurrent, read_file_bytes, run_command, write_file,
 }
 import ./model { Dump, Event, Flash, Sketch }
+import ./records {
+  brake, chain, cut_short, door, drive_fault, erased, firmware, flipped_firmware, record, repeated,
+  stopped, undersized_door, zeros,
+}
 
 const old_templates: [u8] = embed "../examples/2.4.0.txt"
 const new_templates: [u8] = embed "../examples/2.5.0.txt"
@@ -139,7 +143,7 @@ test "a dictionary that has comments still reads, and a release can keep its mes
     )
     expect succeed("add d t") == "added 2.0: 3 messages, 0 new\n"
 
-    dump = concat([[0, 3], "1.0", [0xad, 2, 1, 2], [0, 3], "2.0", [0xac, 2, 0]])
+    dump = concat([firmware("1.0"), record(301, [2]), firmware("2.0"), record(300, [])])
     expect run_command("expand d -", input: dump).stdout == """
       000000  firmware 1.0
       000005    301  Chain pit switch  # ask Jo\t#
@@ -206,19 +210,16 @@ test "list shows each entry once, with its releases" with scenarios {
   })
 }
 
+const sound_dump: List<u8> = concat([firmware("2.4.0"), door(3, floor: -1), brake()])
+
 // The same entry is logged by an old release, a future one and a new one.
 const upgrade_dump: List<u8> = concat([
-  [0, 5],
-  "2.4.0",
-  [101, 2, 3, 0xff],
-  [104, 0],
-  [0, 3],
-  "9.0",
-  [101, 2, 3, 0xff],
-  [0, 5],
-  "2.5.0",
-  [101, 2, 3, 0xff],
-  [0xcd, 1, 6, 0x2a, 0, 0x10, 0x27, 0, 0],
+  sound_dump,
+  firmware("9.0"),
+  door(3, floor: -1),
+  firmware("2.5.0"),
+  door(3, floor: -1),
+  drive_fault(0x2a, starts: 10_000),
 ])
 
 test "expand switches definitions, and reads on after an unknown release" with scenarios {
@@ -247,9 +248,15 @@ test "expand shows every byte of a damaged dump, and succeeds on a sound one" wi
   with_tool(() => {
     _ = succeed("add d old new")
     expect succeed("expand d -") == ""
-    expect run_command("expand d -", input: upgrade_dump[..13]).exit_code == 0
-    damaged =
-      concat([[104, 0], [0, 5], "2.5.0", [104, 0], [102, 2, 1, 1], [102, 1, 5], [101, 2, 3]])
+    expect run_command("expand d -", input: sound_dump).exit_code == 0
+    damaged = concat([
+      brake(),
+      firmware("2.5.0"),
+      brake(),
+      record(102, [1, 1]),
+      chain(0b101),
+      cut_short(door(3, floor: 2)),
+    ])
     expect run_command("expand d -", input: damaged) == CommandResult {
       exit_code: 1,
       stdout: """
@@ -269,19 +276,15 @@ test "expand shows every byte of a damaged dump, and succeeds on a sound one" wi
 test "names are marked after a hidden change of firmware, until the next change" with scenarios {
   with_tool(() => {
     _ = succeed("add d old new")
-    door: List<u8> = [101, 2, 3, 2]
     dump = concat([
-      [0, 5],
-      "2.4.0",
-      door,
-      [1, 5],
-      "2.5.0",
-      door,
-      [103, 2, 22, 0],
-      [102, 1, 0],
-      [0, 5],
-      "2.5.0",
-      door,
+      firmware("2.4.0"),
+      door(3, floor: 2),
+      flipped_firmware("2.5.0"),
+      door(3, floor: 2),
+      stopped(22),
+      chain(0),
+      firmware("2.5.0"),
+      door(3, floor: 2),
     ])
     expect run_command("expand d -", input: dump) == CommandResult {
       exit_code: 1,
@@ -303,14 +306,14 @@ test "names are marked after a hidden change of firmware, until the next change"
 
 test "however a firmware record's start is damaged, no wrong name is unmarked" with scenarios {
   changed = List.filled_by(256, byte => concat([[u8(byte)]]))
-  after_gap = List.filled_by(12, size => List.filled(size, u8(0xff)) + [0])
+  after_gap = List.filled_by(12, size => erased(size) + [0])
 
   // The entries are 2.5.0's, so the door is never closing. There are enough to outlast a bad size.
-  nudging = List.filled(40, concat([[101, 2, 3, 2]])).join([])
+  nudging = repeated(door(3, floor: 2), 40)
   with_tool(() => {
     _ = succeed("add d old new")
     for start in changed + after_gap {
-      dump = concat([upgrade_dump[..7], start, [5], "2.5.0", nudging])
+      dump = concat([firmware("2.4.0"), start, firmware("2.5.0")[1..], nudging])
       for line in run_command("expand d -", input: dump).stdout.lines() {
         expect line.contains("closing") == line.ends_with(" (release in doubt)")
       }
@@ -323,10 +326,9 @@ test "expand fails if entries were taken for the name of a firmware" with scenar
     _ = succeed("add d old")
 
     // After a stray zero, the number 102 reads as the size of a name, which has all that follows.
-    entry: List<u8> = [102, 1, 2]
-    faults = List.filled(33, entry).join([])
+    faults = repeated(chain(0b10), 33)
     outcome =
-      run_command("expand d -", input: concat([upgrade_dump[..7], [0], faults, [101, 2, 1, 3]]))
+      run_command("expand d -", input: concat([firmware("2.4.0"), [0], faults, door(1, floor: 3)]))
     expect outcome.stdout.lines().size == 2
     expect outcome.exit_code == 1
   })
@@ -351,13 +353,13 @@ test "expand fails on a run of 00 or ff that any other byte follows" with scenar
 
 test "entries, firmware names and leftovers that are shown as bytes are counted apart"
     with scenarios {
-  start = concat([[0, 5], "2.5.0", [101, 2, 3, 7]])
+  start = concat([firmware("2.5.0"), door(3, floor: 7)])
   with_tool(() => {
     _ = succeed("add d old new")
-    expect run_command("expand d -", input: start + [101] + List.filled(65_524, u8(0xff))).stderr
+    expect run_command("expand d -", input: start + [101] + erased(65_524)).stderr
       == "liftlog: 1 leftover could only be shown as raw bytes\n"
 
-    gap = concat([start, [0, 0, 0, 0], [101, 2, 3, 2], [101, 2, 3]])
+    gap = concat([start, zeros(4), door(3, floor: 2), cut_short(door(3, floor: 2))])
     expect run_command("expand d -", input: gap) == CommandResult {
       exit_code: 1,
       stdout: """
@@ -375,12 +377,11 @@ test "entries, firmware names and leftovers that are shown as bytes are counted 
 }
 
 test "a long run of 00 or ff in a leftover is shown by its size" with scenarios {
-  start = concat([[0, 5], "2.5.0", [101, 2, 3, 7]])
-  zeros = [u8(0); 40]
+  start = concat([firmware("2.5.0"), door(3, floor: 7)])
   (leftover, shown, size) = each(
-    (concat([[101], List.filled(65_524, u8(0xff))]), "65 (65,524 bytes of ff)", "65,525"),
+    (concat([[101], erased(65_524)]), "65 (65,524 bytes of ff)", "65,525"),
     (
-      concat([[101, 0x7f], zeros[..17], [1], zeros[..16], [2], zeros]),
+      concat([[101, 0x7f], zeros(17), [1], zeros(16), [2], zeros(40)]),
       "65 7f (17 bytes of 00) 01 00 00 00 00 00 00 00 00 00 00 00 00 00 00 00 00 02 (40 bytes of 00)",
       "77",
     ),
@@ -405,11 +406,11 @@ test "a long run of 00 or ff in a leftover is shown by its size" with scenarios 
 }
 
 test "a raw entry and a firmware's name show every byte of a long run" with scenarios {
-  run = [u8(0xff); 17]
+  dump = firmware(erased(17)) + record(9, erased(17))
   shown = List.filled(17, "ff").join(" ")
   with_tool(() => {
     _ = succeed("add d old")
-    expect run_command("expand d -", input: concat([[0, 17], run, [9, 17], run])).stdout == """
+    expect run_command("expand d -", input: dump).stdout == """
       000000  firmware [{shown}] (not in the dictionary)
       000013      9  raw [{shown}] (unknown release)
 
@@ -421,7 +422,7 @@ test "unused flash is one line, and doesn't make expand fail" with scenarios {
   fill = each(u8(0), u8(0xff))
   with_tool(() => {
     _ = succeed("add d old")
-    image = concat([upgrade_dump[..7], [101, 2, 3, 2], List.filled(65_525, fill)])
+    image = concat([firmware("2.4.0"), door(3, floor: 2), List.filled(65_525, fill)])
     expect run_command("expand d -", input: image) == CommandResult {
       stdout: """
         000000  firmware 2.4.0
@@ -437,7 +438,7 @@ test "unused flash warns if the record before it ends in the same byte" with sce
   (fill, floor) = each((u8(0), 0), (u8(0xff), -1))
   with_tool(() => {
     _ = succeed("add d old")
-    image = concat([upgrade_dump[..7], [101, 2, 1], List.filled(1014, fill)])
+    image = concat([firmware("2.4.0"), cut_short(door(1, floor: 1)), List.filled(1014, fill)])
     expect run_command("expand d -", input: image) == CommandResult {
       stdout: """
         000000  firmware 2.4.0
@@ -452,7 +453,8 @@ test "unused flash warns if the record before it ends in the same byte" with sce
 test "unused flash doesn't excuse what came before it" with scenarios {
   with_tool(() => {
     _ = succeed("add d old new")
-    misfits = concat([[104, 0, 0, 5], "2.5.0", [102, 1, 2], [101, 1, 3], [102, 1, 5], [0]])
+    misfits =
+      concat([brake(), firmware("2.5.0"), chain(0b10), undersized_door(), chain(0b101), zeros(1)])
     expect run_command("expand d -", input: misfits) == CommandResult {
       exit_code: 1,
       stdout: """
@@ -467,7 +469,7 @@ test "unused flash doesn't excuse what came before it" with scenarios {
       stderr: "liftlog: 2 entries could only be shown as raw bytes\n",
     }
 
-    gap = concat([upgrade_dump[..7], [0, 0], [101, 2, 3, 2], [0, 0, 0, 0, 0]])
+    gap = concat([firmware("2.4.0"), zeros(2), door(3, floor: 2), zeros(5)])
     expect run_command("expand d -", input: gap) == CommandResult {
       exit_code: 1,
       stdout: """
@@ -490,8 +492,8 @@ fn image_of(pieces: [Piece]) -> List<u8> {
   pieces.flat_map(piece => match piece {
     :run(flash) => flash.bytes()
     :other(byte) => [byte]
-    :release => copy upgrade_dump[..7]
-    :door_at => [101, 2, 1]
+    :release => firmware("2.4.0")
+    :door_at => cut_short(door(1, floor: 1))
   })
 }
 
@@ -525,10 +527,9 @@ type Kind = firmware | entry
 
 test "expand fails exactly when it shows any bytes, in any kind of record" (records: Records)
     with scenarios {
-  var dump = copy upgrade_dump[..13]
+  var dump = copy sound_dump
   for (kind, payload) in records {
-    dump.extend([if kind is :firmware { 0 } else { 102 }, u8(payload.size)])
-    dump.extend(payload)
+    dump.extend(if kind is :firmware { firmware(payload) } else { record(102, payload) })
   }
 
   with_tool(() => {
@@ -537,11 +538,11 @@ test "expand fails exactly when it shows any bytes, in any kind of record" (reco
     lines = outcome.stdout.lines()[3..]
 
     // Nameless firmware records at the end are all zeros, so they share one line as unused flash.
-    used = (records.find_last_where(record => record != (:firmware, [])) else -1) + 1
+    used = (records.find_last_where(drawn => drawn != (:firmware, [])) else -1) + 1
     expect lines.size == min(used + 1, records.size)
     var expected = 0
-    for at, record in records[..used] {
-      hex = record.1.map(byte => Int(byte).hex(2)).join(" ")
+    for at, (_, payload) in records[..used] {
+      hex = payload.map(byte => Int(byte).hex(2)).join(" ")
       if lines[at].contains("[{hex}]") { expected = 1 }
     }
 
@@ -552,7 +553,7 @@ test "expand fails exactly when it shows any bytes, in any kind of record" (reco
 test "a changed byte never crashes expand, or hides the entries before it" (position: u8, byte: u8)
     with scenarios {
   var damaged = copy upgrade_dump
-  at = 13 + Int(position) % (damaged.size - 13)
+  at = sound_dump.size + Int(position) % (damaged.size - sound_dump.size)
   damaged[at] = byte
   with_tool(() => {
     _ = succeed("add d old new")
@@ -629,9 +630,6 @@ const templates_2_10 = """
   message 105 Drive fault \{u16 hex} after \{u32} starts
   """
 
-const to_2_9: List<u8> = concat([[0, 5], "2.9.0"])
-const to_2_10: List<u8> = concat([[0, 6], "2.10.0"])
-
 // The releases' order in the dictionary isn't that of their names.
 fn with_two_cars(scene: fn()) {
   with_tool(() => {
@@ -640,19 +638,35 @@ fn with_two_cars(scene: fn()) {
     expect succeed("add lift.dict 2.9.0.txt 2.10.0.txt")
       == "added 2.9.0: 4 messages, 4 new\nadded 2.10.0: 4 messages, 1 new\n"
     write_file("car1.dump", concat([
-      to_2_9,
-      [101, 2, 3, 7, 104, 0, 101, 2, 3, 7],
-      to_2_10,
-      [101, 2, 3, 7, 103, 2, 22, 0, 101, 2, 4, 7, 101, 2, 3, 7, 101, 2, 1, 10],
-      [103, 2, 22, 0, 101, 2, 2, 2, 101, 2, 3, 7, 101, 2, 4, 7],
+      firmware("2.9.0"),
+      door(3, floor: 7),
+      brake(),
+      door(3, floor: 7),
+      firmware("2.10.0"),
+      door(3, floor: 7),
+      stopped(22),
+      door(4, floor: 7),
+      door(3, floor: 7),
+      door(1, floor: 10),
+      stopped(22),
+      door(2, floor: 2),
+      door(3, floor: 7),
+      door(4, floor: 7),
     ]))
     write_file("car2.dump", concat([
-      [101, 2, 3, 7],
-      to_2_10,
-      [103, 2, 100, 0, 103, 2, 194, 128, 103, 2, 5, 0],
-      [105, 6, 2, 1, 9, 0, 0, 0, 105, 6, 42, 0, 9, 0, 0, 0, 102, 1, 5, 102, 1, 0],
-      to_2_9,
-      [104, 0, 101, 2, 3, 1, 101, 2, 1],
+      door(3, floor: 7),
+      firmware("2.10.0"),
+      stopped(100),
+      stopped(-32_574),
+      stopped(5),
+      record(105, [2, 1, 9, 0, 0, 0]),
+      record(105, [42, 0, 9, 0, 0, 0]),
+      chain(0b101),
+      chain(0),
+      firmware("2.9.0"),
+      brake(),
+      door(3, floor: 1),
+      cut_short(door(1, floor: 1)),
     ]))
     scene()
   })
@@ -752,14 +766,17 @@ test "a summary's ties go by number, and then by text" with scenarios {
 
 test "a summary keeps the entries of a release in doubt apart" with scenarios {
   dump = concat([
-    to_2_9,
-    [101, 2, 3, 2],
-    [1, 6],
-    "2.10.0",
-    [101, 2, 3, 2, 101, 1, 3, 103, 2, 22, 0, 102, 1, 1, 102, 1, 2],
-    to_2_9,
-    [101, 2, 3, 2],
-    to_2_10,
+    firmware("2.9.0"),
+    door(3, floor: 2),
+    flipped_firmware("2.10.0"),
+    door(3, floor: 2),
+    undersized_door(),
+    stopped(22),
+    chain(0b1),
+    chain(0b10),
+    firmware("2.9.0"),
+    door(3, floor: 2),
+    firmware("2.10.0"),
   ])
   with_two_cars(() => {
     expect run_command("summary lift.dict -", input: dump) == CommandResult {
@@ -789,13 +806,15 @@ test "a summary keeps the entries of a release in doubt apart" with scenarios {
 
 test "a summary has unknown releases after known ones, by their names' bytes" with scenarios {
   dump = concat([
-    [0, 3],
-    "3.0",
-    [101, 2, 3, 2, 101, 2, 1, 2, 101, 2, 3, 2, 104, 0],
-    [0, 4],
-    "10.0",
-    to_2_10,
-    [101, 2, 1, 0, 0, 0, 0, 0, 0, 0],
+    firmware("3.0"),
+    door(3, floor: 2),
+    door(1, floor: 2),
+    door(3, floor: 2),
+    brake(),
+    firmware("10.0"),
+    firmware("2.10.0"),
+    door(1, floor: 0),
+    zeros(6),
   ])
   with_two_cars(() => {
     expect run_command("summary lift.dict -", input: dump) == CommandResult {
@@ -821,7 +840,7 @@ test "a summary has unknown releases after known ones, by their names' bytes" wi
 }
 
 test "a summary has a line for an empty dump, and warns of a cut without failing" with scenarios {
-  dump = concat([to_2_9, List.filled(1200, concat([[104, 0]])).join([]), [0, 0, 0, 0]])
+  dump = concat([firmware("2.9.0"), repeated(brake(), 1200), zeros(4)])
   with_two_cars(() => {
     write_file("empty.dump", "")
     expect run_command("summary lift.dict empty.dump -", input: dump) == CommandResult {
@@ -933,16 +952,16 @@ type Images = List<Parts> where 1 <= it.size <= 3
 
 fn dump_of(parts: [Part]) -> List<u8> {
   parts.flat_map(part => match part {
-    :door => concat([[101, 2, 3, 7]])
-    :chain => [102, 1, 5]
-    :level => [103, 2, 22, 0]
-    :misfit => [101, 1, 3]
-    :cut => [103, 2, 22]
-    :update => concat([[0, 5], "2.5.0"])
-    :damaged_update => concat([[1, 5], "2.5.0"])
-    :future => concat([[0, 3], "9.0"])
-    :nameless => [0, 0]
-    :erased => List.filled(10, u8(0xff))
+    :door => door(3, floor: 7)
+    :chain => chain(0b101)
+    :level => stopped(22)
+    :misfit => undersized_door()
+    :cut => cut_short(stopped(22))
+    :update => firmware("2.5.0")
+    :damaged_update => flipped_firmware("2.5.0")
+    :future => firmware("9.0")
+    :nameless => firmware("")
+    :erased => erased(10)
   })
 }
 
@@ -967,7 +986,14 @@ test "of any dumps, standard error counts each kind of line that shows bytes" (i
 test "a summary tells firmwares apart by their bytes, and shows them as expand does"
     with scenarios {
   with_two_cars(() => {
-    dump = concat([[0, 1, 0xff, 0, 4], "[ff]", [0, 1, 'z', 0, 1, '\n', 0, 1, 0xff, 9]])
+    dump = concat([
+      firmware([0xff]),
+      firmware("[ff]"),
+      firmware("z"),
+      firmware("\n"),
+      firmware([0xff]),
+      [9],
+    ])
     expect run_command("summary lift.dict -", input: dump) == CommandResult {
       exit_code: 1,
       stdout: """
@@ -991,9 +1017,9 @@ test "states with one name are one text in a summary, and every count has commas
   with_tool(() => {
     write_file("t", "release 1\nstates s\n0 idle\n1 idle\nmessage 1000 \{u8 states s}")
     _ = succeed("add d t")
-    states = List.filled_by(4004, at => concat([[0xe8, 7, 1, u8(at % 4)]]))
-    write_file("two", concat([[0, 1, '1'], states[..2].join([])]))
-    write_file("all", concat([[0, 1, '1'], states.join([]), List.filled(1000, u8(0x80))]))
+    states = List.filled_by(4004, at => record(1000, [u8(at % 4)]))
+    write_file("two", concat([firmware("1"), states[..2].join([])]))
+    write_file("all", concat([firmware("1"), states.join([]), List.filled(1000, u8(0x80))]))
     expect succeed("summary d two") == "firmware 1: 2 entries\n  2 x 1000  idle\n\ntwo: 2 entries\n"
     expect run_command("summary d all --top 1").stdout == """
       firmware 1: 4,004 entries
@@ -1019,17 +1045,21 @@ fn with_wrapped_logs(scene: fn()) {
     write_file("2.5.0.txt", "release 2.5.0\nstates door\n2 open\n3 nudging\n4 closing\n{both}")
     expect succeed("add lift.dict 2.4.0.txt 2.5.0.txt")
       == "added 2.4.0: 3 messages, 3 new\nadded 2.5.0: 2 messages, 0 new\n"
-    write_file("car1.dump", [101, 2, 3, 7, 103, 2, 22, 0])
-    write_file("car2.dump", [101, 2, 3, 7, 104, 0, 101, 2, 4, 2, 103, 2, 5, 0, 101, 2, 3])
-    write_file("whole.dump", concat([
-      [0, 5],
-      "2.4.0",
-      [101, 2, 3, 7],
-      [0, 5],
-      "2.5.0",
-      [101, 2, 3, 9],
+    write_file("car1.dump", door(3, floor: 7) + stopped(22))
+    write_file("car2.dump", concat([
+      door(3, floor: 7),
+      brake(),
+      door(4, floor: 2),
+      stopped(5),
+      cut_short(door(3, floor: 2)),
     ]))
-    write_file("blank.dump", [u8(0); 8])
+    write_file("whole.dump", concat([
+      firmware("2.4.0"),
+      door(3, floor: 7),
+      firmware("2.5.0"),
+      door(3, floor: 9),
+    ]))
+    write_file("blank.dump", zeros(8))
     scene()
   })
 }
@@ -1042,7 +1072,7 @@ test "expand reads a wrapped log as the running release, and says so" with scena
       000004    103  Stopped 2.2 mm off level
 
       """
-    image = concat([[104, 0, 101, 2, 3, 7], [u8(0); 6]])
+    image = concat([brake(), door(3, floor: 7), zeros(6)])
     expect run_command("expand lift.dict - --running 2.4.0", input: image) == CommandResult {
       stdout: """
         000000  firmware 2.4.0 (from --running)
@@ -1075,10 +1105,11 @@ test "the running release's entries can be raw or in doubt, like any others" wit
 
 // 2.4.0 wrote the first entry of both, when the door was closing. The update's record was then
 // damaged in one, and swallowed by an entry that was cut short in the other.
-const flipped_update: List<u8> = concat([[101, 2, 3, 7], [1, 5], "2.5.0", [101, 2, 3, 2]])
+const flipped_update: List<u8> =
+  concat([door(3, floor: 7), flipped_firmware("2.5.0"), door(3, floor: 2)])
 
 const swallowed_update: List<u8> =
-  concat([[101, 2, 3, 7, 103, 2, 22], [0, 5], "2.5.0", [101, 2, 3, 2]])
+  concat([door(3, floor: 7), cut_short(stopped(22)), firmware("2.5.0"), door(3, floor: 2)])
 
 test "damage in a wrapped log puts the running release in doubt from its first entry"
     with scenarios {
@@ -1086,7 +1117,7 @@ test "damage in a wrapped log puts the running release in doubt from its first e
   with_wrapped_logs(() => {
     write_file("flipped.dump", flipped_update)
     write_file("cut.dump", swallowed_update)
-    write_file("sound.dump", [101, 2, 2, 0, 0, 0, 0])
+    write_file("sound.dump", door(2, floor: 0) + zeros(3))
     expect run_command("expand lift.dict flipped.dump --running 2.5.0") == CommandResult {
       exit_code: 1,
       stdout: """
@@ -1134,8 +1165,10 @@ test "expand doesn't mention --running for a dump that doesn't need it" with sce
     expect succeed("expand lift.dict blank.dump --running 2.5.0")
       == "000000  unused 8 bytes of 00\n"
     expect succeed("expand lift.dict - --running 2.5.0") == ""
-    expect run_command("expand lift.dict - --running 2.5.0", input: [101, 2, 3]).stdout
-      == "000000  leftover [65 02 03] (not a whole record)\n"
+    expect run_command(
+      "expand lift.dict - --running 2.5.0",
+      input: cut_short(door(3, floor: 2)),
+    ).stdout == "000000  leftover [65 02 03] (not a whole record)\n"
   })
 }
 
@@ -1175,14 +1208,15 @@ test "summary counts wrapped logs under the running release, and says which" wit
 test "--running adds no empty section, even if all of its entries are in doubt" with scenarios {
   with_wrapped_logs(() => {
     expect succeed("summary lift.dict blank.dump --running 2.5.0") == "blank.dump: 0 entries\n"
-    expect run_command("summary lift.dict - --running 2.5.0", input: [104, 0, 0]).stdout == """
-      firmware 2.5.0 (release in doubt): 1 entry
-        1 x 104  raw [] (not a message of this release)
+    expect run_command("summary lift.dict - --running 2.5.0", input: brake() + zeros(1)).stdout
+      == """
+        firmware 2.5.0 (release in doubt): 1 entry
+          1 x 104  raw [] (not a message of this release)
 
-      -: 1 entry, read as 2.5.0, the last record may be cut short
+        -: 1 entry, read as 2.5.0, the last record may be cut short
 
-      """
-    expect run_command("summary lift.dict - --running 2.5.0", input: [103, 2, 5, 0, 101]).stdout
+        """
+    expect run_command("summary lift.dict - --running 2.5.0", input: stopped(5) + [101]).stdout
       == """
         firmware 2.5.0 (release in doubt): 1 entry
           1 x 103  Stopped 0.5 mm off level
@@ -1196,15 +1230,15 @@ test "--running adds no empty section, even if all of its entries are in doubt" 
 // If 2.4.0 wrote the first entry, the door was closing, and 2.5.0 would say that it was nudging.
 test "entries from before a change of firmware stay raw, whatever is running" with scenarios {
   change: List<u8> = each(
-    concat([[0, 5], "2.5.0", [101, 2, 3, 9]]),
-    concat([[0, 5], "2.5.0"]),
-    concat([[0, 5], "2.4.0"]),
-    concat([[0, 3], "9.0"]),
-    concat([[0, 0], [101, 2, 3, 9]]),
-    concat([[0, 5], "2."]),
-    concat([[0, 5], "2.", [u8(0xff); 9]]),
+    concat([firmware("2.5.0"), door(3, floor: 9)]),
+    firmware("2.5.0"),
+    firmware("2.4.0"),
+    firmware("9.0"),
+    concat([firmware(""), door(3, floor: 9)]),
+    cut_short(firmware("2.5.0"), by_bytes: 3),
+    concat([cut_short(firmware("2.5.0"), by_bytes: 3), erased(9)]),
   )
-  dump = concat([[101, 2, 3, 7], change])
+  dump = concat([door(3, floor: 7), change])
   with_wrapped_logs(() => {
     outcome = run_command("expand lift.dict - --running 2.5.0", input: dump)
     expect outcome.stdout.starts_with("000000    101  raw [03 07] (no release recorded yet)\n")
@@ -1250,7 +1284,7 @@ test "with --running, expand and summary agree with a plain model" (sketches: Sk
 test "of any bytes, the output names --running exactly if that changed it" (pieces: Pieces)
     with scenarios {
   (command, notice) = each(("expand", " (from --running)\n"), ("summary", ", read as 2.5.0"))
-  image = concat([each<List<u8>>([], [101, 2, 3, 7]), image_of(pieces)])
+  image = concat([each<List<u8>>([], door(3, floor: 7)), image_of(pieces)])
   with_tool(() => {
     _ = succeed("add d old new")
     plain = run_command("{command} d -", input: image)

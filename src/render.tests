@@ -1,13 +1,12 @@
 import ./arguments
-import ./dump
 import ./fixtures { dictionary_of }
+import ./records { firmware, record }
 
 // Returns what's shown for a blank that holds this value.
 fn shown(blank: Str, value: Int) -> Text {
   tables = "states s\n-1 down\n1 up\nflags f\n0 pit\n31 top"
   known = dictionary_of(["release 1\n{tables}\nmessage 1 \{{blank}}"])
-  var bytes: List<u8> = [0, 1, '1']
-  dump.put_record(edit bytes, 1, arguments.pack(known.messages[1].template.blanks, [value]))
+  bytes = firmware("1") + record(1, arguments.pack(known.messages[1].template.blanks, [value]))
   :decoded(entry) = decoder.new(known, bytes).list()[1].reading else panic("the entry is raw")
   message(entry)
 }

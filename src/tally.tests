@@ -1,9 +1,13 @@
 import ./fixtures { dictionary_of }
+import ./records { cut_short, erased, firmware, record, zeros }
 
 const known = dictionary_of([
   "release a\nstates s\n0 shut\nmessage 1 \{u8 states s}",
   "release b\nstates s\n0 open\nmessage 1 \{u8 states s}",
 ])
+
+// This reads "shut" in release a, and "open" in release b.
+const entry = record(1, [0])
 
 // Returns a line for each section, with its texts and their counts.
 fn counted(dumps: [[u8]]) -> List<Text> {
@@ -22,12 +26,13 @@ fn counted(dumps: [[u8]]) -> List<Text> {
 }
 
 test "entries are counted together across dumps, each under the release that wrote it" {
-  expect counted([[0, 1, 'a', 1, 1, 0, 0, 1, 'b', 1, 1, 0], [0, 1, 'a', 1, 1, 0, 0, 1, 'z']])
-    == ["none: ", "a: 2 shut", "b: 1 open", "unknown z: "]
+  first = concat([firmware("a"), entry, firmware("b"), entry])
+  second = concat([firmware("a"), entry, firmware("z")])
+  expect counted([first, second]) == ["none: ", "a: 2 shut", "b: 1 open", "unknown z: "]
 }
 
 test "a doubt has the entry that began it, and lasts until a firmware record" {
-  expect counted([[0, 1, 'a', 1, 1, 0, 7, 0, 1, 1, 0, 0, 1, 'a', 1, 1, 0]]) == [
+  expect counted([concat([firmware("a"), entry, record(7, []), entry, firmware("a"), entry])]) == [
     "none: ",
     "a: 2 shut",
     "a?: 1 raw [] (not a message of this release), 1 shut (release in doubt)",
@@ -35,7 +40,7 @@ test "a doubt has the entry that began it, and lasts until a firmware record" {
 }
 
 test "neither a release nor a doubt carries over to the next dump" {
-  expect counted([[0, 1, 'a', 1, 0], [1, 1, 0, 0, 1, 'a', 1, 1, 0]]) == [
+  expect counted([firmware("a") + record(1, []), concat([entry, firmware("a"), entry])]) == [
     "none: 1 raw [00] (no release recorded yet)",
     "a: 1 shut",
     "a?: 1 raw [] (wrong size for this message)",
@@ -49,11 +54,17 @@ fn totals_of(bytes: [u8]) -> DumpTotals {
 
 test "only entries count as entries, though other lines can be raw" {
   expect totals_of([]) == DumpTotals {}
-  expect totals_of([0, 1, 'a', 1, 1, 0, 0xff]) == DumpTotals { entry_count: 1 }
-  expect totals_of([0, 1, 'a', 1, 1, 0, 0]) == DumpTotals { entry_count: 1, ending: :maybe_cut }
-  expect totals_of([0, 1, ' ', 1, 0, 1, 9]) == DumpTotals {
-    entry_count: 1,
-    raw: RawCounts { entries: 1, firmware_names: 1, leftovers: 1 },
-    ending: :leftover(5, 2),
-  }
+  expect totals_of(concat([firmware("a"), entry, erased(1)])) == DumpTotals { entry_count: 1 }
+  expect totals_of(concat([firmware("a"), entry, zeros(1)]))
+    == DumpTotals { entry_count: 1, ending: :maybe_cut }
+  expect totals_of(concat([
+    firmware(" "),
+    record(1, []),
+    cut_short(record(1, zeros(9)), by_bytes: 9),
+  ]))
+    == DumpTotals {
+      entry_count: 1,
+      raw: RawCounts { entries: 1, firmware_names: 1, leftovers: 1 },
+      ending: :leftover(5, 2),
+    }
 }
