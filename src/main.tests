@@ -14,13 +14,20 @@ import ./records {
 const old_templates: [u8] = embed "../examples/2.4.0.txt"
 const new_templates: [u8] = embed "../examples/2.5.0.txt"
 
-// Runs a test's commands on a machine that has two releases' templates, and two that clash.
+// Runs a test's commands on a machine that has the two templates files in examples/.
 fn with_tool(scene: fn()) {
   scenarios.run(main, autostart: false, () => {
-    write_file("old", old_templates)
-    write_file("new", new_templates)
-    write_file("clash", "release 3\nmessage 104 Brake applied\nmessage 103 Stopped \{i32} mm")
-    write_file("other", "release 2.4.0\nmessage 1 a")
+    write_file("2.4.0.txt", old_templates)
+    write_file("2.5.0.txt", new_templates)
+    scene()
+  })
+}
+
+// The same, after both releases have been added to lift.dict.
+fn with_dictionary(scene: fn()) {
+  with_tool(() => {
+    expect succeed("add lift.dict 2.4.0.txt 2.5.0.txt")
+      == "added 2.4.0: 4 messages, 4 new\nadded 2.5.0: 4 messages, 1 new\n"
     scene()
   })
 }
@@ -37,18 +44,22 @@ fn failure(exit_code: Int, message: Str) -> CommandResult {
 
 test "add creates a dictionary, extends it, and can be repeated" with scenarios {
   with_tool(() => {
-    expect succeed("add d old") == "added 2.4.0: 4 messages, 4 new\n"
-    expect succeed("add d old new")
+    expect succeed("add lift.dict 2.4.0.txt") == "added 2.4.0: 4 messages, 4 new\n"
+    expect succeed("add lift.dict 2.4.0.txt 2.5.0.txt")
       == "2.4.0 is already in the dictionary\nadded 2.5.0: 4 messages, 1 new\n"
   })
 }
 
+const clashing_templates = "release 3\nmessage 104 Brake applied\nmessage 103 Stopped \{i32} mm"
+
 test "a refused add says why, and adds none of its releases" with scenarios {
   with_tool(() => {
-    _ = succeed("add d old")
-    before = read_file_bytes("d")
+    _ = succeed("add lift.dict 2.4.0.txt")
+    before = read_file_bytes("lift.dict")
+    write_file("clash.txt", clashing_templates)
+    write_file("other.txt", "release 2.4.0\nmessage 1 a")
     write_file("typo", "release 3\nmessage 1")
-    expect run_command("add d new clash") == failure(1, """
+    expect run_command("add lift.dict 2.5.0.txt clash.txt") == failure(1, """
       release 3 reuses message 104, so give it a new number
         was: Brake released
         now: Brake applied
@@ -56,18 +67,19 @@ test "a refused add says why, and adds none of its releases" with scenarios {
         was: Stopped \{i16 decimals 1} mm off level
         now: Stopped \{i32} mm
       """)
-    expect run_command("add d new other")
+    expect run_command("add lift.dict 2.5.0.txt other.txt")
       == failure(1, "release 2.4.0 is already in the dictionary, with other definitions")
-    expect run_command("add d new typo") == failure(1, "typo:2: message 1 has no wording")
-    expect run_command("add d new gone") == failure(2, "gone: no such file or folder")
-    expect read_file_bytes("d") == before
+    expect run_command("add lift.dict 2.5.0.txt typo")
+      == failure(1, "typo:2: message 1 has no wording")
+    expect run_command("add lift.dict 2.5.0.txt gone") == failure(2, "gone: no such file or folder")
+    expect read_file_bytes("lift.dict") == before
   })
 }
 
 test "add refuses flags that are written as masks" with scenarios {
   with_tool(() => {
-    _ = succeed("add d old")
-    before = read_file_bytes("d")
+    _ = succeed("add lift.dict 2.4.0.txt")
+    before = read_file_bytes("lift.dict")
     write_file(
       "masks.txt",
       """
@@ -79,22 +91,22 @@ test "add refuses flags that are written as masks" with scenarios {
         message 102 Safety chain open: \{u8 flags chain}
         """,
     )
-    expect run_command("add d new masks.txt") == failure(
+    expect run_command("add lift.dict 2.5.0.txt masks.txt") == failure(
       1,
       "masks.txt:3: a flag's number must be a bit's position, in decimal, and not a mask in hex",
     )
-    expect read_file_bytes("d") == before
+    expect read_file_bytes("lift.dict") == before
   })
 }
 
 test "add refuses a comment at the end of a line, and accepts a # that's wording" with scenarios {
   with_tool(() => {
-    _ = succeed("add d old")
-    before = read_file_bytes("d")
+    _ = succeed("add lift.dict 2.4.0.txt")
+    before = read_file_bytes("lift.dict")
     write_file("note.txt", "release 2.6.0\nmessage 300 Overspeed  # ask Jo\n")
-    expect run_command("add d new note.txt")
+    expect run_command("add lift.dict 2.5.0.txt note.txt")
       == failure(1, "note.txt:2: a comment needs its own line")
-    expect read_file_bytes("d") == before
+    expect read_file_bytes("lift.dict") == before
 
     write_file(
       "2.6.0.txt",
@@ -110,7 +122,7 @@ test "add refuses a comment at the end of a line, and accepts a # that's wording
         message 0x12c Relay #\{u8} stuck in \{u8 states mode}
         """,
     )
-    expect succeed("add d 2.6.0.txt") == "added 2.6.0: 2 messages, 1 new\n"
+    expect succeed("add lift.dict 2.6.0.txt") == "added 2.6.0: 2 messages, 1 new\n"
   })
 }
 
@@ -121,7 +133,7 @@ test "a dictionary that has comments still reads, and a release can keep its mes
     with scenarios {
   start = "release 2.0\nflags chain\n  0 pit switch\n"
   with_tool(() => {
-    write_file("d", with_comments)
+    write_file("lift.dict", with_comments)
     for line in [
       "message 303 Overspeed  # ask Jo",
       "message 300 Overspeed  # ask Al",
@@ -129,7 +141,7 @@ test "a dictionary that has comments still reads, and a release can keep its mes
       "  1 pit switch  # ask Jo",
     ] {
       write_file("t", start + line)
-      expect run_command("add d t") == failure(1, "t:4: a comment needs its own line")
+      expect run_command("add lift.dict t") == failure(1, "t:4: a comment needs its own line")
     }
 
     // Release 1.1 dropped all three.
@@ -141,10 +153,10 @@ test "a dictionary that has comments still reads, and a release can keep its mes
         message 302 # \{\{spare}}
         """,
     )
-    expect succeed("add d t") == "added 2.0: 3 messages, 0 new\n"
+    expect succeed("add lift.dict t") == "added 2.0: 3 messages, 0 new\n"
 
     dump = concat([firmware("1.0"), record(301, [2]), firmware("2.0"), record(300, [])])
-    expect run_command("expand d -", input: dump).stdout == """
+    expect run_command("expand lift.dict -", input: dump).stdout == """
       000000  firmware 1.0
       000005    301  Chain pit switch  # ask Jo\t#
       000009  firmware 2.0
@@ -156,28 +168,35 @@ test "a dictionary that has comments still reads, and a release can keep its mes
 
 test "add never overwrites a file that isn't a dictionary" with scenarios {
   with_tool(() => {
-    expect run_command("add old new") == failure(2, "old: this isn't a dictionary")
-    expect read_file_bytes("old") == copy old_templates
+    expect run_command("add 2.4.0.txt 2.5.0.txt")
+      == failure(2, "2.4.0.txt: this isn't a dictionary")
+    expect read_file_bytes("2.4.0.txt") == copy old_templates
   })
 }
 
 test "every command refuses a damaged dictionary, and leaves it as it is" with scenarios {
-  command = each("add d new", "list d", "expand d -", "summary d -", "sample d -o dump")
+  command = each(
+    "add lift.dict 2.5.0.txt",
+    "list lift.dict",
+    "expand lift.dict -",
+    "summary lift.dict -",
+    "sample lift.dict -o dump",
+  )
   with_tool(() => {
-    _ = succeed("add d old")
-    var damaged = read_file_bytes("d") else panic("add saved nothing")
+    _ = succeed("add lift.dict 2.4.0.txt")
+    var damaged = read_file_bytes("lift.dict") else panic("add saved nothing")
     damaged[damaged.find_bytes("Brake") else panic("the wording is missing")] = 'D'
-    write_file("d", damaged)
-    expect run_command(command) == failure(2, "d: the dictionary is damaged")
-    expect read_file_bytes("d") == damaged and read_file_bytes("dump") is none
+    write_file("lift.dict", damaged)
+    expect run_command(command) == failure(2, "lift.dict: the dictionary is damaged")
+    expect read_file_bytes("lift.dict") == damaged and read_file_bytes("dump") is none
   })
 }
 
 test "list shows each entry once, with its releases" with scenarios {
   with_tool(() => {
     write_file("revived", "release 2.4.1\nmessage 104 Brake released\nmessage 9 Idle")
-    _ = succeed("add d old new revived")
-    expect succeed("list d") == """
+    _ = succeed("add lift.dict 2.4.0.txt 2.5.0.txt revived")
+    expect succeed("list lift.dict") == """
       releases 2.4.0, 2.5.0, 2.4.1
 
       states door  [2.4.0]
@@ -223,32 +242,31 @@ const upgrade_dump: List<u8> = concat([
 ])
 
 test "expand switches definitions, and reads on after an unknown release" with scenarios {
-  with_tool(() => {
-    _ = succeed("add d old new")
+  with_dictionary(() => {
     write_file("dump", upgrade_dump)
-    expect run_command(each("expand d dump", "expand d -"), input: upgrade_dump) == CommandResult {
-      exit_code: 1,
-      stdout: """
-        000000  firmware 2.4.0
-        000007    101  Door closing at floor -1
-        00000b    104  Brake released
-        00000d  firmware 9.0 (not in the dictionary)
-        000012    101  raw [03 ff] (unknown release)
-        000016  firmware 2.5.0
-        00001d    101  Door nudging at floor -1
-        000021    205  Drive fault 0x002a after 10000 starts
+    expect run_command(each("expand lift.dict dump", "expand lift.dict -"), input: upgrade_dump)
+      == CommandResult {
+        exit_code: 1,
+        stdout: """
+          000000  firmware 2.4.0
+          000007    101  Door closing at floor -1
+          00000b    104  Brake released
+          00000d  firmware 9.0 (not in the dictionary)
+          000012    101  raw [03 ff] (unknown release)
+          000016  firmware 2.5.0
+          00001d    101  Door nudging at floor -1
+          000021    205  Drive fault 0x002a after 10000 starts
 
-        """,
-      stderr: "liftlog: 1 entry could only be shown as raw bytes\n",
-    }
+          """,
+        stderr: "liftlog: 1 entry could only be shown as raw bytes\n",
+      }
   })
 }
 
 test "expand shows every byte of a damaged dump, and succeeds on a sound one" with scenarios {
-  with_tool(() => {
-    _ = succeed("add d old new")
-    expect succeed("expand d -") == ""
-    expect run_command("expand d -", input: sound_dump).exit_code == 0
+  with_dictionary(() => {
+    expect succeed("expand lift.dict -") == ""
+    expect run_command("expand lift.dict -", input: sound_dump).exit_code == 0
     damaged = concat([
       brake(),
       firmware("2.5.0"),
@@ -257,7 +275,7 @@ test "expand shows every byte of a damaged dump, and succeeds on a sound one" wi
       chain(0b101),
       cut_short(door(3, floor: 2)),
     ])
-    expect run_command("expand d -", input: damaged) == CommandResult {
+    expect run_command("expand lift.dict -", input: damaged) == CommandResult {
       exit_code: 1,
       stdout: """
         000000    104  raw [] (no release recorded yet)
@@ -274,8 +292,7 @@ test "expand shows every byte of a damaged dump, and succeeds on a sound one" wi
 }
 
 test "names are marked after a hidden change of firmware, until the next change" with scenarios {
-  with_tool(() => {
-    _ = succeed("add d old new")
+  with_dictionary(() => {
     dump = concat([
       firmware("2.4.0"),
       door(3, floor: 2),
@@ -286,7 +303,7 @@ test "names are marked after a hidden change of firmware, until the next change"
       firmware("2.5.0"),
       door(3, floor: 2),
     ])
-    expect run_command("expand d -", input: dump) == CommandResult {
+    expect run_command("expand lift.dict -", input: dump) == CommandResult {
       exit_code: 1,
       stdout: """
         000000  firmware 2.4.0
@@ -310,11 +327,10 @@ test "however a firmware record's start is damaged, no wrong name is unmarked" w
 
   // The entries are 2.5.0's, so the door is never closing. There are enough to outlast a bad size.
   nudging = repeated(door(3, floor: 2), 40)
-  with_tool(() => {
-    _ = succeed("add d old new")
+  with_dictionary(() => {
     for start in changed + after_gap {
       dump = concat([firmware("2.4.0"), start, firmware("2.5.0")[1..], nudging])
-      for line in run_command("expand d -", input: dump).stdout.lines() {
+      for line in run_command("expand lift.dict -", input: dump).stdout.lines() {
         expect line.contains("closing") == line.ends_with(" (release in doubt)")
       }
     }
@@ -322,28 +338,29 @@ test "however a firmware record's start is damaged, no wrong name is unmarked" w
 }
 
 test "expand fails if entries were taken for the name of a firmware" with scenarios {
-  with_tool(() => {
-    _ = succeed("add d old")
-
+  with_dictionary(() => {
     // After a stray zero, the number 102 reads as the size of a name, which has all that follows.
     faults = repeated(chain(0b10), 33)
-    outcome =
-      run_command("expand d -", input: concat([firmware("2.4.0"), [0], faults, door(1, floor: 3)]))
+    outcome = run_command("expand lift.dict -", input: concat([
+      firmware("2.4.0"),
+      [0],
+      faults,
+      door(1, floor: 3),
+    ]))
     expect outcome.stdout.lines().size == 2
     expect outcome.exit_code == 1
   })
 }
 
 test "expand fails on a run of 00 or ff that any other byte follows" with scenarios {
-  with_tool(() => {
-    _ = succeed("add d old")
-    expect run_command("expand d -", input: [0, 0, 0xff]) == CommandResult {
+  with_dictionary(() => {
+    expect run_command("expand lift.dict -", input: [0, 0, 0xff]) == CommandResult {
       exit_code: 1,
       stdout: "000000  firmware [] (not in the dictionary)\n000002  unused 1 byte of ff\n",
       stderr: "liftlog: 1 firmware name could only be shown as raw bytes\n",
     }
 
-    expect run_command("expand d -", input: [0xff, 0xff, 0]) == CommandResult {
+    expect run_command("expand lift.dict -", input: [0xff, 0xff, 0]) == CommandResult {
       exit_code: 1,
       stdout: "000000  leftover [ff ff 00] (not a whole record)\n",
       stderr: "liftlog: 1 leftover could only be shown as raw bytes\n",
@@ -354,13 +371,12 @@ test "expand fails on a run of 00 or ff that any other byte follows" with scenar
 test "entries, firmware names and leftovers that are shown as bytes are counted apart"
     with scenarios {
   start = concat([firmware("2.5.0"), door(3, floor: 7)])
-  with_tool(() => {
-    _ = succeed("add d old new")
-    expect run_command("expand d -", input: start + [101] + erased(65_524)).stderr
+  with_dictionary(() => {
+    expect run_command("expand lift.dict -", input: start + [101] + erased(65_524)).stderr
       == "liftlog: 1 leftover could only be shown as raw bytes\n"
 
     gap = concat([start, zeros(4), door(3, floor: 2), cut_short(door(3, floor: 2))])
-    expect run_command("expand d -", input: gap) == CommandResult {
+    expect run_command("expand lift.dict -", input: gap) == CommandResult {
       exit_code: 1,
       stdout: """
         000000  firmware 2.5.0
@@ -387,9 +403,8 @@ test "a long run of 00 or ff in a leftover is shown by its size" with scenarios 
     ),
   )
 
-  with_tool(() => {
-    _ = succeed("add d old new")
-    expect run_command("expand d -", input: start + leftover) == CommandResult {
+  with_dictionary(() => {
+    expect run_command("expand lift.dict -", input: start + leftover) == CommandResult {
       exit_code: 1,
       stdout: """
         000000  firmware 2.5.0
@@ -400,7 +415,7 @@ test "a long run of 00 or ff in a leftover is shown by its size" with scenarios 
       stderr: "liftlog: 1 leftover could only be shown as raw bytes\n",
     }
 
-    expect run_command("summary d -", input: start + leftover).stdout
+    expect run_command("summary lift.dict -", input: start + leftover).stdout
       .ends_with("-: 1 entry, {size} leftover bytes at 00000b\n")
   })
 }
@@ -408,9 +423,8 @@ test "a long run of 00 or ff in a leftover is shown by its size" with scenarios 
 test "a raw entry and a firmware's name show every byte of a long run" with scenarios {
   dump = firmware(erased(17)) + record(9, erased(17))
   shown = List.filled(17, "ff").join(" ")
-  with_tool(() => {
-    _ = succeed("add d old")
-    expect run_command("expand d -", input: dump).stdout == """
+  with_dictionary(() => {
+    expect run_command("expand lift.dict -", input: dump).stdout == """
       000000  firmware [{shown}] (not in the dictionary)
       000013      9  raw [{shown}] (unknown release)
 
@@ -420,10 +434,9 @@ test "a raw entry and a firmware's name show every byte of a long run" with scen
 
 test "unused flash is one line, and doesn't make expand fail" with scenarios {
   fill = each(u8(0), u8(0xff))
-  with_tool(() => {
-    _ = succeed("add d old")
+  with_dictionary(() => {
     image = concat([firmware("2.4.0"), door(3, floor: 2), List.filled(65_525, fill)])
-    expect run_command("expand d -", input: image) == CommandResult {
+    expect run_command("expand lift.dict -", input: image) == CommandResult {
       stdout: """
         000000  firmware 2.4.0
         000007    101  Door closing at floor 2
@@ -436,10 +449,9 @@ test "unused flash is one line, and doesn't make expand fail" with scenarios {
 
 test "unused flash warns if the record before it ends in the same byte" with scenarios {
   (fill, floor) = each((u8(0), 0), (u8(0xff), -1))
-  with_tool(() => {
-    _ = succeed("add d old")
+  with_dictionary(() => {
     image = concat([firmware("2.4.0"), cut_short(door(1, floor: 1)), List.filled(1014, fill)])
-    expect run_command("expand d -", input: image) == CommandResult {
+    expect run_command("expand lift.dict -", input: image) == CommandResult {
       stdout: """
         000000  firmware 2.4.0
         000007    101  Door opening at floor {floor}
@@ -451,11 +463,10 @@ test "unused flash warns if the record before it ends in the same byte" with sce
 }
 
 test "unused flash doesn't excuse what came before it" with scenarios {
-  with_tool(() => {
-    _ = succeed("add d old new")
+  with_dictionary(() => {
     misfits =
       concat([brake(), firmware("2.5.0"), chain(0b10), undersized_door(), chain(0b101), zeros(1)])
-    expect run_command("expand d -", input: misfits) == CommandResult {
+    expect run_command("expand lift.dict -", input: misfits) == CommandResult {
       exit_code: 1,
       stdout: """
         000000    104  raw [] (no release recorded yet)
@@ -470,7 +481,7 @@ test "unused flash doesn't excuse what came before it" with scenarios {
     }
 
     gap = concat([firmware("2.4.0"), zeros(2), door(3, floor: 2), zeros(5)])
-    expect run_command("expand d -", input: gap) == CommandResult {
+    expect run_command("expand lift.dict -", input: gap) == CommandResult {
       exit_code: 1,
       stdout: """
         000000  firmware 2.4.0
@@ -500,9 +511,8 @@ fn image_of(pieces: [Piece]) -> List<u8> {
 test "a line says unused exactly when all of the bytes from it on are" (pieces: Pieces)
     with scenarios {
   image = image_of(pieces)
-  with_tool(() => {
-    _ = succeed("add d old")
-    outcome = run_command("expand d -", input: image)
+  with_dictionary(() => {
+    outcome = run_command("expand lift.dict -", input: image)
     lines = outcome.stdout.lines()
     starts = lines.map(line => line[..6].parse_digits(16) else panic("a line has no offset"))
     expect (starts + [image.size])[0] == 0
@@ -532,9 +542,8 @@ test "expand fails exactly when it shows any bytes, in any kind of record" (reco
     dump.extend(if kind is :firmware { firmware(payload) } else { record(102, payload) })
   }
 
-  with_tool(() => {
-    _ = succeed("add d old")
-    outcome = run_command("expand d -", input: dump)
+  with_dictionary(() => {
+    outcome = run_command("expand lift.dict -", input: dump)
     lines = outcome.stdout.lines()[3..]
 
     // Nameless firmware records at the end are all zeros, so they share one line as unused flash.
@@ -555,9 +564,8 @@ test "a changed byte never crashes expand, or hides the entries before it" (posi
   var damaged = copy upgrade_dump
   at = sound_dump.size + Int(position) % (damaged.size - sound_dump.size)
   damaged[at] = byte
-  with_tool(() => {
-    _ = succeed("add d old new")
-    outcome = run_command("expand d -", input: damaged)
+  with_dictionary(() => {
+    outcome = run_command("expand lift.dict -", input: damaged)
     expect outcome.exit_code == if outcome.stdout.contains("] (") { 1 } else { 0 }
     expect outcome.stdout.lines()[2] == "00000b    104  Brake released"
   })
@@ -579,108 +587,65 @@ test "after each add, list and expand agree with a plain model" (
       for at, sketch in batch { write_file("t{at}", sketch.file()) }
       after = model.added(kept, batch)
       files = if batch.size == 1 { "t0" } else { "t0 t1" }
-      expect run_command("add d {files}").exit_code == if after is none { 1 } else { 0 }
+      expect run_command("add lift.dict {files}").exit_code == if after is none { 1 } else { 0 }
 
       if after is some(releases) { kept = releases }
       if kept.is_empty() {
-        expect read_file_bytes("d") is none
+        expect read_file_bytes("lift.dict") is none
         continue
       }
 
-      expect succeed("list d") == model.listed(kept)
-      outcome = run_command("expand d dump")
+      expect succeed("list lift.dict") == model.listed(kept)
+      outcome = run_command("expand lift.dict dump")
       expect outcome.stdout == Dump { events, unused }.lines(kept)
       expect outcome.exit_code == if outcome.stdout.contains("raw [") { 1 } else { 0 }
     }
   })
 }
 
-const templates_2_9 = """
-  release 2.9.0
-  states door
-    0 closed
-    1 opening
-    2 open
-    3 closing
-  flags chain
-    0 pit switch
-    1 governor
-    2 car gate
-  message 101 Door \{u8 states door} at floor \{i8}
-  message 102 Safety chain open: \{u8 flags chain}
-  message 103 Stopped \{i16 decimals 1} mm off level
-  message 104 Brake released
-  """
+const updated_dump: List<u8> = concat([
+  firmware("2.4.0"),
+  door(3, floor: 7),
+  brake(),
+  door(3, floor: 7),
+  firmware("2.5.0"),
+  door(3, floor: 7),
+  stopped(22),
+  door(4, floor: 7),
+  door(3, floor: 7),
+  door(1, floor: 10),
+  stopped(22),
+  door(2, floor: 2),
+  door(3, floor: 7),
+  door(4, floor: 7),
+])
 
-const templates_2_10 = """
-  release 2.10.0
-  states door
-    0 closed
-    1 opening
-    2 open
-    3 nudging
-    4 closing
-  flags chain
-    0 pit switch
-    1 governor
-    2 car gate
-  message 101 Door \{u8 states door} at floor \{i8}
-  message 102 Safety chain open: \{u8 flags chain}
-  message 103 Stopped \{i16 decimals 1} mm off level
-  message 105 Drive fault \{u16 hex} after \{u32} starts
-  """
-
-// The releases' order in the dictionary isn't that of their names.
-fn with_two_cars(scene: fn()) {
-  with_tool(() => {
-    write_file("2.9.0.txt", templates_2_9)
-    write_file("2.10.0.txt", templates_2_10)
-    expect succeed("add lift.dict 2.9.0.txt 2.10.0.txt")
-      == "added 2.9.0: 4 messages, 4 new\nadded 2.10.0: 4 messages, 1 new\n"
-    write_file("car1.dump", concat([
-      firmware("2.9.0"),
-      door(3, floor: 7),
-      brake(),
-      door(3, floor: 7),
-      firmware("2.10.0"),
-      door(3, floor: 7),
-      stopped(22),
-      door(4, floor: 7),
-      door(3, floor: 7),
-      door(1, floor: 10),
-      stopped(22),
-      door(2, floor: 2),
-      door(3, floor: 7),
-      door(4, floor: 7),
-    ]))
-    write_file("car2.dump", concat([
-      door(3, floor: 7),
-      firmware("2.10.0"),
-      stopped(100),
-      stopped(-32_574),
-      stopped(5),
-      record(105, [2, 1, 9, 0, 0, 0]),
-      record(105, [42, 0, 9, 0, 0, 0]),
-      chain(0b101),
-      chain(0),
-      firmware("2.9.0"),
-      brake(),
-      door(3, floor: 1),
-      cut_short(door(1, floor: 1)),
-    ]))
-    scene()
-  })
-}
+const rolled_back_dump: List<u8> = concat([
+  door(3, floor: 7),
+  firmware("2.5.0"),
+  stopped(100),
+  stopped(-32_574),
+  stopped(5),
+  drive_fault(0x102, starts: 9),
+  drive_fault(0x2a, starts: 9),
+  chain(0b101),
+  chain(0),
+  firmware("2.4.0"),
+  brake(),
+  door(3, floor: 1),
+  cut_short(door(1, floor: 1)),
+])
 
 test "summary groups each release's entries, and lists their three commonest texts" with scenarios {
-  with_two_cars(() => {
-    expect run_command("summary lift.dict car1.dump") == CommandResult {
+  with_dictionary(() => {
+    write_file("updated.dump", updated_dump)
+    expect run_command("summary lift.dict updated.dump") == CommandResult {
       stdout: """
-        firmware 2.9.0: 3 entries
+        firmware 2.4.0: 3 entries
           2 x 101  Door closing at floor 7
           1 x 104  Brake released
 
-        firmware 2.10.0: 9 entries
+        firmware 2.5.0: 9 entries
           7 x 101  Door \{door} at floor 2..10
               3 x Door nudging at floor 7
               2 x Door closing at floor 7
@@ -688,7 +653,7 @@ test "summary groups each release's entries, and lists their three commonest tex
               1 more
           2 x 103  Stopped 2.2 mm off level
 
-        car1.dump: 12 entries
+        updated.dump: 12 entries
 
         """,
     }
@@ -696,17 +661,19 @@ test "summary groups each release's entries, and lists their three commonest tex
 }
 
 test "summary counts several dumps together, and lists as many texts as --top says" with scenarios {
-  with_two_cars(() => {
-    expect run_command("summary lift.dict car1.dump car2.dump --top 1") == CommandResult {
+  with_dictionary(() => {
+    write_file("updated.dump", updated_dump)
+    write_file("rolled_back.dump", rolled_back_dump)
+    expect run_command("summary lift.dict updated.dump rolled_back.dump --top 1") == CommandResult {
       exit_code: 1,
       stdout: """
-        firmware 2.9.0: 5 entries
+        firmware 2.4.0: 5 entries
           3 x 101  Door \{door} at floor 1..7
               2 x Door closing at floor 7
               1 more
           2 x 104  Brake released
 
-        firmware 2.10.0: 16 entries
+        firmware 2.5.0: 16 entries
           7 x 101  Door \{door} at floor 2..10
               3 x Door nudging at floor 7
               4 more
@@ -716,15 +683,15 @@ test "summary counts several dumps together, and lists as many texts as --top sa
           2 x 102  Safety chain open: \{chain}
               1 x Safety chain open: <none>
               1 more
-          2 x 105  Drive fault 0x002a..0x0102 after 9 starts
+          2 x 205  Drive fault 0x002a..0x0102 after 9 starts
               1 x Drive fault 0x002a after 9 starts
               1 more
 
         no release recorded yet: 1 entry
           1 x 101  raw [03 07] (no release recorded yet)
 
-        car1.dump: 12 entries
-        car2.dump: 10 entries, 3 leftover bytes at 00003b
+        updated.dump: 12 entries
+        rolled_back.dump: 10 entries, 3 leftover bytes at 00003c
 
         """,
       stderr: "liftlog: 1 entry and 1 leftover could only be shown as raw bytes\n",
@@ -733,15 +700,16 @@ test "summary counts several dumps together, and lists as many texts as --top sa
 }
 
 test "a summary's ties go by number, and then by text" with scenarios {
-  with_two_cars(() => {
-    expect run_command("summary lift.dict car2.dump") == CommandResult {
+  with_dictionary(() => {
+    write_file("rolled_back.dump", rolled_back_dump)
+    expect run_command("summary lift.dict rolled_back.dump") == CommandResult {
       exit_code: 1,
       stdout: """
-        firmware 2.9.0: 2 entries
+        firmware 2.4.0: 2 entries
           1 x 101  Door closing at floor 1
           1 x 104  Brake released
 
-        firmware 2.10.0: 7 entries
+        firmware 2.5.0: 7 entries
           3 x 103  Stopped -3257.4..10.0 mm off level
               1 x Stopped -3257.4 mm off level
               1 x Stopped 0.5 mm off level
@@ -749,14 +717,14 @@ test "a summary's ties go by number, and then by text" with scenarios {
           2 x 102  Safety chain open: \{chain}
               1 x Safety chain open: <none>
               1 x Safety chain open: pit switch + car gate
-          2 x 105  Drive fault 0x002a..0x0102 after 9 starts
+          2 x 205  Drive fault 0x002a..0x0102 after 9 starts
               1 x Drive fault 0x002a after 9 starts
               1 x Drive fault 0x0102 after 9 starts
 
         no release recorded yet: 1 entry
           1 x 101  raw [03 07] (no release recorded yet)
 
-        car2.dump: 10 entries, 3 leftover bytes at 00003b
+        rolled_back.dump: 10 entries, 3 leftover bytes at 00003c
 
         """,
       stderr: "liftlog: 1 entry and 1 leftover could only be shown as raw bytes\n",
@@ -766,41 +734,53 @@ test "a summary's ties go by number, and then by text" with scenarios {
 
 test "a summary keeps the entries of a release in doubt apart" with scenarios {
   dump = concat([
-    firmware("2.9.0"),
+    firmware("2.4.0"),
     door(3, floor: 2),
-    flipped_firmware("2.10.0"),
+    flipped_firmware("2.5.0"),
     door(3, floor: 2),
     undersized_door(),
     stopped(22),
     chain(0b1),
     chain(0b10),
-    firmware("2.9.0"),
+    firmware("2.4.0"),
     door(3, floor: 2),
-    firmware("2.10.0"),
+    firmware("2.5.0"),
   ])
-  with_two_cars(() => {
+  with_dictionary(() => {
     expect run_command("summary lift.dict -", input: dump) == CommandResult {
       exit_code: 1,
       stdout: """
-        firmware 2.9.0: 2 entries
+        firmware 2.4.0: 2 entries
           2 x 101  Door closing at floor 2
 
-        firmware 2.9.0 (release in doubt): 6 entries
+        firmware 2.4.0 (release in doubt): 6 entries
           2 x 102  Safety chain open: \{chain}
               1 x Safety chain open: governor (release in doubt)
               1 x Safety chain open: pit switch (release in doubt)
-          1 x 1  raw [32 2e 31 30 2e 30] (not a message of this release)
+          1 x 1  raw [32 2e 35 2e 30] (not a message of this release)
           1 x 101  Door closing at floor 2 (release in doubt)
           1 x 101  raw [03] (wrong size for this message)
           1 x 103  Stopped 2.2 mm off level
 
-        firmware 2.10.0: 0 entries
+        firmware 2.5.0: 0 entries
 
         -: 8 entries
 
         """,
       stderr: "liftlog: 2 entries could only be shown as raw bytes\n",
     }
+  })
+}
+
+test "a summary has known releases in the order that they were added, and not by name"
+    with scenarios {
+  (first, second) = each(("2.9.0", "2.10.0"), ("2.10.0", "2.9.0"))
+  with_tool(() => {
+    for name in [first, second] { write_file(name, "release {name}") }
+    _ = succeed("add lift.dict {first} {second}")
+    write_file("dump", firmware(second) + firmware(first))
+    expect succeed("summary lift.dict dump")
+      == "firmware {first}: 0 entries\n\nfirmware {second}: 0 entries\n\ndump: 0 entries\n"
   })
 }
 
@@ -812,15 +792,15 @@ test "a summary has unknown releases after known ones, by their names' bytes" wi
     door(3, floor: 2),
     brake(),
     firmware("10.0"),
-    firmware("2.10.0"),
+    firmware("2.5.0"),
     door(1, floor: 0),
     zeros(6),
   ])
-  with_two_cars(() => {
+  with_dictionary(() => {
     expect run_command("summary lift.dict -", input: dump) == CommandResult {
       exit_code: 1,
       stdout: """
-        firmware 2.10.0: 1 entry
+        firmware 2.5.0: 1 entry
           1 x 101  Door opening at floor 0
 
         firmware 10.0 (not in the dictionary): 0 entries
@@ -840,12 +820,12 @@ test "a summary has unknown releases after known ones, by their names' bytes" wi
 }
 
 test "a summary has a line for an empty dump, and warns of a cut without failing" with scenarios {
-  dump = concat([firmware("2.9.0"), repeated(brake(), 1200), zeros(4)])
-  with_two_cars(() => {
+  dump = concat([firmware("2.4.0"), repeated(brake(), 1200), zeros(4)])
+  with_dictionary(() => {
     write_file("empty.dump", "")
     expect run_command("summary lift.dict empty.dump -", input: dump) == CommandResult {
       stdout: """
-        firmware 2.9.0: 1,200 entries
+        firmware 2.4.0: 1,200 entries
           1,200 x 104  Brake released
 
         empty.dump: 0 entries
@@ -857,14 +837,22 @@ test "a summary has a line for an empty dump, and warns of a cut without failing
 }
 
 test "summary prints nothing for a wrong argument, or a file that can't be used" with scenarios {
-  with_two_cars(() => {
-    expect run_command("summary lift.dict car1.dump missing.dump")
+  with_dictionary(() => {
+    write_file("updated.dump", updated_dump)
+    write_file("rolled_back.dump", rolled_back_dump)
+    expect run_command("summary lift.dict updated.dump missing.dump")
       == failure(2, "missing.dump: no such file or folder")
-    expect run_command("summary car1.dump car1.dump")
-      == failure(2, "car1.dump: this isn't a dictionary")
-    expect run_command("summary lift.dict - car1.dump -")
+    expect run_command("summary updated.dump updated.dump")
+      == failure(2, "updated.dump: this isn't a dictionary")
+    expect run_command("summary lift.dict - updated.dump -")
       == failure(2, "only one dump can be -, since standard input is only read once")
-    for rest in ["", "car2.dump .", "car1.dump --top 0", "car1.dump --top -1", "- --top x"] {
+    for rest in [
+      "",
+      "rolled_back.dump .",
+      "updated.dump --top 0",
+      "updated.dump --top -1",
+      "- --top x",
+    ] {
       outcome = run_command("summary lift.dict {rest}")
       expect outcome.exit_code == 2 and outcome.stdout == "" and outcome.stderr != ""
     }
@@ -874,13 +862,13 @@ test "summary prints nothing for a wrong argument, or a file that can't be used"
 type Sketches = List<Sketch> where 1 <= it.size <= 5
 type Top = Int where 1 <= it <= 4
 
-// Adds those that don't clash to the dictionary d, and returns them.
+// Adds those that don't clash to lift.dict, and returns them.
 fn add_each(sketches: [Sketch]) -> List<Sketch> {
   var kept = List<Sketch>()
   for sketch in sketches {
     kept = model.added(kept, [sketch]) else continue
     write_file("t", sketch.file())
-    _ = succeed("add d t")
+    _ = succeed("add lift.dict t")
   }
 
   kept
@@ -897,9 +885,9 @@ test "summary agrees with a plain model, in whatever order the dumps are given" 
     kept = add_each(sketches)
     for at, dump in dumps { write_file("{at}", dump.bytes()) }
     var order = List.filled_by(dumps.size, at => at)
-    exit_code = order.map(at => run_command("expand d {at}").exit_code).max()
+    exit_code = order.map(at => run_command("expand lift.dict {at}").exit_code).max()
     for _ in 0..2 {
-      outcome = run_command("summary d {order.map(at => "{at}").join(" ")} --top {top}")
+      outcome = run_command("summary lift.dict {order.map(at => "{at}").join(" ")} --top {top}")
       last_lines = order.map(at => dumps[at].last_line("{at}")).join("")
       expect outcome.stdout == model.summarized(kept, dumps, top) + last_lines
       expect outcome.exit_code == exit_code
@@ -912,10 +900,9 @@ test "of any bytes, a summary counts just the entries that expand shows" (pieces
     with scenarios {
   image = image_of(pieces)
   option = each("", "--running 2.4.0")
-  with_tool(() => {
-    _ = succeed("add d old")
-    expanded = run_command("expand d - {option}", input: image)
-    outcome = run_command("summary d - --top 1000 {option}", input: image)
+  with_dictionary(() => {
+    expanded = run_command("expand lift.dict - {option}", input: image)
+    outcome = run_command("summary lift.dict - --top 1000 {option}", input: image)
     expect outcome.exit_code == expanded.exit_code and outcome.stderr == expanded.stderr
 
     entries = expanded.stdout.lines().filter_map(line => {
@@ -968,24 +955,23 @@ fn dump_of(parts: [Part]) -> List<u8> {
 test "of any dumps, standard error counts each kind of line that shows bytes" (images: Images)
     with scenarios {
   option = each("", "--running 2.5.0")
-  with_tool(() => {
-    _ = succeed("add d old new")
+  with_dictionary(() => {
     var names = "", expanded = ""
     for at, parts in images {
       write_file("{at}", dump_of(parts))
-      outcome = run_command("expand d {at} {option}")
+      outcome = run_command("expand lift.dict {at} {option}")
       expect outcome.stderr == model.complaint(outcome.stdout)
       names.add(" {at}")
       expanded.add(outcome.stdout)
     }
 
-    expect run_command("summary d{names} {option}").stderr == model.complaint(expanded)
+    expect run_command("summary lift.dict{names} {option}").stderr == model.complaint(expanded)
   })
 }
 
 test "a summary tells firmwares apart by their bytes, and shows them as expand does"
     with scenarios {
-  with_two_cars(() => {
+  with_dictionary(() => {
     dump = concat([
       firmware([0xff]),
       firmware("[ff]"),
@@ -1016,12 +1002,13 @@ test "a summary tells firmwares apart by their bytes, and shows them as expand d
 test "states with one name are one text in a summary, and every count has commas" with scenarios {
   with_tool(() => {
     write_file("t", "release 1\nstates s\n0 idle\n1 idle\nmessage 1000 \{u8 states s}")
-    _ = succeed("add d t")
+    _ = succeed("add lift.dict t")
     states = List.filled_by(4004, at => record(1000, [u8(at % 4)]))
     write_file("two", concat([firmware("1"), states[..2].join([])]))
     write_file("all", concat([firmware("1"), states.join([]), List.filled(1000, u8(0x80))]))
-    expect succeed("summary d two") == "firmware 1: 2 entries\n  2 x 1000  idle\n\ntwo: 2 entries\n"
-    expect run_command("summary d all --top 1").stdout == """
+    expect succeed("summary lift.dict two")
+      == "firmware 1: 2 entries\n  2 x 1000  idle\n\ntwo: 2 entries\n"
+    expect run_command("summary lift.dict all --top 1").stdout == """
       firmware 1: 4,004 entries
         4,004 x 1000  \{s}
             2,002 x idle
@@ -1033,40 +1020,19 @@ test "states with one name are one text in a summary, and every count has commas
   })
 }
 
-// The logs of both cars have wrapped.
-fn with_wrapped_logs(scene: fn()) {
-  both = "message 101 Door \{u8 states door} at floor \{i8}\n"
-    + "message 103 Stopped \{i16 decimals 1} mm off level\n"
-  with_tool(() => {
-    write_file(
-      "2.4.0.txt",
-      "release 2.4.0\nstates door\n2 open\n3 closing\n{both}message 104 Brake released\n",
-    )
-    write_file("2.5.0.txt", "release 2.5.0\nstates door\n2 open\n3 nudging\n4 closing\n{both}")
-    expect succeed("add lift.dict 2.4.0.txt 2.5.0.txt")
-      == "added 2.4.0: 3 messages, 3 new\nadded 2.5.0: 2 messages, 0 new\n"
-    write_file("car1.dump", door(3, floor: 7) + stopped(22))
-    write_file("car2.dump", concat([
-      door(3, floor: 7),
-      brake(),
-      door(4, floor: 2),
-      stopped(5),
-      cut_short(door(3, floor: 2)),
-    ]))
-    write_file("whole.dump", concat([
-      firmware("2.4.0"),
-      door(3, floor: 7),
-      firmware("2.5.0"),
-      door(3, floor: 9),
-    ]))
-    write_file("blank.dump", zeros(8))
-    scene()
-  })
-}
+const wrapped_dump: List<u8> = door(3, floor: 7) + stopped(22)
+
+// 2.5.0 has no message for the brake.
+const damaged_wrapped_dump: List<u8> =
+  concat([door(3, floor: 7), brake(), door(4, floor: 2), stopped(5), cut_short(door(3, floor: 2))])
+
+const whole_dump: List<u8> =
+  concat([firmware("2.4.0"), door(3, floor: 7), firmware("2.5.0"), door(3, floor: 9)])
 
 test "expand reads a wrapped log as the running release, and says so" with scenarios {
-  with_wrapped_logs(() => {
-    expect succeed("expand lift.dict car1.dump --running 2.5.0") == """
+  with_dictionary(() => {
+    write_file("wrapped.dump", wrapped_dump)
+    expect succeed("expand lift.dict wrapped.dump --running 2.5.0") == """
       000000  firmware 2.5.0 (from --running)
       000000    101  Door nudging at floor 7
       000004    103  Stopped 2.2 mm off level
@@ -1085,9 +1051,11 @@ test "expand reads a wrapped log as the running release, and says so" with scena
   })
 }
 
-test "the running release's entries can be raw or in doubt, like any others" with scenarios {
-  with_wrapped_logs(() => {
-    expect run_command("expand lift.dict car2.dump --running 2.5.0") == CommandResult {
+test "the running release's entries can be raw, and then even those before are in doubt"
+    with scenarios {
+  with_dictionary(() => {
+    write_file("damaged.dump", damaged_wrapped_dump)
+    expect run_command("expand lift.dict damaged.dump --running 2.5.0") == CommandResult {
       exit_code: 1,
       stdout: """
         000000  firmware 2.5.0 (from --running)
@@ -1114,7 +1082,7 @@ const swallowed_update: List<u8> =
 test "damage in a wrapped log puts the running release in doubt from its first entry"
     with scenarios {
   dumps = "flipped.dump cut.dump sound.dump"
-  with_wrapped_logs(() => {
+  with_dictionary(() => {
     write_file("flipped.dump", flipped_update)
     write_file("cut.dump", swallowed_update)
     write_file("sound.dump", door(2, floor: 0) + zeros(3))
@@ -1154,7 +1122,9 @@ test "damage in a wrapped log puts the running release in doubt from its first e
 }
 
 test "expand doesn't mention --running for a dump that doesn't need it" with scenarios {
-  with_wrapped_logs(() => {
+  with_dictionary(() => {
+    write_file("whole.dump", whole_dump)
+    write_file("blank.dump", zeros(8))
     expect succeed("expand lift.dict whole.dump --running {each("2.4.0", "2.5.0")}") == """
       000000  firmware 2.4.0
       000007    101  Door closing at floor 7
@@ -1173,8 +1143,12 @@ test "expand doesn't mention --running for a dump that doesn't need it" with sce
 }
 
 test "summary counts wrapped logs under the running release, and says which" with scenarios {
-  dumps = "car1.dump whole.dump car2.dump blank.dump"
-  with_wrapped_logs(() => {
+  dumps = "wrapped.dump whole.dump damaged.dump blank.dump"
+  with_dictionary(() => {
+    write_file("wrapped.dump", wrapped_dump)
+    write_file("damaged.dump", damaged_wrapped_dump)
+    write_file("whole.dump", whole_dump)
+    write_file("blank.dump", zeros(8))
     expect run_command("summary lift.dict {dumps} --running 2.5.0") == CommandResult {
       exit_code: 1,
       stdout: """
@@ -1194,9 +1168,9 @@ test "summary counts wrapped logs under the running release, and says which" wit
           1 x 103  Stopped 0.5 mm off level
           1 x 104  raw [] (not a message of this release)
 
-        car1.dump: 2 entries, read as 2.5.0
+        wrapped.dump: 2 entries, read as 2.5.0
         whole.dump: 2 entries
-        car2.dump: 4 entries, read as 2.5.0, 3 leftover bytes at 00000e
+        damaged.dump: 4 entries, read as 2.5.0, 3 leftover bytes at 00000e
         blank.dump: 0 entries
 
         """,
@@ -1206,7 +1180,8 @@ test "summary counts wrapped logs under the running release, and says which" wit
 }
 
 test "--running adds no empty section, even if all of its entries are in doubt" with scenarios {
-  with_wrapped_logs(() => {
+  with_dictionary(() => {
+    write_file("blank.dump", zeros(8))
     expect succeed("summary lift.dict blank.dump --running 2.5.0") == "blank.dump: 0 entries\n"
     expect run_command("summary lift.dict - --running 2.5.0", input: brake() + zeros(1)).stdout
       == """
@@ -1239,7 +1214,7 @@ test "entries from before a change of firmware stay raw, whatever is running" wi
     concat([cut_short(firmware("2.5.0"), by_bytes: 3), erased(9)]),
   )
   dump = concat([door(3, floor: 7), change])
-  with_wrapped_logs(() => {
+  with_dictionary(() => {
     outcome = run_command("expand lift.dict - --running 2.5.0", input: dump)
     expect outcome.stdout.starts_with("000000    101  raw [03 07] (no release recorded yet)\n")
     expect outcome == run_command("expand lift.dict -", input: dump)
@@ -1249,8 +1224,10 @@ test "entries from before a change of firmware stay raw, whatever is running" wi
 }
 
 test "a running release that isn't in the dictionary is refused, needed or not" with scenarios {
-  command = "{each("expand", "summary")} lift.dict {each("whole.dump", "car1.dump")}"
-  with_wrapped_logs(() => {
+  command = "{each("expand", "summary")} lift.dict {each("whole.dump", "wrapped.dump")}"
+  with_dictionary(() => {
+    write_file("wrapped.dump", wrapped_dump)
+    write_file("whole.dump", whole_dump)
     expect run_command("{command} --running 2.6.0") == failure(2, "lift.dict has no release 2.6.0")
   })
 }
@@ -1266,7 +1243,7 @@ test "with --running, expand and summary agree with a plain model" (sketches: Sk
     var exit_code = 0
     for at, dump in dumps {
       write_file("{at}", dump.bytes())
-      outcome = run_command("expand d {at} {option}")
+      outcome = run_command("expand lift.dict {at} {option}")
       expect outcome.stdout == dump.lines(kept, running)
       expect outcome.exit_code == if outcome.stdout.contains("] (") { 1 } else { 0 }
       exit_code = max(exit_code, outcome.exit_code)
@@ -1274,7 +1251,7 @@ test "with --running, expand and summary agree with a plain model" (sketches: Sk
 
     var order = List.filled_by(dumps.size, at => at)
     rng.shuffle(edit order)
-    outcome = run_command("summary d {order.map(at => "{at}").join(" ")} {option}")
+    outcome = run_command("summary lift.dict {order.map(at => "{at}").join(" ")} {option}")
     last_lines = order.map(at => dumps[at].last_line("{at}", running)).join("")
     expect outcome.stdout == model.summarized(kept, dumps, 3, running) + last_lines
     expect outcome.exit_code == exit_code
@@ -1285,10 +1262,9 @@ test "of any bytes, the output names --running exactly if that changed it" (piec
     with scenarios {
   (command, notice) = each(("expand", " (from --running)\n"), ("summary", ", read as 2.5.0"))
   image = concat([each<List<u8>>([], door(3, floor: 7)), image_of(pieces)])
-  with_tool(() => {
-    _ = succeed("add d old new")
-    plain = run_command("{command} d -", input: image)
-    told = run_command("{command} d - --running 2.5.0", input: image)
+  with_dictionary(() => {
+    plain = run_command("{command} lift.dict -", input: image)
+    told = run_command("{command} lift.dict - --running 2.5.0", input: image)
     if told.stdout.contains(notice) {
       expect plain.stdout.contains("(no release recorded yet)")
         and not plain.stdout.contains("firmware")
@@ -1304,9 +1280,8 @@ test "with --running, names are all marked if any bytes are shown, and otherwise
 ) with scenarios {
   command = each("expand", "summary --top 100")
   dump = dump_of([Part.door] + parts)
-  with_tool(() => {
-    _ = succeed("add d old new")
-    outcome = run_command("{command} d - --running 2.5.0", input: dump)
+  with_dictionary(() => {
+    outcome = run_command("{command} lift.dict - --running 2.5.0", input: dump)
     if outcome.stdout.contains("(from --running)") or outcome.stdout.contains(", read as") {
       for line in outcome.stdout.lines() {
         has_name = (line.contains("Door") or line.contains("chain")) and not line.contains(`{`)
@@ -1320,8 +1295,8 @@ test "with --running, names are all marked if any bytes are shown, and otherwise
 
 // Returns the releases and the message numbers in a sample, in order.
 fn outline_of_sample(options: Str) -> Text {
-  _ = succeed("sample d -o dump --replace {options}")
-  succeed("expand d dump")
+  _ = succeed("sample lift.dict -o dump --replace {options}")
+  succeed("expand lift.dict dump")
     .lines()
     .map(line => {
       words = line.words().list()
@@ -1331,8 +1306,7 @@ fn outline_of_sample(options: Str) -> Text {
 }
 
 test "a sample has every message of every release, unless it's told otherwise" with scenarios {
-  with_tool(() => {
-    _ = succeed("add d old new")
+  with_dictionary(() => {
     expect outline_of_sample("") == "2.4.0 101 102 103 104 2.5.0 101 102 103 205"
     expect outline_of_sample("-r 2.5.0 -r 2.4.0 -r 2.5.0 -n 0") == "2.5.0 2.4.0 2.5.0"
     expect outline_of_sample("-n 20").words().count() == 42
@@ -1340,10 +1314,9 @@ test "a sample has every message of every release, unless it's told otherwise" w
 }
 
 test "a sample depends on its seed alone" with scenarios {
-  with_tool(() => {
-    _ = succeed("add d old new")
+  with_dictionary(() => {
     for options in ["-o a --seed 5", "-o b --seed 5", "-o c --seed 6"] {
-      _ = succeed("sample d {options}")
+      _ = succeed("sample lift.dict {options}")
     }
 
     expect read_file_bytes("a") == read_file_bytes("b")
@@ -1353,31 +1326,30 @@ test "a sample depends on its seed alone" with scenarios {
 
 test "sample refuses an unknown release, and spares the dictionary and the terminal"
     with scenarios {
-  with_tool(() => {
-    _ = succeed("add d old")
-    expect run_command("sample d -r 2.5.0") == failure(2, "d has no release 2.5.0")
-    before = read_file_bytes("d")
-    expect run_command(each("sample d -o ./d", "sample d -o ./d --replace"))
-      == failure(2, "--out is the dictionary, which even --replace won't overwrite")
-    expect read_file_bytes("d") == before
-    expect run_command("sample d", has_terminal: true).exit_code == 2
+  with_dictionary(() => {
+    expect run_command("sample lift.dict -r 2.6.0") == failure(2, "lift.dict has no release 2.6.0")
+    before = read_file_bytes("lift.dict")
+    expect run_command(
+      each("sample lift.dict -o ./lift.dict", "sample lift.dict -o ./lift.dict --replace")
+    ) == failure(2, "--out is the dictionary, which even --replace won't overwrite")
+    expect read_file_bytes("lift.dict") == before
+    expect run_command("sample lift.dict", has_terminal: true).exit_code == 2
   })
 }
 
 test "sample leaves a file that exists alone, unless it's told to replace it" with scenarios {
   target = each("other.dict", "fault.dump", "empty")
-  with_tool(() => {
-    _ = succeed("add d old new")
-    _ = succeed("add other.dict old")
+  with_dictionary(() => {
+    _ = succeed("add other.dict 2.4.0.txt")
     write_file("fault.dump", upgrade_dump)
     write_file("empty", "")
     before = read_file_bytes(target)
-    expect run_command("sample d --out {target}")
+    expect run_command("sample lift.dict --out {target}")
       == failure(2, "{target} already exists, so choose another name, or add --replace")
     expect read_file_bytes(target) == before
 
-    expect succeed("sample d --out {target} --replace") == ""
-    _ = succeed("sample d --out fresh")
+    expect succeed("sample lift.dict --out {target} --replace") == ""
+    _ = succeed("sample lift.dict --out fresh")
     expect read_file_bytes(target) == read_file_bytes("fresh")
   })
 }
@@ -1385,13 +1357,12 @@ test "sample leaves a file that exists alone, unless it's told to replace it" wi
 test "by any path, sample saves a file only if it's missing" with scenarios {
   out = each("dump", "./dump", "link", "link_to_link")
   had = each(true, false)
-  with_tool(() => {
-    _ = succeed("add d old")
-    _ = succeed("sample d -o expected")
+  with_dictionary(() => {
+    _ = succeed("sample lift.dict -o expected")
     file_details.make_symlink("dump", "link")
     file_details.make_symlink("link", "link_to_link")
     if had { write_file("dump", upgrade_dump) }
-    outcome = run_command("sample d -o {out}")
+    outcome = run_command("sample lift.dict -o {out}")
     if had {
       expect outcome.exit_code == 2 and outcome.stderr.contains("--replace")
       expect read_file_bytes("dump") == copy upgrade_dump
@@ -1405,13 +1376,12 @@ test "by any path, sample saves a file only if it's missing" with scenarios {
 test "a file that arrives at any point during a sample is kept" with scenarios {
   out = each("dump", "link")
   operation = each(1..=40)
-  with_tool(() => {
-    _ = succeed("add d old")
+  with_dictionary(() => {
     file_details.make_symlink("dump", "link")
     (outcome, was_first) = sim.pause_at_file_operation(
       operation,
       1m,
-      () => run_command("sample d -o {out}"),
+      () => run_command("sample lift.dict -o {out}"),
       _ => {
         is_free = read_file_bytes("dump") is none
         write_file("dump", upgrade_dump)
@@ -1427,35 +1397,34 @@ test "a file that arrives at any point during a sample is kept" with scenarios {
 }
 
 test "of two samples that want one name, only one gets it" with scenarios {
-  with_tool(() => {
-    _ = succeed("add d old")
-    check_concurrent("sample d -o dump --seed 1", "sample d -o dump --seed 2")
+  with_dictionary(() => {
+    check_concurrent("sample lift.dict -o dump --seed 1", "sample lift.dict -o dump --seed 2")
   })
 }
 
 test "whatever fails during a sample, a new file is whole or missing" with scenarios {
-  with_tool(() => {
-    _ = succeed("add d old")
-    check_all_or_nothing("sample d -o dump")
-  })
+  with_dictionary(() => { check_all_or_nothing("sample lift.dict -o dump") })
 }
 
 table Concurrent | arguments: Str {
-  add_old        | "add d old"
-  add_new        | "add d new"
-  add_clash      | "add d clash"
-  list           | "list d"
+  add_old        | "add lift.dict 2.4.0.txt"
+  add_new        | "add lift.dict 2.5.0.txt"
+  add_clash      | "add lift.dict clash.txt"
+  list           | "list lift.dict"
 }
 
 test "two commands at once act as if one ran after the other" with scenarios {
   first = each(Concurrent.all)
   second = each(Concurrent.all)
-  with_tool(() => check_concurrent(first.arguments, second.arguments))
+  with_tool(() => {
+    write_file("clash.txt", clashing_templates)
+    check_concurrent(first.arguments, second.arguments)
+  })
 }
 
 test "whatever fails during an add, the dictionary is the old one or the new one" with scenarios {
   with_tool(() => {
-    if each(false, true) { _ = succeed("add d old") }
-    check_all_or_nothing("add d old new")
+    if each(false, true) { _ = succeed("add lift.dict 2.4.0.txt") }
+    check_all_or_nothing("add lift.dict 2.4.0.txt 2.5.0.txt")
   })
 }
