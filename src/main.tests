@@ -5,6 +5,7 @@ import sim
 import server/scenarios {
   CommandResult, check_all_or_nothing, check_concurrent, read_file_bytes, run_command, write_file,
 }
+import ./damage { Pieces, dump_of }
 import ./model { Dump, Event, Flash, Sketch }
 import ./records {
   brake, chain, cut_short, door, drive_fault, erased, firmware, flipped_firmware, record, repeated,
@@ -495,22 +496,9 @@ test "unused flash doesn't excuse what came before it" with scenarios {
   })
 }
 
-// Pieces of a damaged image, whose runs may be anywhere, and may begin inside a record.
-type Piece = run(Flash) | other(u8) | release | door_at
-type Pieces = List<Piece> where it.size <= 8
-
-fn image_of(pieces: [Piece]) -> List<u8> {
-  pieces.flat_map(piece => match piece {
-    :run(flash) => flash.bytes()
-    :other(byte) => [byte]
-    :release => firmware("2.4.0")
-    :door_at => cut_short(door(1, floor: 1))
-  })
-}
-
 test "a line says unused exactly when all of the bytes from it on are" (pieces: Pieces)
     with scenarios {
-  image = image_of(pieces)
+  image = dump_of(pieces)
   with_dictionary(() => {
     outcome = run_command("expand lift.dict -", input: image)
     lines = outcome.stdout.lines()
@@ -898,7 +886,7 @@ test "summary agrees with a plain model, in whatever order the dumps are given" 
 
 test "of any bytes, a summary counts just the entries that expand shows" (pieces: Pieces)
     with scenarios {
-  image = image_of(pieces)
+  image = dump_of(pieces)
   option = each("", "--running 2.4.0")
   with_dictionary(() => {
     expanded = run_command("expand lift.dict - {option}", input: image)
@@ -921,44 +909,15 @@ test "of any bytes, a summary counts just the entries that expand shows" (pieces
   })
 }
 
-// What a dump of the example releases may hold. After a part that's cut, records are misread.
-type Part =
-  | door
-  | chain
-  | level
-  | misfit
-  | cut
-  | update
-  | damaged_update
-  | future
-  | nameless
-  | erased
-
-type Parts = List<Part> where it.size <= 8
-type Images = List<Parts> where 1 <= it.size <= 3
-
-fn dump_of(parts: [Part]) -> List<u8> {
-  parts.flat_map(part => match part {
-    :door => door(3, floor: 7)
-    :chain => chain(0b101)
-    :level => stopped(22)
-    :misfit => undersized_door()
-    :cut => cut_short(stopped(22))
-    :update => firmware("2.5.0")
-    :damaged_update => flipped_firmware("2.5.0")
-    :future => firmware("9.0")
-    :nameless => firmware("")
-    :erased => erased(10)
-  })
-}
+type Images = List<Pieces> where 1 <= it.size <= 3
 
 test "of any dumps, standard error counts each kind of line that shows bytes" (images: Images)
     with scenarios {
   option = each("", "--running 2.5.0")
   with_dictionary(() => {
     var names = "", expanded = ""
-    for at, parts in images {
-      write_file("{at}", dump_of(parts))
+    for at, pieces in images {
+      write_file("{at}", dump_of(pieces))
       outcome = run_command("expand lift.dict {at} {option}")
       expect outcome.stderr == model.complaint(outcome.stdout)
       names.add(" {at}")
@@ -1261,7 +1220,7 @@ test "with --running, expand and summary agree with a plain model" (sketches: Sk
 test "of any bytes, the output names --running exactly if that changed it" (pieces: Pieces)
     with scenarios {
   (command, notice) = each(("expand", " (from --running)\n"), ("summary", ", read as 2.5.0"))
-  image = concat([each<List<u8>>([], door(3, floor: 7)), image_of(pieces)])
+  image = concat([each<List<u8>>([], door(3, floor: 7)), dump_of(pieces)])
   with_dictionary(() => {
     plain = run_command("{command} lift.dict -", input: image)
     told = run_command("{command} lift.dict - --running 2.5.0", input: image)
@@ -1276,10 +1235,10 @@ test "of any bytes, the output names --running exactly if that changed it" (piec
 }
 
 test "with --running, names are all marked if any bytes are shown, and otherwise none is" (
-  parts: Parts,
+  pieces: Pieces,
 ) with scenarios {
   command = each("expand", "summary --top 100")
-  dump = dump_of([Part.door] + parts)
+  dump = door(3, floor: 7) + dump_of(pieces)
   with_dictionary(() => {
     outcome = run_command("{command} lift.dict - --running 2.5.0", input: dump)
     if outcome.stdout.contains("(from --running)") or outcome.stdout.contains(", read as") {
