@@ -515,7 +515,7 @@ test "a line says unused exactly when all of the bytes from it on are" (pieces: 
       }
     }
 
-    expect outcome.exit_code == if lines.any(line => line.contains("] (")) { 1 } else { 0 }
+    expect outcome.exit_code == model.exit_code(outcome.stdout)
   })
 }
 
@@ -554,7 +554,7 @@ test "a changed byte never crashes expand, or hides the entries before it" (posi
   damaged[at] = byte
   with_dictionary(() => {
     outcome = run_command("expand lift.dict -", input: damaged)
-    expect outcome.exit_code == if outcome.stdout.contains("] (") { 1 } else { 0 }
+    expect outcome.exit_code == model.exit_code(outcome.stdout)
     expect outcome.stdout.lines()[2] == "00000b    104  Brake released"
   })
 }
@@ -586,7 +586,7 @@ test "after each add, list and expand agree with a plain model" (
       expect succeed("list lift.dict") == model.listed(kept)
       outcome = run_command("expand lift.dict dump")
       expect outcome.stdout == Dump { events, unused }.lines(kept)
-      expect outcome.exit_code == if outcome.stdout.contains("raw [") { 1 } else { 0 }
+      expect outcome.exit_code == model.exit_code(outcome.stdout)
     }
   })
 }
@@ -1204,7 +1204,7 @@ test "with --running, expand and summary agree with a plain model" (sketches: Sk
       write_file("{at}", dump.bytes())
       outcome = run_command("expand lift.dict {at} {option}")
       expect outcome.stdout == dump.lines(kept, running)
-      expect outcome.exit_code == if outcome.stdout.contains("] (") { 1 } else { 0 }
+      expect outcome.exit_code == model.exit_code(outcome.stdout)
       exit_code = max(exit_code, outcome.exit_code)
     }
 

@@ -185,6 +185,15 @@ pub fn Dump.lines(self, kept: [Sketch], given: Name? = none) -> Text {
   "{text}{offset.to_radix(16, 6)}  {last}\n"
 }
 
+// Whether a line of `expand` shows bytes. A raw entry, a leftover and a name that can't be printed
+// all have them in brackets, and then a reason in parentheses. No wording in the tests has that.
+fn shows_bytes(line: Str) -> Bool { line.contains("] (") }
+
+// `expand` fails exactly if any of its lines shows bytes.
+pub fn exit_code(expanded: Str) -> Int {
+  if expanded.lines().any(line => shows_bytes(line)) { 1 } else { 0 }
+}
+
 // What standard error says after these lines of `expand`, which have under 1,000 of each kind.
 pub fn complaint(expanded: Str) -> Text {
   var counts = List<Text>()
@@ -193,7 +202,7 @@ pub fn complaint(expanded: Str) -> Text {
     ("  firmware [", "firmware name", "firmware names"),
     ("  leftover [", "leftover", "leftovers"),
   ] {
-    count = expanded.lines().count(line => line.contains(sign))
+    count = expanded.lines().count(line => shows_bytes(line) and line.contains(sign))
     if count > 0 { counts.push("{count} {if count == 1 { one } else { many }}") }
   }
 
