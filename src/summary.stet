@@ -11,9 +11,7 @@ pub type Top = Int where it >= 1, "must be at least 1"
 pub fn sections(tally: Tally, top: Top) -> Text {
   var text = ""
   for origin in tally.sections.keys().sorted_by(origin => place_of(origin)) {
-    section = tally.sections[origin]
-    if origin is :not_recorded and section.is_empty() { continue }
-    text.add(section_text(origin, section, tally.dictionary, top))
+    text.add(section_text(origin, tally.sections[origin], tally.dictionary, top))
   }
 
   text

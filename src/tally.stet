@@ -1,7 +1,6 @@
 // Counts the entries of any number of dumps, by the release that wrote them and by their message.
-import ./decoder { RawReason, Writer }
+import ./decoder { Line, RawReason, Reading, Writer }
 import ./dictionary { Dictionary }
-import ./dump
 import ./entries { Shown }
 import ./expansion
 import ./group { Group, Logged }
@@ -63,16 +62,16 @@ pub fn Tally.add_dump(edit self, bytes: [u8], running: Size? = none) -> DumpTota
   var lines = decoder.new(@dictionary, bytes, running), totals = DumpTotals {}
   if lines.writer is :known(release, _) { totals.read_as = release }
 
-  // The section isn't looked up for each entry, since an unknown name can be of any length.
-  var section = @open(:not_recorded)
-  spec var firmware: [u8] = []
+  // The section is kept until the writer changes, since an unknown name can be of any length.
+  var firmware: [u8] = [], section: Int? = none
   spec var done: List<Shown> = []
   loop {
     invariant identical(lines.dictionary, @dictionary) and lines.bytes == bytes
     invariant identical(@dictionary, old @dictionary)
-    invariant 0 <= section < @sections.size
-    invariant is_origin(@sections.key_at(section), lines.writer, firmware)
-      or (lines.offset == 0 and lines.writer is :known(_, _) and dump.starts_with_record(bytes))
+    invariant if section is some(at) {
+      0 <= at < @sections.size and is_origin(@sections.key_at(at), lines.writer, firmware)
+    }
+
     invariant shown == done + entries.from(bytes, lines.offset, firmware, lines.writer, @dictionary)
     invariant has_gained(old @sections, @sections, done)
     invariant totals.entry_count == done.size
@@ -83,62 +82,69 @@ pub fn Tally.add_dump(edit self, bytes: [u8], running: Size? = none) -> DumpTota
             .count(line => line.1 == part)
     }
 
-    spec (offset, writer) = (lines.offset, lines.writer)
+    writer = lines.writer
+    spec found = entries.at(bytes, lines.offset, firmware, writer, @dictionary)
     line = lines.next() else break
-    spec firmware = if line.reading is :firmware(name, _) { name } else { firmware }
-    spec earlier = done
-    spec found = entries.at(bytes, offset, firmware, writer, @dictionary)
-    spec done += found
-    if render.raw_part(line) is some(part) { totals.raw.count(part) }
-    match line.reading {
-      :firmware(name, _) => section = @open(
-        if lines.writer is :known(release, _) { :known(release, false) } else { :unknown(name) }
-      )
-      :decoded(entry) => {
-        // The running release has no firmware record, so its section waits for an entry.
-        if line.offset == 0 { section = @open(:known(entry.release, entry.is_in_doubt)) }
-        kind = Kind { number: entry.number, raw: none }
-        text = render.decoded_text(entry)
-        prove found.size == 1
-          and found[0].logged == Logged { text: text.bytes, values: entry.values }
-        spec before = @sections
-        @count(section, kind, text, entry.values)
-        proof gained_one_more(
-          old @sections,
-          before,
-          @sections,
-          earlier,
-          found[0],
-          before.key_at(section),
-          kind,
-        )
-        totals.entry_count += 1
-      }
-      :raw(record, reason) => {
-        // The entry that begins a doubt is in doubt too.
-        if lines.writer is :known(release, _) { section = @open(:known(release, true)) }
-        kind = Kind { number: record.number, raw: reason }
-        text = render.raw_text(record.payload, reason)
-        prove found.size == 1 and found[0].logged == Logged { text: text.bytes, values: [] }
-        spec before = @sections
-        @count(section, kind, text, [])
-        proof gained_one_more(
-          old @sections,
-          before,
-          @sections,
-          earlier,
-          found[0],
-          before.key_at(section),
-          kind,
-        )
-        totals.entry_count += 1
-      }
-      :leftover(rest) => totals.ending = :leftover(line.offset, rest.size)
-      :unused(flash) => if flash.may_follow_cut { totals.ending = :maybe_cut }
+    totals.add(line)
+    if line.reading is :leftover(_) | :unused(_) { continue }
+
+    // The writer is the one after the line, so the entry that begins a doubt is in doubt too.
+    if lines.writer != writer { section = none }
+    if line.reading is :firmware(name, _) {
+      firmware = name
+      section = none
     }
+
+    at = section else @open(origin_of(lines.writer, firmware))
+    section = at
+
+    Counted { kind, text, values } = entry_in(line.reading) else continue
+    prove found.size == 1 and found[0].logged == Logged { text: text.bytes, values }
+    spec before = @sections
+    @count(at, kind, text, values)
+    proof gained_one_more(old @sections, before, @sections, done, found[0], before.key_at(at), kind)
+    spec done += found
   }
 
   totals
+}
+
+fn DumpTotals.add(edit self, line: Line) {
+  if render.raw_part(line) is some(part) { @raw.count(part) }
+  match line.reading {
+    :firmware(_, _) => {}
+    :decoded(_) | :raw(_, _) => @entry_count += 1
+    :leftover(rest) => @ending = :leftover(line.offset, rest.size)
+    :unused(flash) => if flash.may_follow_cut { @ending = :maybe_cut }
+  }
+}
+
+// `firmware` is the name in the latest firmware record.
+fn origin_of(writer: Writer, firmware: [u8]) -> Origin {
+  match writer {
+    :known(release, is_in_doubt) => :known(release, is_in_doubt)
+    :unknown => :unknown(firmware)
+    :not_recorded => :not_recorded
+  }
+}
+
+// An entry, as its group counts it.
+data Counted { kind: Kind, text: Text, values: [Int] }
+
+fn entry_in(reading: Reading) -> Counted? {
+  match reading {
+    :decoded(entry) => Counted {
+      kind: Kind { number: entry.number, raw: none },
+      text: render.decoded_text(entry),
+      values: entry.values,
+    }
+    :raw(record, reason) => Counted {
+      kind: Kind { number: record.number, raw: reason },
+      text: render.raw_text(record.payload, reason),
+      values: [],
+    }
+    :firmware(_, _) | :leftover(_) | :unused(_) => none
+  }
 }
 
 // Returns the position of the origin's section, which is added if it's missing.

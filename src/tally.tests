@@ -28,22 +28,19 @@ fn counted(dumps: [[u8]]) -> List<Text> {
 test "entries are counted together across dumps, each under the release that wrote it" {
   first = concat([firmware("a"), entry, firmware("b"), entry])
   second = concat([firmware("a"), entry, firmware("z")])
-  expect counted([first, second]) == ["none: ", "a: 2 shut", "b: 1 open", "unknown z: "]
+  expect counted([first, second]) == ["a: 2 shut", "b: 1 open", "unknown z: "]
 }
 
 test "a doubt has the entry that began it, and lasts until a firmware record" {
-  expect counted([concat([firmware("a"), entry, record(7, []), entry, firmware("a"), entry])]) == [
-    "none: ",
-    "a: 2 shut",
-    "a?: 1 raw [] (not a message of this release), 1 shut (release in doubt)",
-  ]
+  expect counted([concat([firmware("a"), entry, record(7, []), entry, firmware("a"), entry])])
+    == ["a: 2 shut", "a?: 1 raw [] (not a message of this release), 1 shut (release in doubt)"]
 }
 
 test "neither a release nor a doubt carries over to the next dump" {
   expect counted([firmware("a") + record(1, []), concat([entry, firmware("a"), entry])]) == [
-    "none: 1 raw [00] (no release recorded yet)",
     "a: 1 shut",
     "a?: 1 raw [] (wrong size for this message)",
+    "none: 1 raw [00] (no release recorded yet)",
   ]
 }
 
