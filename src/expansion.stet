@@ -5,7 +5,7 @@ import ./dictionary { Dictionary }
 import ./dump { Record }
 import ./entries
 import ./render
-import ./undecoded { RawCounts, RawPart }
+import ./raw_parts { RawCounts, RawPart }
 import ./wording
 
 part proofs/expansion

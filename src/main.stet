@@ -12,7 +12,7 @@ import ./release { Release }
 import ./sample
 import ./summary
 import ./tally { Tally }
-import ./undecoded { RawCounts }
+import ./raw_parts { RawCounts }
 
 // Keeps a dictionary of an elevator controller's log messages, and expands its fault dumps.
 type Command =

@@ -5,7 +5,7 @@ import ./dump
 import ./group { Range }
 import ./release { Number, Table }
 import ./template { Blank, Places, Template }
-import ./undecoded { RawPart }
+import ./raw_parts { RawPart }
 import ./wording
 
 // The line starts with the record's offset in hex, so that it can be found in a hex dump.

@@ -6,7 +6,7 @@ import ./expansion
 import ./group { Group, Logged }
 import ./release { Number }
 import ./render
-import ./undecoded { RawCounts, RawPart }
+import ./raw_parts { RawCounts, RawPart }
 
 part proofs/tally
 
