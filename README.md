@@ -185,7 +185,7 @@ about the records that those bytes spell. In a damaged dump, those may not be th
 controller wrote, and any records inside a `leftover` aren't seen.
 
 **Expanding a dump.** `expand` prints exactly these lines, unless its output can't be written.
-src/expansion.stet and src/wording.stet specify them in full.
+src/expansion.stet and src/lines_spec.stet specify them in full.
 - Each record has one line, with its true offset, whatever the dictionary lacks. A padded varint has
   its value, and one that's too large never wraps around.
 - Every byte belongs to exactly one line. A line is `unused` exactly when the bytes from there on are

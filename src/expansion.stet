@@ -3,10 +3,10 @@ import ./arguments
 import ./decoder { Decoder, Writer }
 import ./dictionary { Dictionary }
 import ./dump { Record }
-import ./entries
+import ./entries_spec
 import ./render
 import ./raw_parts { RawCounts, RawPart }
-import ./wording
+import ./lines_spec
 
 part proofs/expansion
 
@@ -53,7 +53,7 @@ pub spec fn lines_of(
   writer = decoder.first_writer(bytes, dictionary, running)
   lines = lines_from(bytes, 0, writer, dictionary)
   :known(release, _) = writer else return lines
-  [(wording.of_running(dictionary.releases[release].bytes), none)] + lines
+  [(lines_spec.of_running(dictionary.releases[release].bytes), none)] + lines
 }
 
 pub spec fn Expansion.remaining(self) -> List<([u8], RawPart?)> {
@@ -77,21 +77,21 @@ pub spec fn lines_from(
   rest = bytes[offset..]
   if dump.is_unused(rest) {
     may_follow_cut = offset > 0 and bytes[offset - 1] == rest[0]
-    return [(wording.at(offset, wording.of_unused(rest.size, rest[0], may_follow_cut)), none)]
+    return [(lines_spec.at(offset, lines_spec.of_unused(rest.size, rest[0], may_follow_cut)), none)]
   }
 
-  record =
-    dump.record_in(rest) else return [(wording.at(offset, wording.of_leftover(rest)), :leftover)]
+  record = dump.record_in(rest)
+    else return [(lines_spec.at(offset, lines_spec.of_leftover(rest)), :leftover)]
   next_offset = bytes.size - record.rest.size
   if record.number == 0 {
     new_writer = decoder.writer_named(record.payload, dictionary)
-    text = wording.of_firmware(record.payload, new_writer is :known(_, _))
-    is_raw = new_writer is :unknown and not wording.is_word(record.payload)
-    [(wording.at(offset, text), if is_raw { :firmware_name } else { none })]
+    text = lines_spec.of_firmware(record.payload, new_writer is :known(_, _))
+    is_raw = new_writer is :unknown and not lines_spec.is_word(record.payload)
+    [(lines_spec.at(offset, text), if is_raw { :firmware_name } else { none })]
       + lines_from(bytes, next_offset, new_writer, dictionary)
   } else {
     (text, is_raw) = entry_text(u64(record.number), record.payload, writer, dictionary)
-    [(wording.at(offset, text), if is_raw { :entry } else { none })]
+    [(lines_spec.at(offset, text), if is_raw { :entry } else { none })]
       + lines_from(bytes, next_offset, decoder.writer_after(writer, is_raw), dictionary)
   }
 }
@@ -102,18 +102,21 @@ pub spec fn entry_text(
   writer: Writer,
   dictionary: Dictionary,
 ) -> ([u8], Bool) {
-  if writer is :not_recorded { return (wording.of_raw(number, payload, :no_release), true) }
+  if writer is :not_recorded {
+    return (lines_spec.of_raw(number, payload, :no_release), true)
+  }
+
   :known(release, is_in_doubt) =
-    writer else return (wording.of_raw(number, payload, :unknown_release), true)
+    writer else return (lines_spec.of_raw(number, payload, :unknown_release), true)
   template = dictionary.message_in(release, number)
-    else return (wording.of_raw(number, payload, :unknown_message), true)
+    else return (lines_spec.of_raw(number, payload, :unknown_message), true)
   if payload.size != arguments.packed_size(template.blanks) {
-    return (wording.of_raw(number, payload, :wrong_size), true)
+    return (lines_spec.of_raw(number, payload, :wrong_size), true)
   }
 
   values = arguments.values_in(payload, template.blanks)
-  message = wording.of_message(template, values, dictionary, release)
-  (wording.of_number(number) + message + wording.of_doubt(template, is_in_doubt), false)
+  message = lines_spec.of_message(template, values, dictionary, release)
+  (lines_spec.of_number(number) + message + lines_spec.of_doubt(template, is_in_doubt), false)
 }
 
 pub spec fn are_counted(lines: [([u8], RawPart?)], counts: RawCounts) -> Bool {
@@ -147,7 +150,7 @@ pub proof fn running_spares_earlier_entries(
   require bytes.size <= Size.max_items()  // No dump in memory is longer.
 
   claim lines_of(bytes, dictionary, running) == lines_of(bytes, dictionary, none)
-  claim entries.of(bytes, dictionary, running) == entries.of(bytes, dictionary, none)
+  claim entries_spec.of(bytes, dictionary, running) == entries_spec.of(bytes, dictionary, none)
 
   dump.change_is_found(earlier, change)
 }
@@ -158,12 +161,13 @@ pub proof fn running_is_named_if_it_matters(bytes: [u8], dictionary: Dictionary,
   require running < dictionary.releases.size
 
   spec (told, plain) = (lines_of(bytes, dictionary, running), lines_of(bytes, dictionary, none))
-  spec matters = entries.of(bytes, dictionary, running) != entries.of(bytes, dictionary, none)
+  spec matters =
+    entries_spec.of(bytes, dictionary, running) != entries_spec.of(bytes, dictionary, none)
 
   claim matters == (decoder.first_writer(bytes, dictionary, running) is :known(_, _))
   claim if matters {
     told.size == plain.size + 1
-      and told[0].0 == wording.of_running(dictionary.releases[running].bytes)
+      and told[0].0 == lines_spec.of_running(dictionary.releases[running].bytes)
   } else {
     told == plain
   }
@@ -179,7 +183,7 @@ pub proof fn damage_marks_every_name(bytes: [u8], dictionary: Dictionary, runnin
   require decoder.first_writer(bytes, dictionary, running) is :known(_, _)
 
   spec shows_bytes = lines_of(bytes, dictionary, running).any(line => line.1 is not none)
-  spec shown = entries.of(bytes, dictionary, running)
+  spec shown = entries_spec.of(bytes, dictionary, running)
 
   claim every entry in shown { entry.writer == :known(running, shows_bytes) }
   claim if shows_bytes {
@@ -191,7 +195,7 @@ pub proof fn damage_marks_every_name(bytes: [u8], dictionary: Dictionary, runnin
   doubt_stays_the_same(bytes, 0, running, is_in_doubt, dictionary)
 }
 
-spec fn has_no_unmarked_name(entry: entries.Shown, dictionary: Dictionary) -> Bool {
+spec fn has_no_unmarked_name(entry: entries_spec.Shown, dictionary: Dictionary) -> Bool {
   entry.raw is not none
     or entry.logged.text.ends_with(" (release in doubt)".bytes)
     or (dictionary.messages.get(entry.number) is some(message)

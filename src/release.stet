@@ -10,7 +10,7 @@
 import ./dictionary { Dictionary }
 import ./dump
 import ./template { Blank, TableId, Template }
-import ./wording
+import ./lines_spec
 
 // A message's number. In a dump, 0 marks a change of firmware, so no message has it.
 pub type Number = u64
@@ -66,7 +66,7 @@ pub fn Table.name_of(self, value: Int) -> Str? {
 // `known` is the dictionary that the release is for.
 pub fn parse(text: Str, known: Dictionary = Dictionary.new()) -> Release {
   // `expand` shows the release's name as it's written, and not as bytes.
-  claim if succeeds { wording.is_word(result.name.bytes) }
+  claim if succeeds { lines_spec.is_word(result.name.bytes) }
 
   // No message could be taken for a change of firmware.
   claim if succeeds { not result.messages.has(dump.firmware_change) }

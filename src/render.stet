@@ -6,12 +6,12 @@ import ./group { Range }
 import ./release { Number, Table }
 import ./template { Blank, Places, Template }
 import ./raw_parts { RawPart }
-import ./wording
+import ./lines_spec
 
 // The line starts with the record's offset in hex, so that it can be found in a hex dump.
 pub fn line_text(line: Line) -> Text {
   claim never panics
-  claim result.bytes == wording.of_line(line)
+  claim result.bytes == lines_spec.of_line(line)
 
   text = match line.reading {
     :firmware(name, is_known) => firmware_text(name, is_known)
@@ -27,7 +27,7 @@ pub fn line_text(line: Line) -> Text {
 
 // This stands in for the firmware record that a wrapped log has lost.
 pub fn running_line(name: [u8]) -> Text {
-  claim result.bytes == wording.of_running(name)
+  claim result.bytes == lines_spec.of_running(name)
 
   "{Int(0).hex(6)}  {firmware_text(name, is_known: true)} (from --running)\n"
 }
@@ -43,7 +43,7 @@ pub fn raw_part(line: Line) -> RawPart? {
 }
 
 pub fn firmware_text(name: [u8], is_known: Bool) -> Text {
-  claim result.bytes == wording.of_firmware(name, is_known)
+  claim result.bytes == lines_spec.of_firmware(name, is_known)
 
   "firmware {release_name(name)}{if is_known { "" } else { " (not in the dictionary)" }}"
 }
@@ -52,14 +52,14 @@ pub fn firmware_text(name: [u8], is_known: Bool) -> Text {
 // since one more Text for each line slows it by a tenth.
 pub fn decoded_text(entry: Entry) -> Text {
   claim result.bytes
-    == wording.of_message(entry.template, entry.values, entry.dictionary, entry.release)
-      + wording.of_doubt(entry.template, entry.is_in_doubt)
+    == lines_spec.of_message(entry.template, entry.values, entry.dictionary, entry.release)
+      + lines_spec.of_doubt(entry.template, entry.is_in_doubt)
 
   message(entry) + doubt_mark(entry)
 }
 
 pub fn raw_text(payload: [u8], reason: RawReason) -> Text {
-  claim result.bytes == wording.of_raw_text(payload, reason)
+  claim result.bytes == lines_spec.of_raw_text(payload, reason)
 
   "raw {raw_bytes(payload)} ({reason.message})"
 }
@@ -68,13 +68,13 @@ fn number_column(number: Number) -> Text { "{number}".pad_start(5) }
 
 // A dump can hold any bytes here, and they mustn't reach the terminal or forge a line.
 pub fn release_name(name: [u8]) -> Text {
-  claim result.bytes == wording.of_name(name)
+  claim result.bytes == lines_spec.of_name(name)
 
   if dump.printable_name(name) is some(text) { text } else { raw_bytes(name) }
 }
 
 fn raw_bytes(bytes: [u8]) -> Text {
-  claim result.bytes == wording.of_bytes(bytes)
+  claim result.bytes == lines_spec.of_bytes(bytes)
 
   var text = "["
   for i, byte in bytes {
@@ -89,12 +89,12 @@ const longest_run_in_full = 16
 
 // A leftover may take in all of the unused flash, so a long run of 00 or ff is shown by its size.
 fn with_runs_shortened(bytes: [u8]) -> Text {
-  claim result.bytes == wording.of_runs(bytes)
+  claim result.bytes == lines_spec.of_runs(bytes)
 
   var text = "", at: Size = 0
   while at < bytes.size {
     invariant at <= bytes.size
-      and text.bytes + wording.of_runs(bytes[at..]) == wording.of_runs(bytes)
+      and text.bytes + lines_spec.of_runs(bytes[at..]) == lines_spec.of_runs(bytes)
 
     byte = bytes[at]
     run = if byte is 0 | 0xff {
@@ -118,7 +118,7 @@ fn with_runs_shortened(bytes: [u8]) -> Text {
 }
 
 fn unused(flash: Unused) -> Text {
-  claim result.bytes == wording.of_unused(flash.size, flash.fill, flash.may_follow_cut)
+  claim result.bytes == lines_spec.of_unused(flash.size, flash.fill, flash.may_follow_cut)
 
   warning = if flash.may_follow_cut { " (the record before may be cut short)" } else { "" }
   "unused {flash.size.with_noun("byte")} of {Int(flash.fill).hex(2)}{warning}"
@@ -127,7 +127,7 @@ fn unused(flash: Unused) -> Text {
 // This and the other helpers that a summary shares are inline, so that `expand` keeps its speed.
 inline fn message(entry: Entry) -> Text {
   claim result.bytes
-    == wording.of_message(entry.template, entry.values, entry.dictionary, entry.release)
+    == lines_spec.of_message(entry.template, entry.values, entry.dictionary, entry.release)
 
   var text = copy entry.template.wording[0]
   for i, blank in entry.template.blanks {
@@ -153,7 +153,7 @@ fn argument(blank: Blank, value: Int, dictionary: Dictionary, release: Size) -> 
   proved require blank.storage.holds(value)
   proved require if blank.style is :named(id) { dictionary.table_in(release, id) is not none }
 
-  claim result.bytes == wording.of_argument(blank, value, dictionary, release)
+  claim result.bytes == lines_spec.of_argument(blank, value, dictionary, release)
 
   :named(id) = blank.style else return numeral(blank, value)
   names = dictionary.table_in(release, id) else never
@@ -167,7 +167,7 @@ fn argument(blank: Blank, value: Int, dictionary: Dictionary, release: Size) -> 
 pub fn outline(template: Template, ranges: [Range]) -> Text {
   require ranges.size == template.blanks.size
 
-  claim result.bytes == wording.of_outline(template, ranges)
+  claim result.bytes == lines_spec.of_outline(template, ranges)
 
   var text = copy template.wording[0]
   for i, blank in template.blanks {
@@ -181,7 +181,7 @@ pub fn outline(template: Template, ranges: [Range]) -> Text {
 fn span(blank: Blank, range: Range) -> Text {
   require blank.storage.holds(range.lowest) and blank.storage.holds(range.highest)
 
-  claim result.bytes == wording.of_range(blank, range)
+  claim result.bytes == lines_spec.of_range(blank, range)
 
   if blank.style is :named(id) { return "\{{id.name}}" }
   lowest = numeral(blank, range.lowest)
@@ -191,7 +191,7 @@ fn span(blank: Blank, range: Range) -> Text {
 inline fn numeral(blank: Blank, value: Int) -> Text {
   proved require blank.storage.holds(value) and blank.style is not :named(_)
 
-  claim result.bytes == wording.of_numeral(blank, value)
+  claim result.bytes == lines_spec.of_numeral(blank, value)
 
   match blank.style {
     :plain => "{value}"
@@ -204,7 +204,7 @@ inline fn numeral(blank: Blank, value: Int) -> Text {
 fn with_decimals(value: Int, places: Places) -> Text {
   proved require -(1 << 32) < value < 1 << 32
 
-  claim result.bytes == wording.of_decimal(value, places)
+  claim result.bytes == lines_spec.of_decimal(value, places)
 
   unit = Int(10).pow(places)
   sign = if value < 0 { "-" } else { "" }
@@ -212,19 +212,19 @@ fn with_decimals(value: Int, places: Places) -> Text {
 }
 
 fn state(value: Int, names: Table) -> Text {
-  claim result.bytes == wording.of_state(value, names)
+  claim result.bytes == lines_spec.of_state(value, names)
 
   if names.name_of(value) is some(name) { name } else { "<state {value}>" }
 }
 
 fn flags(value: Int, names: Table) -> Text {
-  claim result.bytes == wording.of_flags(value, names)
+  claim result.bytes == lines_spec.of_flags(value, names)
 
   var set = List<Text>()
   for bit in 0..32 {
-    invariant set.map(name => name.bytes) == wording.set_flags(value, names, bit)
+    invariant set.map(name => name.bytes) == lines_spec.set_flags(value, names, bit)
 
-    prove ((value >> bit) & 1 == 1) == wording.has_bit(value, bit)
+    prove ((value >> bit) & 1 == 1) == lines_spec.has_bit(value, bit)
     if (value >> bit) & 1 == 1 {
       set.push(if names.name_of(bit) is some(name) { name } else { "<bit {bit}>" })
     }

@@ -1,7 +1,7 @@
 // Counts the entries of any number of dumps, by the release that wrote them and by their message.
 import ./decoder { Line, RawReason, Reading, Writer }
 import ./dictionary { Dictionary }
-import ./entries { Shown }
+import ./entries_spec { Shown }
 import ./expansion
 import ./group { Group, Logged }
 import ./release { Number }
@@ -39,7 +39,7 @@ pub fn Tally.new(dictionary: Dictionary) -> Tally { Tally { dictionary, sections
 pub fn Tally.add_dump(edit self, bytes: [u8], running: Size? = none) -> DumpTotals {
   require if running is some(release) { release < @dictionary.releases.size }
 
-  spec shown = entries.of(bytes, old @dictionary, running)
+  spec shown = entries_spec.of(bytes, old @dictionary, running)
 
   // Each group gains just those of the dump's entries that belong in it.
   claim has_gained(old @sections, @sections, shown)
@@ -72,7 +72,8 @@ pub fn Tally.add_dump(edit self, bytes: [u8], running: Size? = none) -> DumpTota
       0 <= at < @sections.size and is_origin(@sections.key_at(at), lines.writer, firmware)
     }
 
-    invariant shown == done + entries.from(bytes, lines.offset, firmware, lines.writer, @dictionary)
+    invariant shown
+      == done + entries_spec.from(bytes, lines.offset, firmware, lines.writer, @dictionary)
     invariant has_gained(old @sections, @sections, done)
     invariant totals.entry_count == done.size
     invariant every part: RawPart {
@@ -83,7 +84,7 @@ pub fn Tally.add_dump(edit self, bytes: [u8], running: Size? = none) -> DumpTota
     }
 
     writer = lines.writer
-    spec found = entries.at(bytes, lines.offset, firmware, writer, @dictionary)
+    spec found = entries_spec.at(bytes, lines.offset, firmware, writer, @dictionary)
     line = lines.next() else break
     totals.add(line)
     if line.reading is :leftover(_) | :unused(_) { continue }

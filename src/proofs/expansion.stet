@@ -65,7 +65,7 @@ proof fn doubt_stays_the_same(
   require is_in_doubt or not decoder.has_misfit(bytes[offset..], release, dictionary)
   decreases bytes.size - offset
 
-  spec shown = entries.from(bytes, offset, [], :known(release, is_in_doubt), dictionary)
+  spec shown = entries_spec.from(bytes, offset, [], :known(release, is_in_doubt), dictionary)
 
   claim every entry in shown { entry.writer == :known(release, is_in_doubt) }
   claim if is_in_doubt {

@@ -5,7 +5,7 @@ import ./dictionary { Dictionary }
 import ./dump
 import ./expansion
 import ./group { Logged }
-import ./wording
+import ./lines_spec
 
 // `firmware` is the name in the latest firmware record. `writer` has any doubt that the entry
 // began.
@@ -61,7 +61,7 @@ pub spec fn shown(
 ) -> Shown {
   (line, is_raw) = expansion.entry_text(number, payload, writer, dictionary)
   (raw, values) = reason_or_values(number, payload, writer, dictionary)
-  logged = Logged { text: line[wording.of_number(number).size..], values }
+  logged = Logged { text: line[lines_spec.of_number(number).size..], values }
   Shown { firmware, writer: decoder.writer_after(writer, is_raw), number, raw, logged }
 }
 

@@ -1,4 +1,4 @@
-part of wording
+part of lines_spec
 
 proof fn decimal_reads_back(value: Int, places: Places) {
   require -(1 << 32) < value < 1 << 32

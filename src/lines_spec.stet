@@ -5,7 +5,7 @@ import ./group { Range }
 import ./release { Table }
 import ./template { Blank, Places, Template }
 
-part proofs/wording
+part proofs/lines_spec
 
 pub spec fn of_line(line: Line) -> [u8] {
   at(line.offset, match line.reading {
