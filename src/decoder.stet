@@ -2,6 +2,7 @@
 import ./arguments
 import ./dictionary { Dictionary }
 import ./dump { Record }
+import ./raw_parts { RawPart }
 import ./release { Number }
 import ./template { Template }
 
@@ -42,6 +43,16 @@ pub type Reading =
   | unused(Unused)
 
 pub data Line { offset: Size, reading: Reading }
+
+// What the line only shows as bytes. Those of a firmware's name may be entries that were misread.
+pub fn Line.raw_part(self) -> RawPart? {
+  match @reading {
+    :firmware(name, false) if dump.printable_name(name) is none => :firmware_name
+    :firmware(_, _) | :decoded(_) | :unused(_) => none
+    :raw(_, _) => :entry
+    :leftover(_) => :leftover
+  }
+}
 
 pub type Decoder {
   pub readonly dictionary: read Dictionary,
@@ -120,7 +131,7 @@ pub Decoder is Iterator {
             and is_known == (@writer is :known(_, _))
         } else {
           is_right(line.reading, record, old @writer, @dictionary)
-            and @writer == writer_after(old @writer, line.reading is :raw(_, _))
+            and @writer == writer_after(old @writer, line.raw_part())
         }
     } else {
       @offset == @bytes.size
@@ -206,9 +217,9 @@ pub spec fn writer_named(name: [u8], dictionary: Dictionary) -> Writer {
 }
 
 // An entry never changes the release or ends a doubt, and one that's raw starts a doubt.
-pub spec fn writer_after(writer: Writer, is_raw: Bool) -> Writer {
+pub spec fn writer_after(writer: Writer, raw_part: RawPart?) -> Writer {
   if writer is :known(release, is_in_doubt) {
-    :known(release, is_in_doubt or is_raw)
+    :known(release, is_in_doubt or raw_part is not none)
   } else {
     writer
   }

@@ -3,7 +3,6 @@ import ./arguments
 import ./decoder { RawReason, Writer }
 import ./dictionary { Dictionary }
 import ./dump
-import ./expansion
 import ./group { Logged }
 import ./lines_spec
 
@@ -15,7 +14,7 @@ pub spec fn of(bytes: [u8], dictionary: Dictionary, running: Size?) -> List<Show
   from(bytes, 0, [], decoder.first_writer(bytes, dictionary, running), dictionary)
 }
 
-// This steps through the records as `expansion.lines_from` does, and keeps just the entries.
+// This steps through the records as `lines_spec.lines_from` does, and keeps just the entries.
 pub spec fn from(
   bytes: [u8],
   offset: Int,
@@ -59,10 +58,10 @@ pub spec fn shown(
   writer: Writer,
   dictionary: Dictionary,
 ) -> Shown {
-  (line, is_raw) = expansion.entry_text(number, payload, writer, dictionary)
+  line = lines_spec.entry_line(number, payload, writer, dictionary)
   (raw, values) = reason_or_values(number, payload, writer, dictionary)
-  logged = Logged { text: line[lines_spec.of_number(number).size..], values }
-  Shown { firmware, writer: decoder.writer_after(writer, is_raw), number, raw, logged }
+  logged = Logged { text: line.text[lines_spec.of_number(number).size..], values }
+  Shown { firmware, writer: decoder.writer_after(writer, line.raw_part), number, raw, logged }
 }
 
 spec fn reason_or_values(

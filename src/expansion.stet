@@ -5,10 +5,13 @@ import ./dictionary { Dictionary }
 import ./dump { Record }
 import ./entries_spec
 import ./render
-import ./raw_parts { RawCounts, RawPart }
-import ./lines_spec
+import ./raw_parts { RawPart }
+import ./lines_spec { Expected, lines_from, lines_of }
 
 part proofs/expansion
+
+// `raw_part` is what the line could only show as bytes.
+pub data OutputLine { text: List<u8>, raw_part: RawPart? }
 
 // `notice` says that the running release was relied on. It's kept until it's been given out.
 pub type Expansion { notice: List<u8>?, decoder: Decoder }
@@ -24,105 +27,30 @@ pub fn new(dictionary: Dictionary, bytes: [u8], running: Size?) -> Expansion {
   Expansion { notice, decoder: lines }
 }
 
-// Gives each line, and what it could only show as bytes.
 pub Expansion is Iterator {
-  fn next(edit self) -> (List<u8>, RawPart?)? {
+  fn next(edit self) -> OutputLine? {
     claim never panics
     claim if result is some(line) {
-      (old self).remaining() == [line] + @remaining()
+      (old self).remaining()
+        == [Expected { text: line.text, raw_part: line.raw_part }] + @remaining()
     } else {
       (old self).remaining().is_empty()
     }
 
-    if @notice.take() is some(notice) { return (notice, none) }
+    if @notice.take() is some(text) { return OutputLine { text, raw_part: none } }
     line = try @decoder.next()
-    (render.line_text(line).into_bytes(), render.raw_part(line))
+    OutputLine { text: render.line_text(line).into_bytes(), raw_part: line.raw_part() }
   }
 }
 
-// The rest of this file states what any bytes expand to, for claims. The first two functions are
-// opaque, since the proof of a loop over the lines gets lost if it looks inside them.
+// The rest of this file is for claims.
 
-pub spec fn lines_of(
-  bytes: [u8],
-  dictionary: Dictionary,
-  running: Size?,
-) -> List<([u8], RawPart?)> {
-  opaque
-
-  writer = decoder.first_writer(bytes, dictionary, running)
-  lines = lines_from(bytes, 0, writer, dictionary)
-  :known(release, _) = writer else return lines
-  [(lines_spec.of_running(dictionary.releases[release].bytes), none)] + lines
-}
-
-pub spec fn Expansion.remaining(self) -> List<([u8], RawPart?)> {
+// This is opaque, since the proof of a loop over the lines gets lost if it looks inside.
+pub spec fn Expansion.remaining(self) -> List<Expected> {
   opaque
 
   lines = lines_from(@decoder.bytes, @decoder.offset, @decoder.writer, @decoder.dictionary)
-  if @notice is some(notice) { [(notice[..], none)] + lines } else { lines }
-}
-
-// Each record has one line. Only a firmware record changes the release, and only unused flash
-// or bytes that aren't a record end the dump early.
-pub spec fn lines_from(
-  bytes: [u8],
-  offset: Int,
-  writer: Writer,
-  dictionary: Dictionary,
-) -> List<([u8], RawPart?)> {
-  decreases bytes.size - offset
-
-  if not 0 <= offset < bytes.size { return [] }
-  rest = bytes[offset..]
-  if dump.is_unused(rest) {
-    may_follow_cut = offset > 0 and bytes[offset - 1] == rest[0]
-    return [(lines_spec.at(offset, lines_spec.of_unused(rest.size, rest[0], may_follow_cut)), none)]
-  }
-
-  record = dump.record_in(rest)
-    else return [(lines_spec.at(offset, lines_spec.of_leftover(rest)), :leftover)]
-  next_offset = bytes.size - record.rest.size
-  if record.number == 0 {
-    new_writer = decoder.writer_named(record.payload, dictionary)
-    text = lines_spec.of_firmware(record.payload, new_writer is :known(_, _))
-    is_raw = new_writer is :unknown and not lines_spec.is_word(record.payload)
-    [(lines_spec.at(offset, text), if is_raw { :firmware_name } else { none })]
-      + lines_from(bytes, next_offset, new_writer, dictionary)
-  } else {
-    (text, is_raw) = entry_text(u64(record.number), record.payload, writer, dictionary)
-    [(lines_spec.at(offset, text), if is_raw { :entry } else { none })]
-      + lines_from(bytes, next_offset, decoder.writer_after(writer, is_raw), dictionary)
-  }
-}
-
-pub spec fn entry_text(
-  number: u64,
-  payload: [u8],
-  writer: Writer,
-  dictionary: Dictionary,
-) -> ([u8], Bool) {
-  if writer is :not_recorded {
-    return (lines_spec.of_raw(number, payload, :no_release), true)
-  }
-
-  :known(release, is_in_doubt) =
-    writer else return (lines_spec.of_raw(number, payload, :unknown_release), true)
-  template = dictionary.message_in(release, number)
-    else return (lines_spec.of_raw(number, payload, :unknown_message), true)
-  if payload.size != arguments.packed_size(template.blanks) {
-    return (lines_spec.of_raw(number, payload, :wrong_size), true)
-  }
-
-  values = arguments.values_in(payload, template.blanks)
-  message = lines_spec.of_message(template, values, dictionary, release)
-  (lines_spec.of_number(number) + message + lines_spec.of_doubt(template, is_in_doubt), false)
-}
-
-pub spec fn are_counted(lines: [([u8], RawPart?)], counts: RawCounts) -> Bool {
-  counts.entries == lines.count(line => line.1 == :entry)
-    and counts.firmware_names == lines.count(line => line.1 == :firmware_name)
-    and counts.leftovers == lines.count(line => line.1 == :leftover)
+  if @notice is some(text) { [Expected { text, raw_part: none }] + lines } else { lines }
 }
 
 // What a dictionary lacks never costs a line: a dump has as many with one as with any other.
@@ -167,7 +95,7 @@ pub proof fn running_is_named_if_it_matters(bytes: [u8], dictionary: Dictionary,
   claim matters == (decoder.first_writer(bytes, dictionary, running) is :known(_, _))
   claim if matters {
     told.size == plain.size + 1
-      and told[0].0 == lines_spec.of_running(dictionary.releases[running].bytes)
+      and told[0].text == lines_spec.of_running(dictionary.releases[running].bytes)
   } else {
     told == plain
   }
@@ -182,7 +110,7 @@ pub proof fn damage_marks_every_name(bytes: [u8], dictionary: Dictionary, runnin
   require running < dictionary.releases.size
   require decoder.first_writer(bytes, dictionary, running) is :known(_, _)
 
-  spec shows_bytes = lines_of(bytes, dictionary, running).any(line => line.1 is not none)
+  spec shows_bytes = lines_of(bytes, dictionary, running).any(line => line.raw_part is not none)
   spec shown = entries_spec.of(bytes, dictionary, running)
 
   claim every entry in shown { entry.writer == :known(running, shows_bytes) }

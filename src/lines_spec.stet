@@ -1,11 +1,94 @@
 // What a dump's lines have to say, for claims. Nothing here runs, and none of it calls render.
-import ./decoder { Line, RawReason }
+import ./arguments
+import ./decoder { Line, RawReason, Writer }
 import ./dictionary { Dictionary }
+import ./dump
 import ./group { Range }
+import ./raw_parts { RawCounts, RawPart }
 import ./release { Table }
 import ./template { Blank, Places, Template }
 
 part proofs/lines_spec
+
+// A line as it has to be printed, and what it can only show as bytes.
+pub spec data Expected { text: [u8], raw_part: RawPart? }
+
+// What any bytes expand to. This is opaque, since the proof of a loop over the lines gets lost if
+// it looks inside.
+pub spec fn lines_of(bytes: [u8], dictionary: Dictionary, running: Size?) -> List<Expected> {
+  opaque
+
+  writer = decoder.first_writer(bytes, dictionary, running)
+  lines = lines_from(bytes, 0, writer, dictionary)
+  :known(release, _) = writer else return lines
+  [Expected { text: of_running(dictionary.releases[release].bytes), raw_part: none }] + lines
+}
+
+// Each record has one line. Only a firmware record changes the release, and only unused flash
+// or bytes that aren't a record end the dump early.
+pub spec fn lines_from(
+  bytes: [u8],
+  offset: Int,
+  writer: Writer,
+  dictionary: Dictionary,
+) -> List<Expected> {
+  decreases bytes.size - offset
+
+  if not 0 <= offset < bytes.size { return [] }
+  rest = bytes[offset..]
+  if dump.is_unused(rest) {
+    may_follow_cut = offset > 0 and bytes[offset - 1] == rest[0]
+    text = at(offset, of_unused(rest.size, rest[0], may_follow_cut))
+    return [Expected { text, raw_part: none }]
+  }
+
+  record = dump.record_in(rest)
+    else return [Expected { text: at(offset, of_leftover(rest)), raw_part: :leftover }]
+  next_offset = bytes.size - record.rest.size
+  if record.number == 0 {
+    new_writer = decoder.writer_named(record.payload, dictionary)
+    text = at(offset, of_firmware(record.payload, new_writer is :known(_, _)))
+    is_raw = new_writer is :unknown and not is_word(record.payload)
+    [Expected { text, raw_part: if is_raw { :firmware_name } else { none } }]
+      + lines_from(bytes, next_offset, new_writer, dictionary)
+  } else {
+    entry = entry_line(u64(record.number), record.payload, writer, dictionary)
+    [Expected { ..entry, text: at(offset, entry.text) }]
+      + lines_from(bytes, next_offset, decoder.writer_after(writer, entry.raw_part), dictionary)
+  }
+}
+
+// An entry's line, without its offset.
+pub spec fn entry_line(
+  number: u64,
+  payload: [u8],
+  writer: Writer,
+  dictionary: Dictionary,
+) -> Expected {
+  if writer is :not_recorded { return raw_line(number, payload, :no_release) }
+  :known(release, is_in_doubt) = writer else return raw_line(number, payload, :unknown_release)
+  template =
+    dictionary.message_in(release, number) else return raw_line(number, payload, :unknown_message)
+  if payload.size != arguments.packed_size(template.blanks) {
+    return raw_line(number, payload, :wrong_size)
+  }
+
+  message = of_message(template, arguments.values_in(payload, template.blanks), dictionary, release)
+  Expected { text: of_number(number) + message + of_doubt(template, is_in_doubt), raw_part: none }
+}
+
+spec fn raw_line(number: u64, payload: [u8], reason: RawReason) -> Expected {
+  Expected { text: of_raw(number, payload, reason), raw_part: :entry }
+}
+
+// The counts are those of the lines that show bytes.
+pub spec fn are_counted(lines: [Expected], counts: RawCounts) -> Bool {
+  counts.entries == lines.count(line => line.raw_part == :entry)
+    and counts.firmware_names == lines.count(line => line.raw_part == :firmware_name)
+    and counts.leftovers == lines.count(line => line.raw_part == :leftover)
+}
+
+// The rest of this file states the text of each kind of line.
 
 pub spec fn of_line(line: Line) -> [u8] {
   at(line.offset, match line.reading {

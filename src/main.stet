@@ -7,6 +7,7 @@ import system
 import ./dictionary { Dictionary }
 import ./dictionary_file
 import ./expansion
+import ./lines_spec
 import ./listing
 import ./release { Release }
 import ./sample
@@ -157,28 +158,27 @@ fn explain(refusal: dictionary.Refusal, known: Dictionary, new: Release) -> List
 }
 
 fn expand(dictionary: Dictionary, dump: [u8], running: Size?) {
-  spec lines = expansion.lines_of(dump, dictionary, running)
+  spec lines = lines_spec.lines_of(dump, dictionary, running)
 
   // It prints those lines and nothing else, and succeeds exactly when no line is raw.
   claim if not (fails io.Error) {
-    io.printed() == lines.flat_map(line => line.0) and succeeds == lines.all(line => line.1 is none)
+    io.printed() == lines.flat_map(line => line.text)
+      and succeeds == lines.all(line => line.raw_part is none)
   }
 
   // Otherwise it fails with the true count of each kind.
-  claim if fails RawCounts(counts) { expansion.are_counted(lines, counts) }
+  claim if fails RawCounts(counts) { lines_spec.are_counted(lines, counts) }
 
   var raw = RawCounts {}
   io.with_stdout(
-    print => for (text, raw_part) in expansion.new(dictionary, dump, running) {
-      if raw_part is some(part) { raw.count(part) }
-      print(text)
+    print => for line in expansion.new(dictionary, dump, running) {
+      if line.raw_part is some(part) { raw.count(part) }
+      print(line.text)
     }
   )
 
-  prove raw.entries == lines.count(line => line.1 == :entry)
-  prove raw.firmware_names == lines.count(line => line.1 == :firmware_name)
-  prove raw.leftovers == lines.count(line => line.1 == :leftover)
-  proof expansion.every_raw_line_is_counted(lines)
+  prove lines_spec.are_counted(lines, raw)
+  proof lines_spec.every_raw_line_is_counted(lines)
   if not raw.is_empty() { fail raw }
 }
 

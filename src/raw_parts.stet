@@ -32,14 +32,6 @@ pub fn RawCounts.text(self) -> Text {
   if counts.is_empty() { last } else { "{counts.join(", ")} and {last}" }
 }
 
-pub spec fn RawCounts.of(self, part: RawPart) -> Int {
-  match part {
-    :entry => @entries
-    :firmware_name => @firmware_names
-    :leftover => @leftovers
-  }
-}
-
 test "a count has commas, and one that's zero is left out" {
   expect RawCounts { firmware_names: 19_999 }.text() == "19,999 firmware names"
   expect RawCounts { entries: 2, leftovers: 1 }.text() == "2 entries and 1 leftover"

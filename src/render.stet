@@ -5,7 +5,6 @@ import ./dump
 import ./group { Range }
 import ./release { Number, Table }
 import ./template { Blank, Places, Template }
-import ./raw_parts { RawPart }
 import ./lines_spec
 
 // The line starts with the record's offset in hex, so that it can be found in a hex dump.
@@ -30,16 +29,6 @@ pub fn running_line(name: [u8]) -> Text {
   claim result.bytes == lines_spec.of_running(name)
 
   "{Int(0).hex(6)}  {firmware_text(name, is_known: true)} (from --running)\n"
-}
-
-// What the line only shows as bytes. Those of a firmware's name may be entries that were misread.
-pub fn raw_part(line: Line) -> RawPart? {
-  match line.reading {
-    :firmware(name, false) if dump.printable_name(name) is none => :firmware_name
-    :firmware(_, _) | :decoded(_) | :unused(_) => none
-    :raw(_, _) => :entry
-    :leftover(_) => :leftover
-  }
 }
 
 pub fn firmware_text(name: [u8], is_known: Bool) -> Text {

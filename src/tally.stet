@@ -2,11 +2,11 @@
 import ./decoder { Line, RawReason, Reading, Writer }
 import ./dictionary { Dictionary }
 import ./entries_spec { Shown }
-import ./expansion
 import ./group { Group, Logged }
+import ./lines_spec { Expected }
 import ./release { Number }
 import ./render
-import ./raw_parts { RawCounts, RawPart }
+import ./raw_parts { RawCounts }
 
 part proofs/tally
 
@@ -45,11 +45,7 @@ pub fn Tally.add_dump(edit self, bytes: [u8], running: Size? = none) -> DumpTota
   claim has_gained(old @sections, @sections, shown)
 
   claim result.entry_count == shown.size
-  claim every part: RawPart {
-    result.raw.of(part)
-      == expansion.lines_of(bytes, @dictionary, running).count(line => line.1 == part)
-  }
-
+  claim lines_spec.are_counted(lines_spec.lines_of(bytes, @dictionary, running), result.raw)
   claim result.read_as
     == if decoder.first_writer(bytes, @dictionary, running) is :known(_, _) {
       running
@@ -65,6 +61,12 @@ pub fn Tally.add_dump(edit self, bytes: [u8], running: Size? = none) -> DumpTota
   // The section is kept until the writer changes, since an unknown name can be of any length.
   var firmware: [u8] = [], section: Int? = none
   spec var done: List<Shown> = []
+  spec var lines_done: List<Expected> = if totals.read_as is none {
+    []
+  } else {
+    [lines_spec.lines_of(bytes, @dictionary, running)[0]]
+  }
+
   loop {
     invariant identical(lines.dictionary, @dictionary) and lines.bytes == bytes
     invariant identical(@dictionary, old @dictionary)
@@ -76,16 +78,14 @@ pub fn Tally.add_dump(edit self, bytes: [u8], running: Size? = none) -> DumpTota
       == done + entries_spec.from(bytes, lines.offset, firmware, lines.writer, @dictionary)
     invariant has_gained(old @sections, @sections, done)
     invariant totals.entry_count == done.size
-    invariant every part: RawPart {
-      expansion.lines_of(bytes, @dictionary, running).count(line => line.1 == part)
-        == totals.raw.of(part)
-          + expansion.lines_from(bytes, lines.offset, lines.writer, @dictionary)
-            .count(line => line.1 == part)
-    }
+    invariant lines_spec.lines_of(bytes, @dictionary, running)
+      == lines_done + lines_spec.lines_from(bytes, lines.offset, lines.writer, @dictionary)
+    invariant lines_spec.are_counted(lines_done, totals.raw)
 
     writer = lines.writer
     spec found = entries_spec.at(bytes, lines.offset, firmware, writer, @dictionary)
     line = lines.next() else break
+    spec lines_done += [Expected { text: lines_spec.of_line(line), raw_part: line.raw_part() }]
     totals.add(line)
     if line.reading is :leftover(_) | :unused(_) { continue }
 
@@ -111,7 +111,7 @@ pub fn Tally.add_dump(edit self, bytes: [u8], running: Size? = none) -> DumpTota
 }
 
 fn DumpTotals.add(edit self, line: Line) {
-  if render.raw_part(line) is some(part) { @raw.count(part) }
+  if line.raw_part() is some(part) { @raw.count(part) }
   match line.reading {
     :firmware(_, _) => {}
     :decoded(_) | :raw(_, _) => @entry_count += 1

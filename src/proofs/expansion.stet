@@ -14,24 +14,19 @@ proof fn same_count(
 
   if 0 <= offset < bytes.size and dump.record_in(bytes[offset..]) is some(record) {
     spec next_offset = bytes.size - record.rest.size
-    spec after_a =
-      decoder.writer_after(by_a, entry_text(u64(record.number), record.payload, by_a, a).1)
-    spec after_b =
-      decoder.writer_after(by_b, entry_text(u64(record.number), record.payload, by_b, b).1)
+    spec after_a = decoder.writer_after(
+      by_a,
+      lines_spec.entry_line(u64(record.number), record.payload, by_a, a).raw_part,
+    )
+    spec after_b = decoder.writer_after(
+      by_b,
+      lines_spec.entry_line(u64(record.number), record.payload, by_b, b).raw_part,
+    )
     same_count(bytes, next_offset, after_a, a, after_b, b)
     spec (new_a, new_b) =
       (decoder.writer_named(record.payload, a), decoder.writer_named(record.payload, b))
     same_count(bytes, next_offset, new_a, a, new_b, b)
   }
-}
-
-pub proof fn every_raw_line_is_counted(lines: [([u8], RawPart?)]) {
-  claim lines.all(line => line.1 is none)
-    == (lines.count(line => line.1 == :entry) == 0
-      and lines.count(line => line.1 == :firmware_name) == 0
-      and lines.count(line => line.1 == :leftover) == 0)
-
-  if not lines.is_empty() { every_raw_line_is_counted(lines[1..]) }
 }
 
 proof fn misfits_show_bytes(
@@ -45,7 +40,7 @@ proof fn misfits_show_bytes(
   decreases bytes.size - offset
 
   claim lines_from(bytes, offset, :known(release, is_in_doubt), dictionary)
-      .any(line => line.1 is not none)
+      .any(line => line.raw_part is not none)
     == decoder.has_misfit(bytes[offset..], release, dictionary)
 
   if not dump.is_unused(bytes[offset..]) and dump.record_in(bytes[offset..]) is some(record) {

@@ -67,3 +67,9 @@ proof fn run_reads_back(size: Int, fill: u8, before: u8, after: [u8]) {
   prove value_of_digits(digits.filter(c => c != ','), 10) == size
   prove text[fill_at..fill_at + 2] == hex and text[fill_at + 3..] == after
 }
+
+pub proof fn every_raw_line_is_counted(lines: [Expected]) {
+  claim lines.all(line => line.raw_part is none) == are_counted(lines, RawCounts {})
+
+  if not lines.is_empty() { every_raw_line_is_counted(lines[1..]) }
+}
