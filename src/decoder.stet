@@ -6,10 +6,12 @@ import ./raw_parts { RawPart }
 import ./release { Number }
 import ./template { Template }
 
-// The release that wrote an entry. A known one has its position in the dictionary. It's in doubt
-// after an entry that it couldn't have written, which may be a firmware record that was damaged.
-// The running release is in doubt before one too, since it only wrote what follows such a record.
-pub type Writer = not_recorded | unknown | known(release: Size, is_in_doubt: Bool)
+// The release that wrote an entry. A known one has its position in the dictionary.
+pub type Writer = not_recorded | unknown | known(release: Size, trust: Trust)
+
+// A release is in doubt after an entry that it couldn't have written, which may be a firmware
+// record that was damaged.
+pub type Trust = sure | in_doubt
 
 // Why an entry can only be shown as bytes.
 pub table RawReason | message: Str {
@@ -24,7 +26,7 @@ pub type Entry {
   pub readonly dictionary: read Dictionary,
   pub readonly number: Number,
   pub readonly release: Size,
-  pub readonly is_in_doubt: Bool,
+  pub readonly trust: Trust,
   pub readonly template: read Template,
   pub readonly values: List<Int>,
 }
@@ -70,7 +72,7 @@ pub fn new(dictionary: Dictionary, bytes: [u8], running: Size? = none) -> Decode
   claim identical(result.dictionary, dictionary) and result.bytes == bytes and result.offset == 0
 
   writer: Writer = if running is some(release) and dump.has_only_entries(bytes) {
-    :known(release, not can_decode_all(bytes, release, dictionary))
+    :known(release, if can_decode_all(bytes, release, dictionary) { :sure } else { :in_doubt })
   } else {
     :not_recorded
   }
@@ -89,7 +91,7 @@ fn can_decode_all(bytes: [u8], release: Size, dictionary: Dictionary) -> Bool {
       == has_misfit(bytes[offset..], release, dictionary)
 
     (record, after) = dump.split_record(bytes[offset..]) else return false
-    if read_entry(record, :known(release, false), dictionary) is :raw(_, _) { return false }
+    if read_entry(record, :known(release, :sure), dictionary) is :raw(_, _) { return false }
     offset = bytes.size - after.size
   }
 
@@ -157,12 +159,15 @@ pub Decoder is Iterator {
     @offset = @bytes.size - after.size
     if record.number != dump.firmware_change {
       reading = read_entry(record, @writer, @dictionary)
-      if reading is :raw(_, _) and @writer is :known(release, _) { @writer = :known(release, true) }
+      if reading is :raw(_, _) and @writer is :known(release, _) {
+        @writer = :known(release, :in_doubt)
+      }
+
       return Line { offset, reading }
     }
 
     @writer = if @dictionary.find_release(record.payload) is some(at) {
-      :known(at, false)
+      :known(at, :sure)
     } else {
       :unknown
     }
@@ -174,16 +179,16 @@ pub Decoder is Iterator {
 fn read_entry(record: Record, writer: Writer, dictionary: Dictionary) -> Reading {
   claim is_right(result, record, writer, dictionary)
 
-  (release, is_in_doubt) = match writer {
+  (release, trust) = match writer {
     :not_recorded => return :raw(record, :no_release)
     :unknown => return :raw(record, :unknown_release)
-    :known(position, doubt) => (position, doubt)
+    :known(position, trust) => (position, trust)
   }
 
   template =
     dictionary.message_in(release, record.number) else return :raw(record, :unknown_message)
   values = arguments.unpack(template.blanks, record.payload) else return :raw(record, :wrong_size)
-  :decoded(Entry { dictionary, number: record.number, release, is_in_doubt, template, values })
+  :decoded(Entry { dictionary, number: record.number, release, trust, template, values })
 }
 
 // The running release wrote what came after the last change of firmware, and nothing before it.
@@ -191,7 +196,7 @@ pub spec fn first_writer(bytes: [u8], dictionary: Dictionary, running: Size?) ->
   if running is some(release)
       and dump.starts_with_record(bytes)
       and not dump.changes_firmware(bytes) {
-    :known(release, has_misfit(bytes, release, dictionary))
+    :known(release, if has_misfit(bytes, release, dictionary) { :in_doubt } else { :sure })
   } else {
     :not_recorded
   }
@@ -210,7 +215,7 @@ pub spec fn has_misfit(bytes: [u8], release: Size, dictionary: Dictionary) -> Bo
 
 pub spec fn writer_named(name: [u8], dictionary: Dictionary) -> Writer {
   if dictionary.releases.find_where(known => known.bytes == name) is some(at) {
-    :known(at, false)
+    :known(at, :sure)
   } else {
     :unknown
   }
@@ -218,8 +223,8 @@ pub spec fn writer_named(name: [u8], dictionary: Dictionary) -> Writer {
 
 // An entry never changes the release or ends a doubt, and one that's raw starts a doubt.
 pub spec fn writer_after(writer: Writer, raw_part: RawPart?) -> Writer {
-  if writer is :known(release, is_in_doubt) {
-    :known(release, is_in_doubt or raw_part is not none)
+  if raw_part is not none and writer is :known(release, _) {
+    :known(release, :in_doubt)
   } else {
     writer
   }
@@ -236,14 +241,14 @@ spec fn is_named(writer: Writer, name: [u8], dictionary: Dictionary) -> Bool {
 
 // An entry is decoded by its writer's template if that fits it, and otherwise keeps all its bytes.
 spec fn is_right(reading: Reading, record: Record, writer: Writer, dictionary: Dictionary) -> Bool {
-  if writer is :known(release, is_in_doubt)
+  if writer is :known(release, trust)
       and dictionary.message_in(release, record.number) is some(template)
       and record.payload.size == arguments.packed_size(template.blanks) {
     reading is :decoded(entry)
       and identical(entry.dictionary, dictionary)
       and entry.number == record.number
       and entry.release == release
-      and entry.is_in_doubt == is_in_doubt
+      and entry.trust == trust
       and entry.template == template
       and arguments.holds_values(record.payload, template.blanks, entry.values)
   } else {

@@ -1,6 +1,6 @@
 // A whole dump as lines of text.
 import ./arguments
-import ./decoder { Decoder, Writer }
+import ./decoder { Decoder, Trust, Writer }
 import ./dictionary { Dictionary }
 import ./dump { Record }
 import ./entries_spec
@@ -113,14 +113,17 @@ pub proof fn damage_marks_every_name(bytes: [u8], dictionary: Dictionary, runnin
   spec shows_bytes = lines_of(bytes, dictionary, running).any(line => line.raw_part is not none)
   spec shown = entries_spec.of(bytes, dictionary, running)
 
-  claim every entry in shown { entry.writer == :known(running, shows_bytes) }
+  claim every entry in shown {
+    entry.writer == :known(running, if shows_bytes { :in_doubt } else { :sure })
+  }
+
   claim if shows_bytes {
     every entry in shown { has_no_unmarked_name(entry, dictionary) }
   }
 
-  spec is_in_doubt = decoder.has_misfit(bytes, running, dictionary)
-  misfits_show_bytes(bytes, 0, running, is_in_doubt, dictionary)
-  doubt_stays_the_same(bytes, 0, running, is_in_doubt, dictionary)
+  spec trust: Trust = if decoder.has_misfit(bytes, running, dictionary) { :in_doubt } else { :sure }
+  misfits_show_bytes(bytes, 0, running, trust, dictionary)
+  doubt_stays_the_same(bytes, 0, running, trust, dictionary)
 }
 
 spec fn has_no_unmarked_name(entry: entries_spec.Shown, dictionary: Dictionary) -> Bool {

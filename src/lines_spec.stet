@@ -1,6 +1,6 @@
 // What a dump's lines have to say, for claims. Nothing here runs, and none of it calls render.
 import ./arguments
-import ./decoder { Line, RawReason, Writer }
+import ./decoder { Line, RawReason, Trust, Writer }
 import ./dictionary { Dictionary }
 import ./dump
 import ./group { Range }
@@ -66,7 +66,7 @@ pub spec fn entry_line(
   dictionary: Dictionary,
 ) -> Expected {
   if writer is :not_recorded { return raw_line(number, payload, :no_release) }
-  :known(release, is_in_doubt) = writer else return raw_line(number, payload, :unknown_release)
+  :known(release, trust) = writer else return raw_line(number, payload, :unknown_release)
   template =
     dictionary.message_in(release, number) else return raw_line(number, payload, :unknown_message)
   if payload.size != arguments.packed_size(template.blanks) {
@@ -74,7 +74,7 @@ pub spec fn entry_line(
   }
 
   message = of_message(template, arguments.values_in(payload, template.blanks), dictionary, release)
-  Expected { text: of_number(number) + message + of_doubt(template, is_in_doubt), raw_part: none }
+  Expected { text: of_number(number) + message + of_doubt(template, trust), raw_part: none }
 }
 
 spec fn raw_line(number: u64, payload: [u8], reason: RawReason) -> Expected {
@@ -95,7 +95,7 @@ pub spec fn of_line(line: Line) -> [u8] {
     :firmware(name, is_known) => of_firmware(name, is_known)
     :decoded(entry) => of_number(entry.number)
       + of_message(entry.template, entry.values, entry.dictionary, entry.release)
-      + of_doubt(entry.template, entry.is_in_doubt)
+      + of_doubt(entry.template, entry.trust)
     :raw(record, reason) => of_raw(record.number, record.payload, reason)
     :leftover(bytes) => of_leftover(bytes)
     :unused(flash) => of_unused(flash.size, flash.fill, flash.may_follow_cut)
@@ -186,9 +186,9 @@ pub spec fn of_message(
 }
 
 // In doubt, a message is marked exactly if it shows a state or flags.
-pub spec fn of_doubt(template: Template, is_in_doubt: Bool) -> [u8] {
+pub spec fn of_doubt(template: Template, trust: Trust) -> [u8] {
   shows_names = any blank in template.blanks { blank.style is :named(_) }
-  if is_in_doubt and shows_names { " (release in doubt)".bytes } else { [] }
+  if trust is :in_doubt and shows_names { " (release in doubt)".bytes } else { [] }
 }
 
 // Names come from the table as it was in `release`, and from no other version of it.

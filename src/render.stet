@@ -42,7 +42,7 @@ pub fn firmware_text(name: [u8], is_known: Bool) -> Text {
 pub fn decoded_text(entry: Entry) -> Text {
   claim result.bytes
     == lines_spec.of_message(entry.template, entry.values, entry.dictionary, entry.release)
-      + lines_spec.of_doubt(entry.template, entry.is_in_doubt)
+      + lines_spec.of_doubt(entry.template, entry.trust)
 
   message(entry) + doubt_mark(entry)
 }
@@ -131,7 +131,7 @@ inline fn message(entry: Entry) -> Text {
 
 // Only the names of states and flags differ between releases, so only they can be another's.
 inline fn doubt_mark(entry: Entry) -> Str {
-  if entry.is_in_doubt and entry.template.blanks.any(blank => blank.style is :named(_)) {
+  if entry.trust is :in_doubt and entry.template.blanks.any(blank => blank.style is :named(_)) {
     " (release in doubt)"
   } else {
     ""

@@ -19,7 +19,7 @@ pub fn sections(tally: Tally, top: Top) -> Text {
 
 fn place_of(origin: Origin) -> (Int, Size, Bool, [u8]) {
   match origin {
-    :known(release, is_in_doubt) => (0, release, is_in_doubt, [])
+    :known(release, trust) => (0, release, trust is :in_doubt, [])
     :unknown(name) => (1, 0, false, name[..])
     :not_recorded => (2, 0, false, [])
   }
@@ -36,9 +36,9 @@ fn section_text(origin: Origin, section: Section, dictionary: Dictionary, top: T
 
 fn heading(origin: Origin, dictionary: Dictionary) -> Text {
   match origin {
-    :known(release, is_in_doubt) => {
+    :known(release, trust) => {
       firmware = render.firmware_text(dictionary.releases[release], is_known: true)
-      if is_in_doubt { "{firmware} (release in doubt)" } else { firmware }
+      if trust is :in_doubt { "{firmware} (release in doubt)" } else { firmware }
     }
     :unknown(name) => render.firmware_text(name, is_known: false)
     :not_recorded => "no release recorded yet"

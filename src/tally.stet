@@ -1,5 +1,5 @@
 // Counts the entries of any number of dumps, by the release that wrote them and by their message.
-import ./decoder { Line, RawReason, Reading, Writer }
+import ./decoder { Line, RawReason, Reading, Trust, Writer }
 import ./dictionary { Dictionary }
 import ./entries_spec { Shown }
 import ./group { Group, Logged }
@@ -11,7 +11,7 @@ import ./raw_parts { RawCounts }
 part proofs/tally
 
 // What wrote a section's entries. A known release has its position in the dictionary.
-pub type Origin = known(release: Size, is_in_doubt: Bool) | unknown(name: List<u8>) | not_recorded
+pub type Origin = known(release: Size, trust: Trust) | unknown(name: List<u8>) | not_recorded
 
 // What a group's entries have in common. In a section, a number can only be raw for one reason.
 pub data Kind { number: Number, raw: RawReason? }
@@ -123,7 +123,7 @@ fn DumpTotals.add(edit self, line: Line) {
 // `firmware` is the name in the latest firmware record.
 fn origin_of(writer: Writer, firmware: [u8]) -> Origin {
   match writer {
-    :known(release, is_in_doubt) => :known(release, is_in_doubt)
+    :known(release, trust) => :known(release, trust)
     :unknown => :unknown(firmware)
     :not_recorded => :not_recorded
   }
@@ -208,7 +208,7 @@ spec fn belonging(shown: [Shown], origin: Origin, kind: Kind) -> [Logged] {
 
 spec fn is_origin(origin: Origin, writer: Writer, firmware: [u8]) -> Bool {
   match origin {
-    :known(release, is_in_doubt) => writer == :known(release, is_in_doubt)
+    :known(release, trust) => writer == :known(release, trust)
     :unknown(name) => writer is :unknown and name == firmware
     :not_recorded => writer is :not_recorded
   }

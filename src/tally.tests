@@ -15,7 +15,7 @@ fn counted(dumps: [[u8]]) -> List<Text> {
   for bytes in dumps { _ = tally.add_dump(bytes) }
   tally.sections.map((origin, section) => {
     name = match origin {
-      :known(release, is_in_doubt) => known.releases[release] + if is_in_doubt { "?" } else { "" }
+      :known(release, trust) => known.releases[release] + if trust is :in_doubt { "?" } else { "" }
       :unknown(bytes) => "unknown {bytes.utf8_lossy()}"
       :not_recorded => "none"
     }

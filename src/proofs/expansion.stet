@@ -33,19 +33,19 @@ proof fn misfits_show_bytes(
   bytes: [u8],
   offset: Int,
   release: Size,
-  is_in_doubt: Bool,
+  trust: Trust,
   dictionary: Dictionary,
 ) {
   require 0 <= offset <= bytes.size and not dump.changes_firmware(bytes[offset..])
   decreases bytes.size - offset
 
-  claim lines_from(bytes, offset, :known(release, is_in_doubt), dictionary)
+  claim lines_from(bytes, offset, :known(release, trust), dictionary)
       .any(line => line.raw_part is not none)
     == decoder.has_misfit(bytes[offset..], release, dictionary)
 
   if not dump.is_unused(bytes[offset..]) and dump.record_in(bytes[offset..]) is some(record) {
     spec next_offset = bytes.size - record.rest.size
-    misfits_show_bytes(bytes, next_offset, release, is_in_doubt, dictionary)
+    misfits_show_bytes(bytes, next_offset, release, trust, dictionary)
   }
 }
 
@@ -53,22 +53,22 @@ proof fn doubt_stays_the_same(
   bytes: [u8],
   offset: Int,
   release: Size,
-  is_in_doubt: Bool,
+  trust: Trust,
   dictionary: Dictionary,
 ) {
   require 0 <= offset <= bytes.size and not dump.changes_firmware(bytes[offset..])
-  require is_in_doubt or not decoder.has_misfit(bytes[offset..], release, dictionary)
+  require trust is :in_doubt or not decoder.has_misfit(bytes[offset..], release, dictionary)
   decreases bytes.size - offset
 
-  spec shown = entries_spec.from(bytes, offset, [], :known(release, is_in_doubt), dictionary)
+  spec shown = entries_spec.from(bytes, offset, [], :known(release, trust), dictionary)
 
-  claim every entry in shown { entry.writer == :known(release, is_in_doubt) }
-  claim if is_in_doubt {
+  claim every entry in shown { entry.writer == :known(release, trust) }
+  claim if trust is :in_doubt {
     every entry in shown { has_no_unmarked_name(entry, dictionary) }
   }
 
   if not dump.is_unused(bytes[offset..]) and dump.record_in(bytes[offset..]) is some(record) {
     spec next_offset = bytes.size - record.rest.size
-    doubt_stays_the_same(bytes, next_offset, release, is_in_doubt, dictionary)
+    doubt_stays_the_same(bytes, next_offset, release, trust, dictionary)
   }
 }
