@@ -39,6 +39,13 @@ pub fn unpack(blanks: [Blank], packed: [u8]) -> List<Int>? {
   if at == packed.size { values } else { none }
 }
 
+// Whether `unpack` would succeed.
+pub fn can_unpack(blanks: [Blank], packed: [u8]) -> Bool {
+  claim result == (packed.size == packed_size(blanks))
+
+  packed.size == blanks.sum(blank => blank.storage.size)
+}
+
 fn value_of(storage: Storage, field: [u8]) -> Int {
   require field.size == storage.size
 

@@ -65,37 +65,12 @@ pub type Decoder {
 } where offset <= bytes.size
   claim dump.is_unused_from(@bytes, @unused_from)
 
-// `running` is the release that the controller was running when the dump was taken. The writer
-// starts out known only if that's relied on.
-pub fn new(dictionary: Dictionary, bytes: [u8], running: Size? = none) -> Decoder {
-  claim result.writer == first_writer(bytes, dictionary, running)
-  claim identical(result.dictionary, dictionary) and result.bytes == bytes and result.offset == 0
-
-  writer: Writer = if running is some(release) and dump.has_only_entries(bytes) {
-    :known(release, if can_decode_all(bytes, release, dictionary) { :sure } else { :in_doubt })
-  } else {
-    :not_recorded
-  }
+// `writer` wrote any entries that come before the first firmware record.
+pub fn new(dictionary: Dictionary, bytes: [u8], writer: Writer) -> Decoder {
+  claim identical(result.dictionary, dictionary) and result.bytes == bytes
+  claim result.offset == 0 and result.writer == writer
 
   Decoder { dictionary, bytes, offset: 0, writer, unused_from: dump.find_unused(bytes) }
-}
-
-// Whether the release could have written all of a dump that has no firmware record.
-fn can_decode_all(bytes: [u8], release: Size, dictionary: Dictionary) -> Bool {
-  claim result == not has_misfit(bytes, release, dictionary)
-
-  unused_from = dump.find_unused(bytes)
-  var offset: Size = 0
-  while offset < unused_from {
-    invariant has_misfit(bytes, release, dictionary)
-      == has_misfit(bytes[offset..], release, dictionary)
-
-    (record, after) = dump.split_record(bytes[offset..]) else return false
-    if read_entry(record, :known(release, :sure), dictionary) is :raw(_, _) { return false }
-    offset = bytes.size - after.size
-  }
-
-  true
 }
 
 pub Decoder is Iterator {
@@ -126,8 +101,7 @@ pub Decoder is Iterator {
       @bytes[@offset..] == after
         and result is some(line)
         and if record.number == dump.firmware_change {
-          is_named(@writer, record.payload, @dictionary)
-            and @writer == writer_named(record.payload, @dictionary)
+          @writer == writer_named(record.payload, @dictionary)
             and line.reading is :firmware(name, is_known)
             and name == record.payload
             and is_known == (@writer is :known(_, _))
@@ -191,28 +165,7 @@ fn read_entry(record: Record, writer: Writer, dictionary: Dictionary) -> Reading
   :decoded(Entry { dictionary, number: record.number, release, trust, template, values })
 }
 
-// The running release wrote what came after the last change of firmware, and nothing before it.
-pub spec fn first_writer(bytes: [u8], dictionary: Dictionary, running: Size?) -> Writer {
-  if running is some(release)
-      and dump.starts_with_record(bytes)
-      and not dump.changes_firmware(bytes) {
-    :known(release, if has_misfit(bytes, release, dictionary) { :in_doubt } else { :sure })
-  } else {
-    :not_recorded
-  }
-}
-
-// Whether there's a leftover before unused flash, or a record that isn't one of the release's.
-pub spec fn has_misfit(bytes: [u8], release: Size, dictionary: Dictionary) -> Bool {
-  decreases bytes.size
-
-  if dump.is_unused(bytes) { return false }
-  record = dump.record_in(bytes) else return true
-  template = dictionary.message_in(release, u64(record.number)) else return true
-  record.payload.size != arguments.packed_size(template.blanks)
-    or has_misfit(record.rest, release, dictionary)
-}
-
+// The writer is the release of exactly this name, or is unknown because there's none.
 pub spec fn writer_named(name: [u8], dictionary: Dictionary) -> Writer {
   if dictionary.releases.find_where(known => known.bytes == name) is some(at) {
     :known(at, :sure)
@@ -227,15 +180,6 @@ pub spec fn writer_after(writer: Writer, raw_part: RawPart?) -> Writer {
     :known(release, :in_doubt)
   } else {
     writer
-  }
-}
-
-// The writer is the release of exactly this name, or is unknown because there's none.
-spec fn is_named(writer: Writer, name: [u8], dictionary: Dictionary) -> Bool {
-  match writer {
-    :not_recorded => false
-    :unknown => every known in dictionary.releases { known.bytes != name }
-    :known(at, _) => at < dictionary.releases.size and dictionary.releases[at].bytes == name
   }
 }
 

@@ -6,7 +6,7 @@ fn readings(pieces: [List<u8>]) -> List<Text> {
   bytes = pieces.join([])
   known =
     dictionary_of(["release a\nmessage 1 \{u8}\nmessage 2 gone", "release b\nmessage 1 \{u8}"])
-  new(known, bytes).map(line => match line.reading {
+  new(known, bytes, :not_recorded).map(line => match line.reading {
     :firmware(name, is_known) => "{line.offset}: {name.utf8_lossy()} {is_known}"
     :decoded(entry) => "{line.offset}: {entry.number} {entry.values} by {entry.release}"
     :raw(entry, reason) => "{line.offset}: {entry.number} {codec.hex(entry.payload)} {reason.name}"

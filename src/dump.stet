@@ -72,27 +72,8 @@ pub fn find_unused(bytes: [u8]) -> Size {
   if bytes.find_last_where(byte => byte != fill) is some(other) { other + 1 } else { 0 }
 }
 
-// Whether the dump has entries and no change of firmware, so that the release which wrote last
-// wrote them all. A change that was cut short counts too, since another release had taken over.
-pub fn has_only_entries(bytes: [u8]) -> Bool {
-  claim result == (starts_with_record(bytes) and not changes_firmware(bytes))
-
-  unused_from = find_unused(bytes)
-  var offset: Size = 0
-  while offset < unused_from {
-    invariant offset <= bytes.size and (offset == 0 or starts_with_record(bytes))
-    invariant changes_firmware(bytes) == changes_firmware(bytes[offset..])
-
-    if first_number(bytes[offset..]) == firmware_change { return false }
-    (_, after) = split_record(bytes[offset..]) else break
-    offset = bytes.size - after.size
-  }
-
-  offset > 0
-}
-
 // Returns the number of the first record, which needn't be whole.
-fn first_number(bytes: [u8]) -> u64? {
+pub fn first_number(bytes: [u8]) -> u64? {
   claim if varint_in(bytes) is some((number, _)) {
     result is some(found) and found == number
   } else {

@@ -41,15 +41,3 @@ test "a number or a size that's too large doesn't wrap around to a small one" {
   expect split([1, 0x81, 0x80, 0x80, 0x80, 0x10, 7]) == "none"
   expect split(concat([[1], [u8(0xff); 9], [1, 7]])) == "none"
 }
-
-test "a dump has only entries whatever they hold, and however it ends" {
-  ending: List<u8> = each([], [0], [0, 0, 0, 0], [0xff, 0xff], [7, 2, 0], [0x80])
-  expect has_only_entries(concat([[1, 3, 0, 1, 'a', 2, 0], ending]))
-  expect not has_only_entries(ending)
-}
-
-test "a change of firmware counts anywhere, even if it's nameless, padded or cut short" {
-  change: List<u8> = each([0, 1, 'a'], [0, 0, 2, 0], [0x80, 0, 1, 'a'], [0, 5, 'a'], [0, 0xff])
-  expect not has_only_entries(change)
-  expect not has_only_entries(concat([[1, 1, 7, 2, 0], change]))
-}

@@ -5,13 +5,14 @@ import ./dictionary { Dictionary }
 import ./dump
 import ./group { Logged }
 import ./lines_spec
+import ./running_release
 
 // `firmware` is the name in the latest firmware record. `writer` has any doubt that the entry
 // began.
 pub spec data Shown { firmware: [u8], writer: Writer, number: u64, raw: RawReason?, logged: Logged }
 
 pub spec fn of(bytes: [u8], dictionary: Dictionary, running: Size?) -> List<Shown> {
-  from(bytes, 0, [], decoder.first_writer(bytes, dictionary, running), dictionary)
+  from(bytes, 0, [], running_release.first_writer(bytes, dictionary, running), dictionary)
 }
 
 // This steps through the records as `lines_spec.lines_from` does, and keeps just the entries.

@@ -1,12 +1,11 @@
 // A whole dump as lines of text.
-import ./arguments
-import ./decoder { Decoder, Trust, Writer }
+import ./decoder { Decoder, Writer }
 import ./dictionary { Dictionary }
-import ./dump { Record }
-import ./entries_spec
+import ./dump
 import ./render
 import ./raw_parts { RawPart }
 import ./lines_spec { Expected, lines_from, lines_of }
+import ./running_release { Start }
 
 part proofs/expansion
 
@@ -21,9 +20,8 @@ pub fn new(dictionary: Dictionary, bytes: [u8], running: Size?) -> Expansion {
 
   claim result.remaining() == lines_of(bytes, dictionary, running)
 
-  lines = decoder.new(dictionary, bytes, running)
-  :known(release, _) = lines.writer else return Expansion { notice: none, decoder: lines }
-  notice = render.running_line(dictionary.releases[release]).into_bytes()
+  Start { lines, read_as } = running_release.start(dictionary, bytes, running)
+  notice = read_as.map(release => render.running_line(dictionary.releases[release]).into_bytes())
   Expansion { notice, decoder: lines }
 }
 
@@ -59,76 +57,7 @@ pub proof fn no_line_is_lost(bytes: [u8], a: Dictionary, b: Dictionary, running:
 
   claim lines_of(bytes, a, running).size == lines_of(bytes, b, running).size
 
-  spec by_a = decoder.first_writer(bytes, a, running)
-  spec by_b = decoder.first_writer(bytes, b, running)
+  spec by_a = running_release.first_writer(bytes, a, running)
+  spec by_b = running_release.first_writer(bytes, b, running)
   same_count(bytes, 0, by_a, a, by_b, b)
-}
-
-// What was logged before a change of firmware is never read as the running release. That holds
-// however little of the change was written, so long as it can't pass for unused flash.
-pub proof fn running_spares_earlier_entries(
-  earlier: [Record],
-  change: [u8],
-  dictionary: Dictionary,
-  running: Size,
-) {
-  spec bytes = dump.series_bytes(earlier) + change
-
-  require change.first() == 0 and not dump.is_unused(change)
-  require bytes.size <= Size.max_items()  // No dump in memory is longer.
-
-  claim lines_of(bytes, dictionary, running) == lines_of(bytes, dictionary, none)
-  claim entries_spec.of(bytes, dictionary, running) == entries_spec.of(bytes, dictionary, none)
-
-  dump.change_is_found(earlier, change)
-}
-
-// If the running release changes how any entry reads, there's one more line, which names it.
-// Otherwise it leaves no trace. A summary's `read_as` goes by the same `first_writer`.
-pub proof fn running_is_named_if_it_matters(bytes: [u8], dictionary: Dictionary, running: Size) {
-  require running < dictionary.releases.size
-
-  spec (told, plain) = (lines_of(bytes, dictionary, running), lines_of(bytes, dictionary, none))
-  spec matters =
-    entries_spec.of(bytes, dictionary, running) != entries_spec.of(bytes, dictionary, none)
-
-  claim matters == (decoder.first_writer(bytes, dictionary, running) is :known(_, _))
-  claim if matters {
-    told.size == plain.size + 1
-      and told[0].text == lines_spec.of_running(dictionary.releases[running].bytes)
-  } else {
-    told == plain
-  }
-
-  spec writer = decoder.first_writer(bytes, dictionary, running)
-  same_count(bytes, 0, writer, dictionary, :not_recorded, dictionary)
-}
-
-// What's shown as bytes may be a change of firmware, so the running release may have written none
-// of what's before it. Then no name is unmarked. A dump that shows no bytes isn't doubted at all.
-pub proof fn damage_marks_every_name(bytes: [u8], dictionary: Dictionary, running: Size) {
-  require running < dictionary.releases.size
-  require decoder.first_writer(bytes, dictionary, running) is :known(_, _)
-
-  spec shows_bytes = lines_of(bytes, dictionary, running).any(line => line.raw_part is not none)
-  spec shown = entries_spec.of(bytes, dictionary, running)
-
-  claim every entry in shown {
-    entry.writer == :known(running, if shows_bytes { :in_doubt } else { :sure })
-  }
-
-  claim if shows_bytes {
-    every entry in shown { has_no_unmarked_name(entry, dictionary) }
-  }
-
-  spec trust: Trust = if decoder.has_misfit(bytes, running, dictionary) { :in_doubt } else { :sure }
-  misfits_show_bytes(bytes, 0, running, trust, dictionary)
-  doubt_stays_the_same(bytes, 0, running, trust, dictionary)
-}
-
-spec fn has_no_unmarked_name(entry: entries_spec.Shown, dictionary: Dictionary) -> Bool {
-  entry.raw is not none
-    or entry.logged.text.ends_with(" (release in doubt)".bytes)
-    or (dictionary.messages.get(entry.number) is some(message)
-      and every blank in message.template.blanks { blank.style is not :named(_) })
 }

@@ -6,6 +6,7 @@ import ./dump
 import ./group { Range }
 import ./raw_parts { RawCounts, RawPart }
 import ./release { Table }
+import ./running_release
 import ./template { Blank, Places, Template }
 
 part proofs/lines_spec
@@ -18,7 +19,7 @@ pub spec data Expected { text: [u8], raw_part: RawPart? }
 pub spec fn lines_of(bytes: [u8], dictionary: Dictionary, running: Size?) -> List<Expected> {
   opaque
 
-  writer = decoder.first_writer(bytes, dictionary, running)
+  writer = running_release.first_writer(bytes, dictionary, running)
   lines = lines_from(bytes, 0, writer, dictionary)
   :known(release, _) = writer else return lines
   [Expected { text: of_running(dictionary.releases[release].bytes), raw_part: none }] + lines

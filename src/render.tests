@@ -7,7 +7,8 @@ fn shown(blank: Str, value: Int) -> Text {
   tables = "states s\n-1 down\n1 up\nflags f\n0 pit\n31 top"
   known = dictionary_of(["release 1\n{tables}\nmessage 1 \{{blank}}"])
   bytes = firmware("1") + record(1, arguments.pack(known.messages[1].template.blanks, [value]))
-  :decoded(entry) = decoder.new(known, bytes).list()[1].reading else panic("the entry is raw")
+  :decoded(entry) =
+    decoder.new(known, bytes, :not_recorded).list()[1].reading else panic("the entry is raw")
   message(entry)
 }
 

@@ -31,7 +31,7 @@ test "a sample expands in full, with its own releases' names" (
   )
 
   var found = List<(Text, Int)>()
-  for line in decoder.new(known, bytes) {
+  for line in decoder.new(known, bytes, :not_recorded) {
     if line.reading is :firmware(name, true) {
       found.push((name.utf8_lossy(), 0))
       continue

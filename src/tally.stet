@@ -6,6 +6,7 @@ import ./group { Group, Logged }
 import ./lines_spec { Expected }
 import ./release { Number }
 import ./render
+import ./running_release
 import ./raw_parts { RawCounts }
 
 part proofs/tally
@@ -36,7 +37,7 @@ pub data DumpTotals {
 pub fn Tally.new(dictionary: Dictionary) -> Tally { Tally { dictionary, sections: Map() } }
 
 // Each dump is read on its own, so no release or doubt carries over from the one before.
-pub fn Tally.add_dump(edit self, bytes: [u8], running: Size? = none) -> DumpTotals {
+pub fn Tally.add_dump(edit self, bytes: [u8], running: Size?) -> DumpTotals {
   require if running is some(release) { release < @dictionary.releases.size }
 
   spec shown = entries_spec.of(bytes, old @dictionary, running)
@@ -46,17 +47,11 @@ pub fn Tally.add_dump(edit self, bytes: [u8], running: Size? = none) -> DumpTota
 
   claim result.entry_count == shown.size
   claim lines_spec.are_counted(lines_spec.lines_of(bytes, @dictionary, running), result.raw)
-  claim result.read_as
-    == if decoder.first_writer(bytes, @dictionary, running) is :known(_, _) {
-      running
-    } else {
-      none
-    }
-
+  claim result.read_as == if running_release.is_relied_on(bytes) { running } else { none }
   claim identical(@dictionary, old @dictionary)
 
-  var lines = decoder.new(@dictionary, bytes, running), totals = DumpTotals {}
-  if lines.writer is :known(release, _) { totals.read_as = release }
+  start = running_release.start(@dictionary, bytes, running)
+  var lines = take start.lines, totals = DumpTotals { read_as: start.read_as }
 
   // The section is kept until the writer changes, since an unknown name can be of any length.
   var firmware: [u8] = [], section: Int? = none

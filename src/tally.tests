@@ -12,7 +12,7 @@ const entry = record(1, [0])
 // Returns a line for each section, with its texts and their counts.
 fn counted(dumps: [[u8]]) -> List<Text> {
   var tally = Tally.new(known)
-  for bytes in dumps { _ = tally.add_dump(bytes) }
+  for bytes in dumps { _ = tally.add_dump(bytes, running: none) }
   tally.sections.map((origin, section) => {
     name = match origin {
       :known(release, trust) => known.releases[release] + if trust is :in_doubt { "?" } else { "" }
@@ -46,7 +46,7 @@ test "neither a release nor a doubt carries over to the next dump" {
 
 fn totals_of(bytes: [u8]) -> DumpTotals {
   var tally = Tally.new(known)
-  tally.add_dump(bytes)
+  tally.add_dump(bytes, running: none)
 }
 
 test "only entries count as entries, though other lines can be raw" {
