@@ -1,4 +1,4 @@
-import ./fixtures { dictionary_of }
+import ./fixtures { dictionary_of, release_of }
 
 test "unchanged entries are shared, even when they come back after a gap" {
   first = "message 1 a\nstates door\n0 shut\n1 open"
@@ -29,16 +29,14 @@ test "a retired number can't be given other wording or types" {
     `At {u8 states a}{u8}`,
   )
 
-  expect dictionary.add(release.parse("release 3\n{tables}\nmessage 7 {changed}")) fails :reused([
-    7,
-  ])
+  expect dictionary.add(release_of("release 3\n{tables}\nmessage 7 {changed}")) fails :reused([7])
 }
 
 test "a release that's added again may be in another order, but can't differ in anything else" {
   file = "release 1\nstates a\n0 x\n1 y\nflags b\nmessage 1 m \{u8}\nmessage 2 n\n"
   var dictionary = dictionary_of([file, "release 2\nstates a\n0 z\n1 y\nflags c\nmessage 3 o"])
   reordered = "release 1\nmessage 2 n\nflags b\nmessage 1 m \{ u8 }\nstates a\n1 y\n0 x"
-  expect dictionary.add(release.parse(reordered)) == :already_there
+  expect dictionary.add(release_of(reordered)) == :already_there
 
   // Three of these change it to what release 2 has, so that the dictionary holds every part.
   (was, now) = each(
@@ -53,7 +51,7 @@ test "a release that's added again may be in another order, but can't differ in 
     ("message 2 n", "message 2 n\nmessage 3 o"),
   )
 
-  expect dictionary.add(release.parse(file.replace(was, now))) fails :redefined
+  expect dictionary.add(release_of(file.replace(was, now))) fails :redefined
 }
 
 // With so few choices, generated releases often clash, repeat and undo each other.
@@ -72,7 +70,7 @@ fn Sketch.file(self) -> Text {
 test "a dictionary acts like a plain list of whole releases" (sketches: List<Sketch>) {
   var dictionary = Dictionary.new(), kept = List<Sketch>()
   for sketch in sketches {
-    new = release.parse(sketch.file())
+    new = release_of(sketch.file())
     if kept.has(sketch) {
       expect dictionary.add(new) == :already_there
     } else if kept.any(earlier => earlier.name == sketch.name) {
@@ -87,7 +85,7 @@ test "a dictionary acts like a plain list of whole releases" (sketches: List<Ske
 
     expect dictionary.releases.size == kept.size
     for position, earlier in kept {
-      expect dictionary.release_at(position) == release.parse(earlier.file())
+      expect dictionary.release_at(position) == release_of(earlier.file())
     }
   }
 }

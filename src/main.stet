@@ -9,11 +9,12 @@ import ./dictionary_file
 import ./expansion
 import ./lines_spec
 import ./listing
+import ./raw_parts { RawCounts }
 import ./release { Release }
 import ./sample
 import ./summary
 import ./tally { Tally }
-import ./raw_parts { RawCounts }
+import ./templates_file
 
 // Keeps a dictionary of an elevator controller's log messages, and expands its fault dumps.
 type Command =
@@ -126,7 +127,7 @@ fn add(file: cli.File, templates: [cli.File]) {
 }
 
 fn parse_release(source: Source, known: Dictionary) -> Release {
-  release.parse(source.text, known) catch release.Mistake(mistake) {
+  templates_file.parse(source.text, known) catch templates_file.Mistake(mistake) {
     fail Stop {
       exit_code: rejected,
       lines: ["{source.name}:{mistake.line_number}: {mistake.reason}"],

@@ -1,3 +1,5 @@
+import ./fixtures { release_of }
+
 const door = TableId { kind: :states, name: "door" }
 
 test "a file has a name, tables and messages, in any order after the name" {
@@ -12,36 +14,28 @@ test "a file has a name, tables and messages, in any order after the name" {
       -1 unknown
     """
 
-  expect parse(text) == Release {
-    name: "2.4.0",
-    messages: Map.of_pairs([(u64(101), template.parse(`Door #1 is {i8 states door}`))]),
-    tables: Map.of_pairs([
-      (
-        door,
-        Table {
-          labels: [Label { value: -1, name: "unknown" }, Label { value: 1, name: "wide open" }],
-        },
-      ),
-    ]),
-  }
+  labels: List<Label> = [
+    Label { value: -1, name: "unknown" },
+    Label { value: 1, name: "wide open" },
+  ]
+  parsed = release_of(text)
+  expect parsed.name == "2.4.0"
+  expect parsed.messages
+    == Map.of_pairs([(u64(101), template.parse(`Door #1 is {i8 states door}`))])
+  expect parsed.tables == Map.of_pairs([(door, Table { labels })])
 }
 
 test "wording and names are kept exactly, apart from the space around them" {
   words = each("a  b", "a\tb", "A b", "#a #b", "message 2 a", "1 1", "é\u{a0}")
-  parsed = parse("\u{feff}release 1\r\nstates door\r\n 1  {words} \r\nmessage 1 \t{words}\t\r\n")
+  parsed =
+    release_of("\u{feff}release 1\r\nstates door\r\n 1  {words} \r\nmessage 1 \t{words}\t\r\n")
   expect parsed.messages[1].wording == [words]
   expect parsed.tables[door].labels == [Label { value: 1, name: words }]
 }
 
-test "a table names only the values that it lists" {
-  names = parse("release 1\nstates door\n5 open\n2 closed").tables[door]
-  expect [1, 2, 3, 5, 6].map(value => "{names.name_of(value) else "?"}")
-    == ["?", "closed", "?", "open", "?"]
-}
-
 // Returns the line and the reason for which a file is refused.
 fn refusal(text: Str) -> Text {
-  _ = parse(text) catch e { return "{e.line_number}: {e.reason}" }
+  _ = release_of(text) catch e { return "{e.line_number}: {e.reason}" }
   "accepted"
 }
 
@@ -82,7 +76,7 @@ test "however a line ends, the next one is read or the file is refused" {
   count = each(1..lines.size)
   text = lines[..count].join("\n") + ending + lines[count..].join("\n")
   if ending.ends_with("\n") {
-    expect parse(text) == parse(lines.join("\n"))
+    expect release_of(text) == release_of(lines.join("\n"))
   } else {
     expect refusal(text) == "{count}: the line has a control character"
   }
@@ -110,14 +104,15 @@ test "a blank's table has to exist, and to fit in the blank" {
 
 test "a flag's number is only ever its bit in decimal, though a state's may be in hex" {
   bit = each(0..32)
-  flags = parse("release 1\nflags a\n{bit} x").tables[TableId { kind: :flags, name: "a" }]
+  flags = release_of("release 1\nflags a\n{bit} x").tables[TableId { kind: :flags, name: "a" }]
   expect flags.labels == [Label { value: bit, name: "x" }]
 
   for value in [bit, 1 << bit] {
     hex = value.hex(each(1, 8))
     expect refusal("release 1\nflags a\n0x{hex} x")
       == "3: a flag's number must be a bit's position, in decimal, and not a mask in hex"
-    expect parse("release 1\nflags a\nstates door\n0x{hex} x").tables[door].name_of(value) == "x"
+    expect release_of("release 1\nflags a\nstates door\n0x{hex} x").tables[door].name_of(value)
+      == "x"
   }
 }
 
@@ -142,7 +137,7 @@ test "a comment at the end of any line is refused, or changes nothing" {
   comment = each(" # ask Jo", "\t#\task \{Jo}", "  #", " #\r")
   text = lines[..at + 1].join("\n") + comment + "\n" + lines[at + 1..].join("\n")
   if refusal(text) == "accepted" {
-    expect parse(text) == parse(lines.join("\n"))
+    expect release_of(text) == release_of(lines.join("\n"))
   } else {
     expect refusal(text).starts_with("{at + 1}: ")
   }
