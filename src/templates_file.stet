@@ -105,12 +105,18 @@ fn Draft.read_message(edit self, text: Str, known: Dictionary) {
     fail @mistake("message {number} is already defined on line {earlier}")
   }
 
+  // A comment may be why the template doesn't parse, so it's the mistake to report.
+  is_commented = has_comment(wording)
+  parsed = template.parse(wording) catch e {
+    fail @mistake(if is_commented { comment_in_line } else { e.reason })
+  }
+
   // A message that's in the dictionary can't be changed, so it may keep its comment.
-  if has_comment(wording) and not is_known(u64(number), wording, known) {
+  if is_commented and known.messages.get(u64(number))?.template != parsed {
     fail @mistake(comment_in_line)
   }
 
-  @messages[u64(number)] = template.parse(wording) catch e { fail @mistake(e.reason) }
+  @messages[u64(number)] = parsed
   @message_lines[u64(number)] = @line_number
   @open_table = none
 }
@@ -183,12 +189,6 @@ fn can_log(storage: template.Storage, kind: template.TableKind, value: Int) -> B
 
 // A # that stands alone starts a comment, and one in `Relay #2` doesn't.
 fn has_comment(text: Str) -> Bool { text.words().has("#") }
-
-// Whether any release gave this number to just this wording.
-fn is_known(number: Number, wording: Str, known: Dictionary) -> Bool {
-  entry = known.messages.get(number) else return false
-  entry.template == (template.parse(wording) catch _ { return false })
-}
 
 fn first_word(text: Str) -> (Str, Str) {
   word = text.words().first() else ""

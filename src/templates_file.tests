@@ -155,3 +155,8 @@ test "wording or a name is refused exactly if a # stands alone in it" {
     }
   }
 }
+
+test "a comment is the mistake that's reported, even if it breaks the template" {
+  wording = each(`m # ask {Jo}`, `{u8 # ask Jo}`, `m } #`)
+  expect refusal("release 1\nmessage 1 {wording}") == "2: a comment needs its own line"
+}
