@@ -150,7 +150,8 @@ pub Decoder is Iterator {
   }
 }
 
-fn read_entry(record: Record, writer: Writer, dictionary: Dictionary) -> Reading {
+// This is inline, since a call for each entry slows a dump by a few percent.
+inline fn read_entry(record: Record, writer: Writer, dictionary: Dictionary) -> Reading {
   claim is_right(result, record, writer, dictionary)
 
   (release, trust) = match writer {

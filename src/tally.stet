@@ -56,12 +56,8 @@ pub fn Tally.add_dump(edit self, bytes: [u8], running: Size?) -> DumpTotals {
   // The section is kept until the writer changes, since an unknown name can be of any length.
   var firmware: [u8] = [], section: Int? = none
   spec var done: List<Shown> = []
-  spec var lines_done: List<Expected> = if totals.read_as is none {
-    []
-  } else {
-    [lines_spec.lines_of(bytes, @dictionary, running)[0]]
-  }
-
+  spec var lines_done: List<Expected> = []
+  spec all_lines = lines_spec.lines_from(bytes, 0, lines.writer, @dictionary)
   loop {
     invariant identical(lines.dictionary, @dictionary) and lines.bytes == bytes
     invariant identical(@dictionary, old @dictionary)
@@ -73,22 +69,24 @@ pub fn Tally.add_dump(edit self, bytes: [u8], running: Size?) -> DumpTotals {
       == done + entries_spec.from(bytes, lines.offset, firmware, lines.writer, @dictionary)
     invariant has_gained(old @sections, @sections, done)
     invariant totals.entry_count == done.size
-    invariant lines_spec.lines_of(bytes, @dictionary, running)
+    invariant all_lines
       == lines_done + lines_spec.lines_from(bytes, lines.offset, lines.writer, @dictionary)
     invariant lines_spec.are_counted(lines_done, totals.raw)
 
-    writer = lines.writer
-    spec found = entries_spec.at(bytes, lines.offset, firmware, writer, @dictionary)
+    spec found = entries_spec.at(bytes, lines.offset, firmware, lines.writer, @dictionary)
     line = lines.next() else break
     spec lines_done += [Expected { text: lines_spec.of_line(line), raw_part: line.raw_part() }]
     totals.add(line)
-    if line.reading is :leftover(_) | :unused(_) { continue }
+    match line.reading {
+      :firmware(name, _) => {
+        firmware = name
+        section = none
+      }
+      :decoded(_) => {}
 
-    // The writer is the one after the line, so the entry that begins a doubt is in doubt too.
-    if lines.writer != writer { section = none }
-    if line.reading is :firmware(name, _) {
-      firmware = name
-      section = none
+      // This may begin a doubt, and is then in doubt too.
+      :raw(_, _) => if lines.writer is :known(_, _) { section = none }
+      :leftover(_) | :unused(_) => continue
     }
 
     at = section else @open(origin_of(lines.writer, firmware))
