@@ -21,42 +21,55 @@ pub fn start(dictionary: Dictionary, bytes: [u8], running: Size?) -> Start {
     and result.lines.bytes == bytes
     and result.lines.offset == 0
 
-  if running is some(release) and trust_in(release, bytes, dictionary) is some(trust) {
-    Start { lines: decoder.new(dictionary, bytes, :known(release, trust)), read_as: release }
+  if running is some(release) and has_only_entries(bytes, dictionary) {
+    writer: Writer = :known(release, trust_in(release, bytes, dictionary))
+    Start { lines: decoder.new(dictionary, bytes, writer), read_as: release }
   } else {
     Start { lines: decoder.new(dictionary, bytes, :not_recorded), read_as: none }
   }
 }
 
-// Returns none unless the release is relied on. Anything that it couldn't have written may be a
-// change of firmware that was damaged, so that puts it in doubt for the entries before, too.
-fn trust_in(release: Size, bytes: [u8], dictionary: Dictionary) -> Trust? {
-  claim (result is not none) == is_relied_on(bytes)
-  claim if result is some(trust) {
-    (trust is :in_doubt) == has_misfit(bytes, release, dictionary)
+// This looks no message up, so a dump that turns out to change firmware costs little.
+fn has_only_entries(bytes: [u8], dictionary: Dictionary) -> Bool {
+  claim result == is_relied_on(bytes)
+
+  rest = skip_entries(bytes, dictionary, written_by: none)
+  has_entry = rest.size < bytes.size and dump.find_unused(bytes) > 0
+
+  // A change that was cut short counts too, since another release had taken over.
+  has_entry and dump.first_number(rest) != dump.firmware_change
+}
+
+// Whatever the release couldn't have written may be a change of firmware that was damaged, so that
+// puts it in doubt for the entries before, too.
+fn trust_in(release: Size, bytes: [u8], dictionary: Dictionary) -> Trust {
+  claim if is_relied_on(bytes) {
+    (result is :in_doubt) == has_misfit(bytes, release, dictionary)
   }
 
+  if skip_entries(bytes, dictionary, written_by: release).is_empty() { :sure } else { :in_doubt }
+}
+
+// Steps over whole entries, or just those that a release could have written, and returns the rest.
+// That's empty if there's only unused flash.
+fn skip_entries(bytes: [u8], dictionary: Dictionary, written_by: Size?) -> [u8] {
   unused_from = dump.find_unused(bytes)
-  var offset: Size = 0, trust = Trust.sure
+  var offset: Size = 0
   while offset < unused_from {
     invariant offset <= bytes.size and (offset == 0 or dump.starts_with_record(bytes))
     invariant dump.changes_firmware(bytes) == dump.changes_firmware(bytes[offset..])
-    invariant has_misfit(bytes, release, dictionary)
-      == (trust is :in_doubt or has_misfit(bytes[offset..], release, dictionary))
-
-    (record, after) = dump.split_record(bytes[offset..]) else {
-      // A change that was cut short counts too, since another release had taken over.
-      if dump.first_number(bytes[offset..]) == dump.firmware_change { return none }
-      trust = :in_doubt
-      break
+    invariant if written_by is some(release) {
+      has_misfit(bytes, release, dictionary) == has_misfit(bytes[offset..], release, dictionary)
     }
 
-    if record.number == dump.firmware_change { return none }
-    if trust is :sure and not could_write(release, record, dictionary) { trust = :in_doubt }
+    rest = bytes[offset..]
+    (record, after) = dump.split_record(rest) else return rest
+    if record.number == dump.firmware_change { return rest }
+    if written_by is some(release) and not could_write(release, record, dictionary) { return rest }
     offset = bytes.size - after.size
   }
 
-  if offset > 0 { trust } else { none }
+  []
 }
 
 fn could_write(release: Size, record: Record, dictionary: Dictionary) -> Bool {

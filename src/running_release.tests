@@ -4,7 +4,10 @@ import ./records { cut_short, erased, firmware, record, zeros }
 const known = dictionary_of(["release a\nmessage 1 \{u8}\nmessage 2 b"])
 const sound_entries: List<u8> = record(1, [7]) + record(2, [])
 
-fn trust_for(bytes: [u8]) -> Trust? { trust_in(0, bytes, known) }
+// Returns none unless the release is relied on.
+fn trust_for(bytes: [u8]) -> Trust? {
+  if start(known, bytes, running: 0).lines.writer is :known(_, trust) { trust } else { none }
+}
 
 test "the release is relied on for entries, whatever they hold and however the dump ends" {
   ending: List<u8> = each([], zeros(1), zeros(4), erased(2), cut_short(record(7, zeros(2))), [0x80])
