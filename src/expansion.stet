@@ -2,9 +2,9 @@
 import ./decoder { Decoder, Writer }
 import ./dictionary { Dictionary }
 import ./dump
-import ./render
-import ./raw_parts { RawPart }
 import ./lines_spec { Expected, lines_from, lines_of }
+import ./raw_parts { RawPart }
+import ./render
 import ./running_release { Start }
 
 part proofs/expansion

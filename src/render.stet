@@ -3,9 +3,9 @@ import ./decoder { Entry, Line, RawReason, Unused }
 import ./dictionary { Dictionary }
 import ./dump
 import ./group { Range }
+import ./lines_spec
 import ./release { Number, Table }
 import ./template { Blank, Places, Template }
-import ./lines_spec
 
 // The line starts with the record's offset in hex, so that it can be found in a hex dump.
 pub fn line_text(line: Line) -> Text {

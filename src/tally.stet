@@ -4,10 +4,10 @@ import ./dictionary { Dictionary }
 import ./entries_spec { Shown }
 import ./group { Group, Logged }
 import ./lines_spec { Expected }
+import ./raw_parts { RawCounts }
 import ./release { Number }
 import ./render
 import ./running_release
-import ./raw_parts { RawCounts }
 
 part proofs/tally
 
