@@ -1,28 +1,36 @@
 # liftlog
 
-An elevator controller logs only a message number and packed argument values. liftlog keeps every
-firmware release's message templates in one binary dictionary, and uses it to expand those fault
-dumps into readable lines.
+An elevator controller saves space by logging only a message number and packed argument values.
+liftlog turns those fault dumps into lines that a technician can read. It keeps the message
+templates of every firmware release in one binary dictionary, and reads each entry with the release
+that wrote it.
 
-Build it with `stet build -o tmp/liftlog`, and put tmp/liftlog on your PATH. Then, in this folder:
+## Getting started
 
-    liftlog add tmp/lift.dict examples/2.4.0.txt examples/2.5.0.txt
-    liftlog list tmp/lift.dict
-    liftlog sample tmp/lift.dict --out tmp/fault.dump
-    liftlog expand tmp/lift.dict tmp/fault.dump
+Run these commands in this folder. They build liftlog, add the two example releases to a new
+dictionary, make up a dump, and expand it. Each line of the dump starts with its offset in hex.
 
-The last of those prints each record after its offset in hex:
+```console
+$ stet build -o tmp/liftlog
+$ export PATH="$PWD/tmp:$PATH"
+$ liftlog add tmp/lift.dict examples/2.4.0.txt examples/2.5.0.txt
+added 2.4.0: 4 messages, 4 new
+added 2.5.0: 4 messages, 1 new
+$ liftlog sample tmp/lift.dict > tmp/fault.dump
+$ liftlog expand tmp/lift.dict tmp/fault.dump
+000000  firmware 2.4.0
+000007    101  Door open at floor 21
+00000b    102  Safety chain open: pit switch + car gate
+00000e    103  Stopped 3276.7 mm off level
+000012    104  Brake released
+000014  firmware 2.5.0
+00001b    101  Door opening at floor 20
+00001f    102  Safety chain open: <none>
+000022    103  Stopped 2.2 mm off level
+000026    205  Drive fault 0xe3fa after 4294967295 starts
+```
 
-    000000  firmware 2.4.0
-    000007    101  Door open at floor 21
-    00000b    102  Safety chain open: pit switch + car gate
-    00000e    103  Stopped 3276.7 mm off level
-    000012    104  Brake released
-    000014  firmware 2.5.0
-    00001b    101  Door opening at floor 20
-    00001f    102  Safety chain open: <none>
-    000022    103  Stopped 2.2 mm off level
-    000026    205  Drive fault 0xe3fa after 4294967295 starts
+## Commands
 
 | Command | What it does |
 |-|-|
@@ -38,60 +46,93 @@ leaves out any count that's zero:
 
     liftlog: 1 entry, 2 firmware names and 1 leftover could only be shown as raw bytes
 
+## What to watch out for
+
+A release can't be changed or removed once it's added, so take care with `add`:
+- **Name the files in the order of their releases.** With `add DICTIONARY *.txt`, the shell puts
+  2.10.0 before 2.9.0. Listings and summaries then have them in that order for good, so a fault that
+  began with an update can look like one that it cured.
+- **Check that each templates file is whole.** One that was cut short may be added, and that's for
+  good too. Later releases have to keep a message's cut wording, or give it a new number.
+
+A dump has no checksum and no dates, so its bytes can mislead:
+- **Dumps that overlap are counted twice.** If a lift is read on Monday and again on Tuesday, a
+  summary of both shows a fault that happened once as `2 x`.
+- **Don't join dumps into one file.** A wrapped dump that's joined onto another is read with that
+  one's release, unmarked, even with `--running`. Give `summary` the separate files.
+- **An entry that's cut short in the middle of a dump can show a value that was never logged.** It
+  takes its missing bytes from the next record, and it isn't marked.
+- **A little damage can turn `--running` off.** A stray `00 00` between entries reads as a change of
+  firmware, and one bad bit in unused flash of zeros can make the zeros before it read as many. The
+  entries then stay raw, and no option recovers them.
+
 ## Summaries
 
 `summary` shows which faults recur, and whether they began with an update. It reads each dump on its
 own, as `expand` does, and exits with 1 if `expand` would for any of them. If a file can't be used,
 it prints no summary.
 
-    firmware 2.5.0: 9 entries
-      7 x 101  Door {door} at floor 2..10
-          3 x Door nudging at floor 7
-          2 x Door closing at floor 7
-          1 x Door open at floor 2
-          1 more
-      2 x 103  Stopped 2.2 mm off level
+```console
+$ liftlog sample tmp/lift.dict --release 2.5.0 --entries 9 > tmp/car.dump
+$ liftlog summary tmp/lift.dict tmp/car.dump --top 2
+firmware 2.5.0: 9 entries
+  4 x 205  Drive fault 0x1498..0xeeca after 0..26 starts
+      1 x Drive fault 0x1498 after 1 starts
+      1 x Drive fault 0x6d8e after 26 starts
+      2 more
+  3 x 102  Safety chain open: {chain}
+      1 x Safety chain open: <none>
+      1 x Safety chain open: governor + car gate
+      1 more
+  1 x 101  Door open at floor 23
+  1 x 103  Stopped 2.1 mm off level
 
-    car1.dump: 9 entries
+tmp/car.dump: 9 entries
+```
 
 Each firmware that a dump names has a section. Known releases come first, in the dictionary's order,
 and each is followed by a section for its entries in doubt, if it has any. Unknown ones come next,
 by their names' bytes, and last come any entries from before a dump's first firmware record.
 
-In a section, a message's decoded entries are one group, and its raw entries are another. The largest
-comes first, then the lower number, then decoded before raw. If a group's entries don't all read
-alike, it starts with an outline, in which a blank shows its lowest and highest values or its table's
-name. A raw group's outline is its reason. The commonest texts follow, with ties in the order of
-their bytes, and `1 more` counts the entries that remain.
+In a section, a message's decoded entries are one group, and its raw entries are another. The
+largest comes first, then the lower number, then decoded before raw. If a group's entries don't all
+read alike, it starts with an outline, in which a blank shows its lowest and highest values or its
+table's name. A raw group's outline is its reason. The commonest texts follow, with ties in the
+order of their bytes, and `1 more` counts the entries that remain.
 
 Each dump then has a line, in the order given. It may end with `, 3 leftover bytes at 00003b`, or
 with `, the last record may be cut short`.
 
 ## Logs that have wrapped
 
-A full log drops its oldest records, and the firmware record goes first. Its entries are then raw, as
-`(no release recorded yet)`. Read the release off the controller's display, and give it to `expand`
-or `summary`:
+A full log drops its oldest records, and the firmware record goes first. Its entries are then raw,
+as `(no release recorded yet)`. Read the release off the controller's display, and give it to
+`expand` or `summary`. Here `tail` makes such a log, by dropping a sample's firmware record:
 
-    liftlog expand lift.dict car1.dump --running 2.5.0
+```console
+$ liftlog sample tmp/lift.dict --release 2.5.0 | tail -c +8 > tmp/wrapped.dump
+$ liftlog expand tmp/lift.dict tmp/wrapped.dump --running 2.5.0
+000000  firmware 2.5.0 (from --running)
+000000    101  Door nudging at floor 21
+000004    102  Safety chain open: pit switch + car gate
+000007    103  Stopped 3276.7 mm off level
+00000b    205  Drive fault 0x6195 after 22 starts
+```
 
-    000000  firmware 2.5.0 (from --running)
-    000000    101  Door nudging at floor 7
-    000004    103  Stopped 2.2 mm off level
-
-The entries are then read with that release. A summary counts them in its sections, and the
-dump's line says `car1.dump: 2 entries, read as 2.5.0`. A release that isn't in the dictionary is
-refused, even if no dump needs it.
+The entries are then read with that release. A summary counts them in its sections, and ends the
+dump's line with `4 entries, read as 2.5.0`. A release that isn't in the dictionary is refused, even
+if no dump needs it.
 
 The option is only used, and only mentioned, for a dump that has entries and no firmware record. If
 there's one further on, even one that's cut short, the entries before it stay raw. They're from
 before that change, so the running release can't be taken to have written them.
 
-Damage can hide such a record. So if the option is used for a dump that has a raw entry or a leftover
-anywhere, the release is in doubt from that dump's first entry. Each entry that shows a state or
-flags is marked, and a summary counts the whole dump in the section for entries in doubt. Unused
-flash casts no doubt, even if the record before it may be cut short. Damage that leaves only
-plausible entries can't be noticed, and they're all read as NAME's, unmarked.
+Damage can hide such a record. So if the option is used for a dump that has a raw entry or a
+leftover anywhere, the release is in doubt from that dump's first entry. Each entry that shows a
+state or flags is marked, and a summary counts the whole dump in the section for entries in doubt.
+Unused flash casts no doubt, even if the record before it may be cut short. Damage that leaves only
+plausible entries can't be noticed. They're all read as the running release's, so those that an
+earlier one wrote can get the wrong names, unmarked.
 
 ## Templates
 
@@ -140,7 +181,8 @@ row doesn't help, since the release would then differ from the one that was adde
 
 ## The layout of a dump
 
-A dump is a series of records, with no header. A varint is unsigned LEB128, so it's one byte up to 127.
+A dump is a series of records, with no header. A varint is unsigned LEB128, so it's one byte up to
+127.
 
 | Field | Holds |
 |-|-|
@@ -177,103 +219,92 @@ byte.
 
 ## What's proved, and what's only tested
 
-These rules are proved for all inputs. Each group ends with where its proof stops.
+Proofs cover how a dump is decoded, worded and counted, how a release is added, and which commands
+may change files. Reading good templates, laying out summaries and listings, exit codes, error
+messages and surviving a crash are only tested. The lists below say exactly where the line falls.
 
-Two limits apply to both `expand` and `summary`. The proofs start from a loaded dictionary and a
-dump's bytes, so reading the right files and choosing the exit code are only tested. And they're
-about the records that those bytes spell. In a damaged dump, those may not be the ones that the
-controller wrote, and any records inside a `leftover` aren't seen.
+### Proved for all inputs
 
-**Expanding a dump.** `expand` prints exactly these lines, unless its output can't be written.
-src/expansion.stet and src/lines_spec.stet specify them in full.
-- Each record has one line, with its true offset, whatever the dictionary lacks. A padded varint has
-  its value, and one that's too large never wraps around.
-- Every byte belongs to exactly one line. A line is `unused` exactly when the bytes from there on are
-  all `00` or all `ff`, and it has their true count and value.
-- An entry gets the template, the state names and the flag names of the release that the latest
-  firmware record named, or that `--running` did, as below. If there's no such release or template,
-  or the size is wrong, all of its bytes are shown, with the true reason.
+The proofs about dumps start from a loaded dictionary and a dump's bytes, and are about the records
+that those bytes spell. In a damaged dump, those may not be the ones that the controller wrote, and
+any records inside a `leftover` aren't seen.
+
+**`expand`** prints just the lines that src/lines_spec.stet specifies, unless it can't write them.
+- Each record has one line with its true offset, whatever the dictionary lacks, and every byte
+  belongs to exactly one line. Turning a record into a line never crashes.
+- An entry gets the template and names of the release that the latest firmware record named, or that
+  `--running` did. If there's no such release or template, or the size is wrong, all of its bytes
+  are shown, with the true reason.
+- Records and their values read back as they were written, and so does a printed number. A padded
+  varint has its value, and one that's too large never wraps around.
 - After an entry whose number or size doesn't fit its release, and until the next firmware record,
-  each entry that shows a state or flags is marked as in doubt. No other line gets that mark,
-  except with `--running`, as below.
-- A leftover has just its long runs of `00` or `ff` shortened, and every byte of it can be recovered
-  from its line.
-- A printed number reads back as the value that was logged, in plain, hex or decimal form.
-- A record and its argument values read back as they were written.
-- `expand` succeeds exactly when no entry, leftover or unknown firmware's name had to be shown as
-  bytes. Otherwise it has the true count of each of those three.
-- Turning a record into a line never crashes.
+  each entry that shows a state or flags is marked as in doubt. Only `--running` marks any others.
+- A line is `unused` exactly when the rest is all `00` or all `ff`, and has the true count and
+  value. A leftover has just its long runs shortened, and every byte can be recovered from its line.
+- It succeeds exactly when no entry, firmware name or leftover is shown as bytes, and otherwise has
+  the true count of each.
 
-The size and range of each type are only tested. So are the words for each raw reason, printing the
-three counts on standard error, and that a hex blank is unsigned.
-
-**Summarizing dumps.**
-- Each entry of a dump is counted exactly once, with the text that `expand` gives it. It's counted
-  under its own release and number, and apart from the others if it's in doubt.
-- A group's counts add up to its entries. A dump's count of entries is right, and so are its counts of
-  the entries, firmware names and leftovers that `expand` could only show as bytes.
-- A group's ranges cover all of its values, and both ends of each were logged. An outline shows a
-  range in its blank's style.
+**`summary`** counts each entry exactly once, with the text that `expand` gives it, under its own
+release and number, and apart from the others if it's in doubt.
+- A group's counts add up to its entries. A dump's count of entries is right, and so are its three
+  counts of what's shown as bytes.
+- A group's ranges cover all of its values, both ends were logged, and each is shown in its blank's
+  style. Neither its counts nor its ranges depend on the order of its entries.
 - The commonest texts have their true counts and are in order, and none is passed over.
-- The order in which a group's entries arrive changes neither its counts nor its ranges.
 
-The counting is proved, but putting the printed summary together is only tested. That includes which
-sections appear, their headings and totals, the order of sections and groups, the count before
-`more`, the last lines, and the totals on standard error. So it's also only tested that the dumps'
-order changes nothing but the last lines. The proof doesn't rule out a crash.
+**`--running`** keeps all of that true, and both commands use it for the same dumps.
+- It's used exactly when a dump has an entry and no firmware record is found. One that follows whole
+  records is always found, even if it's cut short, unless what remains looks like unused flash. The
+  option then alters neither the lines nor the counts.
+- `expand` names the release in one more line exactly when that changes how some entry reads.
+  Otherwise its lines are the same as without the option.
+- If it's used for a dump that shows any bytes, every entry is in doubt, and no state or flag name
+  is unmarked. If the dump shows none, no entry is in doubt.
 
-**`--running`.** All of the above holds with the option too, for any release in the dictionary.
-- It's used exactly when a dump has an entry and no firmware record is found in it. One that's cut
-  short is found too, unless what remains of it looks like unused flash.
-- If whole records are followed by a change of firmware, the option alters neither the lines nor the
-  counts. The same exception applies.
-- `expand` starts with one more line, which names the release, exactly when the option changes how
-  some entry reads. Otherwise its lines are the same as without it.
-- If it's used for a dump that shows any bytes, all of that dump's entries are in doubt, and no state
-  or flag name is unmarked. If the dump shows none, no entry is in doubt.
-
-Damage can hide a firmware record, and so can an entry before it that was cut short. If that leaves
-only plausible entries, those that an earlier release wrote can get the wrong names, unmarked.
-
-`summary` is proved to note the release for the same dumps as `expand`, but printing `read as` is
-only tested. So are refusing an unknown name, passing the named release to both commands, and that
-the option adds no empty section.
-
-**Adding a release.**
-- No two releases in a dictionary give one number different wording or argument types. A new release
-  is refused exactly when it would. The refusal has just those numbers, and changes nothing.
-- A release whose name is already there is accepted exactly when all of its messages and tables are
-  the same. Either way, nothing changes.
-- After a new release is added, looking up its messages and tables gives just what it defined, and
-  looking up an earlier release's gives what it did before.
-- Every release has the tables that its messages use, and only one version of each. No template or
-  version of a table is stored twice under one number or name.
-- A templates file that's accepted has no message 0, its states and bits fit their blanks, and its
-  release's name is one printable word.
+**Adding one release** to a dictionary in memory leaves the earlier ones as they were, and looking
+the new one up gives just what it defined.
+- No two releases give one number different wording or types. A new release is refused exactly when
+  it would, and the refusal has just those numbers and changes nothing.
+- A name that's already there is accepted exactly when its definitions match, and changes nothing.
+- Every release has the tables that its messages use, in one version each. No template or version of
+  a table is stored twice under one number or name.
+- An accepted file has no message 0, its states and bits fit their blanks, and its release's name is
+  one printable word.
 - A dictionary's bytes load as the dictionary that was saved.
 
-The proof is about adding one release to a dictionary in memory, once its file has been accepted.
-It's only tested that a good templates file is accepted, that all it says is kept, and that `add`
-saves all of its releases or none. So is refusing a flag in hex or a comment at the end of a line,
-and that a message which already has such a comment can be kept.
-
-**Changing files.**
-- `list`, `expand` and `summary` change no file.
+**Files** are never changed by `list`, `expand` or `summary`.
 - `add` reads all of its templates first, saves at most once, and reports success only after that.
 - `sample` checks that `--out` isn't the dictionary before it writes over anything. Without
-  `--replace`, it only writes to what's there if that's no ordinary file, or is a stream such as
-  /dev/stdout.
+  `--replace`, it only writes to what's there if that's a stream or no ordinary file.
 
-It's only tested, on a simulated machine, that a dictionary survives a crash, a power loss or two
-adds at once, and that a file which arrives during a sample is kept. Telling a stream from a link to
-a file is only tested too.
+### Only tested
 
-**Also only tested:** listings, what a sample holds, error messages, noticing a damaged dictionary,
-and loading ones that earlier versions saved. `add`, `list`, `expand` and `summary` are compared
-with a plain model on generated histories. The largest test has 50 releases of 5,000 messages, a dump
-of a million entries, and runs of four million `00` or `ff` bytes. It also summarizes a million
-entries that all differ, and a thousand small dumps, and reads a wrapped log of a million entries.
+| Part | What's only tested |
+|-|-|
+| Every command | That it reads the right files and chooses the right exit code, and all that it prints on standard error, including the counts and their totals. |
+| `expand` | The size and range of each type, the words for each raw reason, and that a hex blank is unsigned. |
+| `summary` | That it doesn't crash, and how it's put together: which sections appear, their headings and totals, the order of sections and groups, the count before `more`, and the last lines. So too that the dumps' order changes only the last lines. |
+| `--running` | That an unknown name is refused, that both commands get the named release, that `read as` is printed, and that no empty section is added. |
+| `add` | That a good file is accepted, that all it says is kept, and that all releases are saved or none. That a flag in hex or a comment at a line's end is refused, unless the message already has that comment. |
+| `list`, `sample` | What a listing or a sample holds, that a file which arrives during a sample is kept, and telling a stream from a link to a file. |
+| Dictionaries | That damage is noticed, that those of earlier versions load, and that one survives a crash, a power loss or two adds at once on a simulated machine. |
 
-**Checked at run time:** each dictionary that's loaded, for its checksum and for the rule about
-tables above. That its states and bits fit their blanks isn't checked again, so `sample` can panic
-on a dictionary that another program wrote with a valid checksum.
+`add`, `list`, `expand` and `summary` are also compared with a plain model on generated histories.
+The largest tests have 50 releases of 5,000 messages, dumps of a million entries (wrapped, and all
+different, too), a thousand small dumps, and runs of four million `00` or `ff` bytes.
+
+### Checked at run time
+
+Each dictionary that's loaded is checked for its checksum, and for the rule about tables above. That
+its states and bits fit their blanks isn't checked again, so `sample` can panic on a dictionary that
+another program wrote with a valid checksum.
+
+## Working on liftlog
+
+`stet prove --thorough` checks the proofs, and `stet test --thorough --scripts` runs the tests.
+NOTES.md has the rules that a change must keep.
+
+src/main.stet is the command, and the other modules in src/ are its logic. A module whose name ends
+in `_spec` only states what the output has to be, and src/proofs/ holds lemmas. A module's tests are
+beside it, those of whole commands are in src/end_to_end/, and the scripts in test/ run the built
+program.
