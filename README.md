@@ -168,6 +168,8 @@ wording, write `{{` or `}}`.
 | `{u8 flags chain}` | `pit switch + <bit 5>`, or `<none>` (unsigned types only) |
 
 A message's template can never change. The rows of a table can, and each release keeps its own.
+Every row has to fit in each blank that uses its table. Adding a release again does nothing if its
+definitions are the same, and is refused if they aren't.
 
 So that a comment can't become wording, a `#` that stands alone is refused in a message or a row's
 name. That's one with a space or a tab before it, and a space, a tab or the line's end after it.
