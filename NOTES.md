@@ -2,10 +2,10 @@
 
 ## Rules that must always hold
 1. A message number is never reused for different wording or argument types, even after releases that left it out.
-2. Each entry is decoded with the release that the latest firmware record named, and never with another. `--running` only tells which release wrote last, so it's only used for a dump with no firmware record at all. The output says so exactly when it's used.
+2. Each entry is decoded with the release that wrote it, and never with another. That's the one that the latest firmware record named, and rule 4 is for damage that hides such a record. `--running` only tells which release wrote last, so it's only used for a dump with no firmware record at all. The output says so exactly when it's used.
 3. An entry from an unknown release appears as raw bytes, and the entries after it are still read.
 4. No state or flag name is shown unmarked after an entry that its release couldn't have written, until the next firmware record. If `--running` is used for a dump, and any of it is shown as bytes, none of its names is unmarked.
-5. The values that are shown are those in the dump's records. Every byte belongs to exactly one line, an `unused` line never hides a byte of another value, and every byte of a leftover can be recovered from its line.
+5. The values that are shown are the values that were logged, though README.md warns of damage that can't be noticed. Every byte belongs to exactly one line, an `unused` line never hides a byte of another value, and every byte of a leftover can be recovered from its line.
 6. The dictionary remembers exactly what each release defined, so adding a release never changes how an earlier one's entries read. It stores an unchanged entry once.
 7. Every release has the tables that its messages use, in one version each.
 8. An add that's refused or interrupted leaves the dictionary as it was, and two adds at once are both kept.
@@ -30,6 +30,7 @@
 - Redirecting output onto a dictionary is the user's own mistake, and no command guards against it.
 
 ### Dumps
+- The layout in README.md is the controller's, so liftlog can't change it.
 - A varint may be padded to ten bytes. One that's longer, or has over 64 bits, starts the leftover. So do ten bytes of `ff` that another byte follows, while a shorter run is read as part of the next record's number.
 - If erased flash begins inside a record's number or size, it's all part of the leftover. A run in a leftover is counted from the leftover's start, even if the record before ends in the same byte.
 - A firmware's name is shown as bytes unless it's one printable word, so each `00 00` between records is a change to `firmware []`. An unknown firmware only makes `expand` exit with 1 if its name is shown as bytes, or if it wrote an entry.

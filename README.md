@@ -63,8 +63,8 @@ A dump has no checksum and no dates, so its bytes can mislead:
 - **An entry that's cut short in the middle of a dump can show a value that was never logged.** It
   takes its missing bytes from the next record, and it isn't marked.
 - **A little damage can turn `--running` off.** A stray `00 00` between entries reads as a change of
-  firmware, and one bad bit in unused flash of zeros can make the zeros before it read as many. The
-  entries then stay raw, and no option recovers them.
+  firmware, and so can the zeros before one bad bit in unused flash. The entries then stay raw, and
+  no option recovers them.
 
 ## Summaries
 
